@@ -1,0 +1,119 @@
+// Exact decimal numbers of any length. A chain of factors soon has more digits than a Decimal
+// holds, and only the manual may say where to round.
+import big { Integer, power }
+import decimal
+
+// The value is `units / 10^places`. So 1.5 and 1.50 aren't `==`, and each prints as it was
+// written. Use `compare` to compare their values.
+pub data Number { units: Integer, places: Size }
+
+pub spec fn Number.numerator(self) -> Int { @units.value() }
+
+pub spec fn Number.denominator(self) -> Int {
+  claim result > 0
+
+  power(10, @places)
+}
+
+// The claims treat numbers as fractions, and cross-multiply so that nothing is divided.
+pub spec fn is_less(a: Number, b: Number) -> Bool {
+  a.numerator() * b.denominator() < b.numerator() * a.denominator()
+}
+
+pub spec fn is_equal(a: Number, b: Number) -> Bool {
+  a.numerator() * b.denominator() == b.numerator() * a.denominator()
+}
+
+pub spec fn is_sum(sum: Number, a: Number, b: Number) -> Bool {
+  sum.numerator() * a.denominator() * b.denominator()
+    == (a.numerator() * b.denominator() + b.numerator() * a.denominator()) * sum.denominator()
+}
+
+pub spec fn is_product(product: Number, a: Number, b: Number) -> Bool {
+  product.numerator() * a.denominator() * b.denominator()
+    == a.numerator() * b.numerator() * product.denominator()
+}
+
+pub fn Number.whole(n: Int) -> Number {
+  claim result.numerator() == n and result.denominator() == 1
+
+  Number { units: Integer.from_int(n), places: 0 }
+}
+
+pub fn Number.is_negative(self) -> Bool {
+  claim result == (@numerator() < 0)
+
+  @units.sign() < 0
+}
+
+// Returns -1, 0 or 1, as this number is less than, equal to or greater than `other`.
+pub fn Number.compare(self, other: Number) -> Int {
+  claim result == if is_less(self, other) { -1 } else if is_equal(self, other) { 0 } else { 1 }
+
+  if @places == other.places { return @units.compare(other.units) }
+  shifted(@units, other.places).compare(shifted(other.units, @places))
+}
+
+pub fn Number.negated(self) -> Number {
+  claim result.numerator() == -@numerator() and result.denominator() == @denominator()
+
+  Number { units: @units.neg(), places: @places }
+}
+
+pub fn Number.plus(self, other: Number) -> Number {
+  claim is_sum(result, self, other)
+
+  places = max(@places, other.places)
+  Number { units: @units_at(places).add(other.units_at(places)), places }
+}
+
+pub fn Number.minus(self, other: Number) -> Number {
+  claim is_sum(self, result, other)
+
+  @plus(other.negated())
+}
+
+pub fn Number.times(self, other: Number) -> Number {
+  claim is_product(result, self, other)
+
+  proof big.exponents_add(10, @places, other.places)
+  Number { units: @units.mul(other.units), places: @places + other.places }
+}
+
+// Returns the units that this number would have if it were written with more places.
+fn Number.units_at(self, places: Size) -> Integer {
+  require places >= @places
+  claim result.value() * @denominator() == @numerator() * power(10, places)
+
+  proof big.exponents_add(10, @places, places - @places)
+  shifted(@units, places - @places)
+}
+
+fn shifted(units: Integer, digits: Size) -> Integer {
+  claim result.value() == units.value() * power(10, digits)
+
+  units.mul(Integer.from_int(10).pow(digits))
+}
+
+pub Number is Shown, FromText {
+  is_number = true
+  misfit = "must be a number of at most 5,000 digits"
+
+  fn text(self) -> Text {
+    digits = @units.magnitude.decimal().pad_start(@places + 1, '0')
+    sign = if @is_negative() { "-" } else { "" }
+    point = digits.size - @places
+    if @places == 0 { "{sign}{digits}" } else { "{sign}{digits[..point]}.{digits[point..]}" }
+  }
+
+  // The limit is big's own. Without it, a text as short as 1e999999999 would fill the memory.
+  fn read(text: Str) -> Number? {
+    written = try decimal.split(text)
+    scale = written.scale()
+    if scale.abs() > big.max_decimal_digits { return none }
+
+    magnitude = try big.Nat.parse_decimal(written.digits() + "0".repeat(max(scale, 0)))
+    units = Integer.from_sign_and_magnitude(written.is_negative, magnitude)
+    Number { units, places: max(-scale, 0) }
+  }
+}

@@ -1,0 +1,7 @@
+// Rates a household's auto insurance by an insurer's manual.
+
+pub module
+
+import ./number
+
+pub type Number = number.Number
