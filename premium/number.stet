@@ -1,6 +1,6 @@
 // Exact decimal numbers of any length. A chain of factors soon has more digits than a Decimal
 // holds, and only the manual may say where to round.
-import big { Integer, power }
+import big { Integer, is_rounded_quotient, power }
 import decimal
 
 // The value is `units / 10^places`. So 1.5 and 1.50 aren't `==`, and each prints as it was
@@ -78,6 +78,26 @@ pub fn Number.times(self, other: Number) -> Number {
 
   proof big.exponents_add(10, @places, other.places)
   Number { units: @units.mul(other.units), places: @places + other.places }
+}
+
+pub fn Number.times_whole(self, count: Integer) -> Number {
+  claim result.numerator() == count.value() * @numerator() and result.places == @places
+
+  Number { units: count.mul(@units), places: @places }
+}
+
+// Returns the quotient, rounded to a whole number.
+pub fn Number.divided_by(self, divisor: Number, mode: Round) -> Integer {
+  require divisor.units.sign() > 0
+  claim is_rounded_quotient(
+    result.value(),
+    @numerator() * divisor.denominator(),
+    divisor.numerator() * @denominator(),
+    mode,
+  )
+
+  shifted(@units, divisor.places).div_rounded(shifted(divisor.units, @places), mode)
+    else panic("the divisor is above 0")
 }
 
 // Returns the units that this number would have if it were written with more places.
