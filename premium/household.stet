@@ -1,0 +1,65 @@
+// A household's drivers, cars and chosen coverages. The library gives no fact a meaning of its
+// own: each manual names the ones that it needs.
+import json { Json }
+import ./number { Number }
+
+pub type Value = text(Text) | number(Number) | flag(Bool)
+
+// An untagged variant won't do here, since a Number may be read from a string too.
+pub Value is StandIn {
+  rejection = "must be text, a number, true or false"
+
+  fn stand_in(self) -> json.RawJson {
+    json.RawJson.read_json("{self}") else panic("a value prints as JSON")
+  }
+
+  fn from_stand_in(take raw: json.RawJson) -> Value? {
+    match raw.text() {
+      "true" => :flag(true)
+      "false" => :flag(false)
+      other if other.starts_with(`"`) => :text(try json.unquote(other))
+      other => :number(try Number.read(other))
+    }
+  }
+}
+
+// Text is quoted, so that a reader can tell territory "1" from territory 1.
+pub Value is Shown {
+  fn text(self) -> Text {
+    match self {
+      :text(text) => json.quote(text)
+      :number(number) => "{number}"
+      :flag(flag) => "{flag}"
+    }
+  }
+}
+
+pub type Facts = Map<Text, Value>
+
+// `principal_car` is the id of the car that they drive most.
+pub data Driver { id: Text, facts: Facts = Map(), principal_car: Text? = none }
+
+// `coverages` has the chosen coverages by name, each with its choices, such as a deductible.
+// A car without any could take the riskiest driver off the bill.
+pub data Car { id: Text, facts: Facts = Map(), coverages: Map<Text, Facts> }
+  where not coverages.is_empty(), "needs at least one coverage"
+
+pub data Household { facts: Facts = Map(), drivers: List<Driver>, cars: List<Car> }
+  where not drivers.is_empty(), "needs at least one driver",
+    not cars.is_empty(), "needs at least one car",
+    are_distinct(drivers.map(driver => driver.id)), "has two drivers with the same id",
+    are_distinct(cars.map(car => car.id)), "has two cars with the same id",
+    has_principal_cars(drivers, cars), "has a principal_car that isn't one of its cars"
+
+pub Household is Json
+
+pub fn Household.from_json(source: [u8]) -> Household fails json.Error {
+  json.decode_strict<Household>(source)
+}
+
+pub fn are_distinct(names: [Text]) -> Bool { Set.of(names).size == names.size }
+
+fn has_principal_cars(drivers: [Driver], cars: [Car]) -> Bool {
+  ids = Set.of(cars.map(car => car.id))
+  drivers.all(driver => if driver.principal_car is some(id) { ids.has(id) } else { true })
+}
