@@ -1,0 +1,83 @@
+// The facts that a manual can ask for, and where their values come from.
+import ./household { Facts, Household, Value }
+import ./number { Number }
+import ./problems { Problem }
+
+// A manual writes one as "driver.age", or as "car_count".
+pub type Fact =
+  | household(Text)
+  | driver(Text)
+  | car(Text)
+  | choice(Text)  // what was chosen for this coverage, such as its limit
+  | coverage      // this coverage's name
+  | spare_car     // whether this car has the spare-car rating in place of a driver
+  | car_count
+  | driver_count
+
+pub Fact is Shown, FromText {
+  misfit = "must be a fact such as driver.age, car.symbol, choice.limit, household.zip or coverage"
+
+  fn text(self) -> Text {
+    match self {
+      :household(name) => "household.{name}"
+      :driver(name) => "driver.{name}"
+      :car(name) => "car.{name}"
+      :choice(name) => "choice.{name}"
+      :coverage => "coverage"
+      :spare_car => "spare_car"
+      :car_count => "car_count"
+      :driver_count => "driver_count"
+    }
+  }
+
+  fn read(text: Str) -> Fact? {
+    match text.cut('.') {
+      ("household", some(name)) => :household(name)
+      ("driver", some(name)) => :driver(name)
+      ("car", some(name)) => :car(name)
+      ("choice", some(name)) => :choice(name)
+      ("coverage", none) => :coverage
+      ("spare_car", none) => :spare_car
+      ("car_count", none) => :car_count
+      ("driver_count", none) => :driver_count
+      else => none
+    }
+  }
+}
+
+// A fact and the value that it had, as a worksheet cites it.
+pub data Reading { fact: Fact, value: Value }
+
+pub Reading is Shown {
+  fn text(self) -> Text { "{@fact} = {@value}" }
+}
+
+pub fn cite(readings: [Reading]) -> Text { readings.map(reading => "{reading}").join(", ") }
+
+// Whatever is being rated. A part is none where there's no such thing, so that a driver who is
+// being ranked has no car.
+pub data Subject {
+  household: read Household,
+  driver: read Facts? = none,
+  car: read Facts? = none,
+  coverage: Str? = none,
+  choices: read Facts? = none,
+  is_spare_car: Bool? = none,
+}
+
+pub fn Subject.read(self, fact: Fact) -> Reading fails Problem {
+  Reading { fact, value: @value_of(fact) else fail :missing_fact(fact) }
+}
+
+fn Subject.value_of(self, fact: Fact) -> Value? {
+  match fact {
+    :household(name) => @household.facts.get(name)
+    :driver(name) => (try @driver).get(name)
+    :car(name) => (try @car).get(name)
+    :choice(name) => (try @choices).get(name)
+    :coverage => :text(try @coverage)
+    :spare_car => :flag(try @is_spare_car)
+    :car_count => :number(Number.whole(@household.cars.size))
+    :driver_count => :number(Number.whole(@household.drivers.size))
+  }
+}

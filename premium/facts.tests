@@ -1,0 +1,23 @@
+import ./helpers { household_with, parsed }
+
+test "a fact's name reads back" (fact: Fact) { expect Fact.read("{fact}") == fact }
+
+test "a name with no known owner isn't a fact" {
+  expect Fact.read(each("age", "drivers.age", "coverage.limit", "driver")) is none
+}
+
+test "each fact comes from its own part of the subject" {
+  household = household_with(`{"x": 1}`)
+  (driver, car) = (parsed<Facts>(`{"x": 2}`), parsed<Facts>(`{"x": 3}`))
+  choices = parsed<Facts>(`{"x": 4}`)
+  subject = Subject { household, driver, car, coverage: "BI", choices, is_spare_car: false }
+  facts = [Fact.household("x"), :driver("x"), :car("x"), :choice("x"), :coverage, :spare_car]
+  expect cite(facts.map(fact => subject.read(fact)))
+    == `household.x = 1, driver.x = 2, car.x = 3, choice.x = 4, coverage = "BI", spare_car = false`
+}
+
+test "a fact that isn't given is named" {
+  household = household_with(`{"x": 1}`)
+  fact = each(Fact.household("y"), :driver("x"), :car("x"), :choice("x"), :coverage, :spare_car)
+  expect Subject { household }.read(fact) fails :missing_fact(named) and named == fact
+}

@@ -1,0 +1,99 @@
+// How a manual says which values a table's row or a step is for.
+import json { Json }
+import ./facts { Fact, Reading, Subject }
+import ./household { Value }
+import ./number { Number, is_equal, is_less }
+import ./problems { Problem }
+
+// `from` and `to` are inside the range, and `below` isn't. An end that's left out is open.
+pub data Range { from: Number? = none, to: Number? = none, below: Number? = none }
+pub Range is Json
+
+pub type Pattern = exactly(Value) | one_of(List<Value>) | within(Range)
+
+pub Pattern is StandIn {
+  rejection = `must be a value, a list of values, or a range with "from", "to" or "below"`
+
+  fn stand_in(self) -> json.RawJson {
+    match self {
+      :exactly(value) => json.encode_raw(value)
+      :one_of(values) => json.encode_raw(values)
+      :within(range) => json.encode_raw(range)
+    }
+  }
+
+  fn from_stand_in(take raw: json.RawJson) -> Pattern? {
+    text = raw.text()
+    if text.starts_with("[") { return :one_of(try json.try_decode<List<Value>>(text)) }
+    if not text.starts_with("\{") { return :exactly(try json.try_decode<Value>(text)) }
+
+    // It's strict because a misspelled end would leave the range open.
+    :within(json.decode_strict<Range>(text) catch _ { return none })
+  }
+}
+
+pub spec fn is_same_value(a: Value, b: Value) -> Bool {
+  if a is :number(x) and b is :number(y) { is_equal(x, y) } else { a == b }
+}
+
+pub spec fn fits(value: Value, pattern: Pattern) -> Bool {
+  match pattern {
+    :exactly(wanted) => is_same_value(value, wanted)
+    :one_of(wanted) => any each in wanted { is_same_value(value, each) }
+    :within(range) => value is :number(x)
+      and not (range.from is some(low) and is_less(x, low))
+      and not (range.to is some(high) and is_less(high, x))
+      and not (range.below is some(limit) and not is_less(x, limit))
+  }
+}
+
+pub fn Pattern.matches(self, value: Value) -> Bool {
+  claim result == fits(value, self)
+
+  match self {
+    :exactly(wanted) => are_equal(value, wanted)
+    :one_of(wanted) => wanted.any(each => are_equal(value, each))
+    :within(range) => value is :number(number) and range.has(number)
+  }
+}
+
+fn are_equal(a: Value, b: Value) -> Bool {
+  claim result == is_same_value(a, b)
+
+  if a is :number(x) and b is :number(y) { x.compare(y) == 0 } else { a == b }
+}
+
+fn Range.has(self, number: Number) -> Bool {
+  if @from is some(low) and number.compare(low) < 0 { return false }
+  if @to is some(high) and number.compare(high) > 0 { return false }
+  if @below is some(limit) and number.compare(limit) >= 0 { return false }
+  true
+}
+
+fn Pattern.expects_kind_of(self, value: Value) -> Bool {
+  match self {
+    :exactly(wanted) => are_same_kind(value, wanted)
+    :one_of(wanted) => wanted.any(each => are_same_kind(value, each))
+    :within(_) => value is :number(_)
+  }
+}
+
+fn are_same_kind(a: Value, b: Value) -> Bool {
+  (a, b) is (:text(_), :text(_)) | (:number(_), :number(_)) | (:flag(_), :flag(_))
+}
+
+// Holds when every fact matches its pattern, so an empty one always holds.
+pub type Condition = Map<Fact, Pattern>
+
+// Returns the first fact that doesn't match, or none if the condition holds. The facts after that
+// one needn't be given. A value of the wrong kind is refused, or else an age of "17" in quotes
+// would slip past a surcharge for those under 25.
+pub fn first_unmet(condition: Condition, subject: Subject) -> Reading? fails Problem {
+  for fact, pattern in condition {
+    reading = subject.read(fact)
+    if not pattern.expects_kind_of(reading.value) { fail :wrong_kind(reading) }
+    if not pattern.matches(reading.value) { return reading }
+  }
+
+  none
+}
