@@ -1,13 +1,21 @@
 // What can stop a quote.
-import ./facts { Fact, Reading }
+import json
+import ./facts { Fact, Reading, cite }
 
-pub type Problem = missing_fact(Fact) | wrong_kind(Reading)
+pub type Problem =
+  | missing_fact(Fact)
+  | wrong_kind(Reading)
+  | missing_entry(table_name: Text, keys: List<Reading>)
+  | two_entries(table_name: Text, keys: List<Reading>, first_row: Size, second_row: Size)
 
 pub Problem is Shown {
   fn text(self) -> Text {
     match self {
       :missing_fact(fact) => "{fact} isn't given"
       :wrong_kind(reading) => "{reading} isn't the kind of value that the manual expects"
+      :missing_entry(name, keys) => "table {json.quote(name)} has no entry for {cite(keys)}"
+      :two_entries(name, keys, first, second) =>
+        "rows {first + 1} and {second + 1} of table {json.quote(name)} both fit {cite(keys)}"
     }
   }
 }
