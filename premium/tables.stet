@@ -1,9 +1,10 @@
 // Factor tables, and finding an entry in one.
 import json { Json }
 import ./facts { Fact, Reading }
-import ./number { Number }
+import ./number { Number, is_less }
 import ./patterns { Pattern, fits }
 import ./problems { Problem }
+import ./rounding { Rounding }
 
 // A manual writes a row as one list: a pattern for each of the table's keys, and then the number.
 pub data Row { patterns: List<Pattern>, value: Number }
@@ -20,14 +21,20 @@ pub Row is StandIn {
   }
 }
 
-pub data Table { keys: List<Fact>, rows: List<Row> }
+// With `interpolate`, a last key that no row fits may lie between two rows that each give a single
+// number for it. The result often has no end to its digits, so the manual says how to round it.
+pub data Table { keys: List<Fact>, rows: List<Row>, interpolate: Rounding? = none }
   where rows.all(row => row.patterns.size == keys.size),
-    "each row needs a cell for each key, and then its number"
+    "each row needs a cell for each key, and then its number",
+    interpolate is none or not keys.is_empty(), "needs a key to interpolate on"
 
 pub Table is Json
 
+// A row whose last key is the single number `at`.
+pub data Point { row: Size, at: Number, value: Number }
+
 // Where a table's number came from. Rows are counted from 0.
-pub type Origin = row(Size)
+pub type Origin = row(Size) | between(low: Point, high: Point, rounding: Rounding)
 
 pub data Entry { value: Number, origin: Origin }
 
@@ -37,16 +44,35 @@ pub spec fn row_fits(row: Row, keys: [Reading]) -> Bool {
     and every i in 0..keys.size { fits(keys[i].value, row.patterns[i]) }
 }
 
+// The point is one of the table's rows, which fits all of the keys but the last.
+pub spec fn Table.has_point(self, point: Point, keys: [Reading]) -> Bool {
+  keys.size > 0
+    and @rows.get(point.row) is some(row)
+    and row_fits(row, keys[..keys.size - 1])
+    and row.patterns.last() is some(:exactly(:number(at)))
+    and at == point.at
+    and row.value == point.value
+}
+
 // `keys` has a reading for each of the table's keys, and `name` is for a problem to cite.
 pub fn Table.look_up(self, name: Str, keys: [Reading]) -> Entry fails Problem {
   require keys.size == @keys.size
 
-  // An entry is the number in the only row that fits.
-  claim if succeeds {
-    result.origin is :row(at)
-      and at < @rows.size
+  // An entry is the number in the only row that fits, or else lies between two of the rows.
+  claim if succeeds and result.origin is :row(at) {
+    at < @rows.size
       and result.value == @rows[at].value
       and every i, row in @rows { row_fits(row, keys) == (i == at) }
+  }
+
+  claim if succeeds and result.origin is :between(low, high, rounding) {
+    @interpolate == rounding
+      and (every row in @rows { not row_fits(row, keys) })
+      and @has_point(low, keys)
+      and @has_point(high, keys)
+      and keys[keys.size - 1].value is :number(sought)
+      and is_less(low.at, sought)
+      and is_less(sought, high.at)
   }
 
   // If just one row fits, it's found.
@@ -54,13 +80,62 @@ pub fn Table.look_up(self, name: Str, keys: [Reading]) -> Entry fails Problem {
     if every i, row in @rows { row_fits(row, keys) == (i == at) } { succeeds }
   }
 
-  // If none does, the problem names the table and the keys.
-  claim if every row in @rows { not row_fits(row, keys) } {
+  // If none does, and the table doesn't interpolate, the problem names the table and the keys.
+  claim if @interpolate is none and every row in @rows { not row_fits(row, keys) } {
     fails :missing_entry(named, sought) and named == name and sought == keys
   }
 
-  at = @only_row(name, keys) else fail :missing_entry(name, keys)
-  Entry { value: @rows[at].value, origin: :row(at) }
+  if @only_row(name, keys) is some(at) { return Entry { value: @rows[at].value, origin: :row(at) } }
+
+  rounding = @interpolate else fail :missing_entry(name, keys)
+  :number(sought) = keys[keys.size - 1].value else fail :missing_entry(name, keys)
+  low = @nearest_point(name, keys, sought, :below)
+  high = @nearest_point(name, keys, sought, :above)
+  Entry { value: interpolate(low, high, sought, rounding), origin: :between(low, high, rounding) }
+}
+
+// `order` is what `compare` returns for a number on that side of another.
+table Side | order: Int {
+  below    | -1
+  above    | 1
+}
+
+// A table is never extended past its ends, so it's a missing entry if that side has no point.
+fn Table.nearest_point(self, name: Str, keys: [Reading], sought: Number, side: Side) -> Point
+    fails Problem {
+  require keys.size == @keys.size, keys.size > 0
+  claim if succeeds { @has_point(result, keys) and is_on(side, result.at, sought) }
+
+  var nearest: Point? = none, tied_row: Size? = none
+  for index, row in @rows {
+    invariant if nearest is some(point) {
+      @has_point(point, keys) and is_on(side, point.at, sought)
+    }
+
+    some(:exactly(:number(at))) = row.patterns.last() else continue
+    if at.compare(sought) != side.order or not row.matches(keys[..keys.size - 1]) { continue }
+
+    if nearest is some(point) and at.compare(point.at) != -side.order {
+      if at.compare(point.at) == 0 { tied_row = index }
+    } else {
+      nearest = Point { row: index, at, value: row.value }
+      tied_row = none
+    }
+  }
+
+  point = nearest else fail :missing_entry(name, keys)
+  if tied_row is some(other) { fail :two_entries(name, keys, point.row, other) }
+  point
+}
+
+spec fn is_on(side: Side, at: Number, sought: Number) -> Bool {
+  if side is :below { is_less(at, sought) } else { is_less(sought, at) }
+}
+
+// Follows the straight line from `low` to `high`. Each is weighted by the distance to the other.
+fn interpolate(low: Point, high: Point, sought: Number, rounding: Rounding) -> Number {
+  weighted = low.value.times(high.at.minus(sought)).plus(high.value.times(sought.minus(low.at)))
+  rounding.divide(weighted, high.at.minus(low.at))
 }
 
 // If two rows fit, the manual contradicts itself, and choosing either would be a guess.

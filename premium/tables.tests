@@ -34,3 +34,71 @@ test "a row needs a cell for each key, and then a number" {
   row = each("[]", "[1]", "[1, 2, 3]", `[1, "2"]`, `[1, {"to": 2}]`)
   expect json.try_decode<Table>(`{"keys": ["car.age"], "rows": [` + row + "]}") is none
 }
+
+// The rows are out of order, and the two coverages have different points.
+const deductibles = """
+  \{"keys": ["coverage", "choice.deductible"], "interpolate": \{"to": 0.001\}, "rows": [
+    ["COLL", 1000, 0.80],
+    ["COLL", 250, 1.15],
+    ["COMP", 600, 0.50],
+    ["COLL", 500, 1.00],
+    ["COLL", \{"from": 2000\}, 0.65],
+    ["COMP", 0, 1.50],
+    ["COMP", 900, 0.40],
+    ["COMP", 900.0, 0.45]
+  ]\}
+  """
+
+fn interpolated(values: Str) -> Text { found(deductibles, values) }
+
+test interpolated {
+  `["COLL", 500]`  => "1.00"
+  `["COLL", 750]`  => "0.900"
+  `["COLL", 300]`  => "1.120"
+  `["COMP", 200]`  => "1.167"
+  `["COLL", 5000]` => "0.65"
+}
+
+test "nothing is interpolated beyond the points, from text or from a point that's given twice" {
+  deductible = each("249", "1001", `"750"`)
+  expect interpolated(`["COLL", ` + deductible + "]")
+    == `table "t" has no entry for coverage = "COLL", choice.deductible = ` + deductible
+  expect interpolated(`["COMP", 700]`).starts_with("rows 7 and 8 of table")
+}
+
+type Position = Int where 0 <= it <= 12
+type Factor = Decimal(2)
+
+test "interpolation agrees with a plain search" (points: List<(Position, i16)>, sought: Position) {
+  rows = points.map(((at, hundredths)) => "[{at}, {hundredths}e-2]").join(", ")
+  answer = found(
+    `{"keys": ["car.age"], "interpolate": {"to": 0.01}, "rows": [` + rows + "]}",
+    "[{sought}]",
+  )
+
+  some((low, low_value)) = points.filter(point => point.0 <= sought).max_by(point => point.0) else {
+    expect answer.contains("has no entry")
+    return
+  }
+
+  if points.count(point => point.0 == low) > 1 {
+    expect answer.contains("both fit")
+    return
+  }
+
+  some((high, high_value)) = points
+      .filter(point => point.0 >= sought)
+      .min_by(point => point.0) else {
+    expect answer.contains("has no entry")
+    return
+  }
+
+  if points.count(point => point.0 == high) > 1 {
+    expect answer.contains("both fit")
+    return
+  }
+
+  span = max(high - low, 1)
+  scaled = Int(low_value) * span + (Int(high_value) - low_value) * (sought - low)
+  expect Factor.read(answer) == Factor.units(scaled).div(span, :half_up)
+}
