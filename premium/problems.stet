@@ -1,12 +1,15 @@
 // What can stop a quote.
 import json
 import ./facts { Fact, Reading, cite }
+import ./number { Number }
 
 pub type Problem =
   | missing_fact(Fact)
   | wrong_kind(Reading)
   | missing_entry(table_name: Text, keys: List<Reading>)
   | two_entries(table_name: Text, keys: List<Reading>, first_row: Size, second_row: Size)
+  | negative_factor(Number)
+  | bad_discount(percent: Number)
 
 pub Problem is Shown {
   fn text(self) -> Text {
@@ -16,6 +19,8 @@ pub Problem is Shown {
       :missing_entry(name, keys) => "table {json.quote(name)} has no entry for {cite(keys)}"
       :two_entries(name, keys, first, second) =>
         "rows {first + 1} and {second + 1} of table {json.quote(name)} both fit {cite(keys)}"
+      :negative_factor(factor) => "the factor {factor} is negative"
+      :bad_discount(percent) => "a discount has to be from 0% to 100%, not {percent}%"
     }
   }
 }
