@@ -17,6 +17,13 @@ pub type Source =
 // A discount's figure is a percentage.
 pub type Operator = start | times | add | subtract | discount | minimum
 
+pub Operator is Shown, FromText {
+  misfit = "must be name, coverages, when, round, start, times, add, subtract, discount or minimum"
+
+  fn text(self) -> Text { @name }
+  fn read(text: Str) -> Operator? { Operator.from_name(text) }
+}
+
 pub type Action = apply(Operator, Figure) | round(Rounding) | skip(unmet: Reading)
 
 // `amount` is the running amount after the action.

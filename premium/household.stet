@@ -4,24 +4,7 @@ import json { Json }
 import ./number { Number }
 
 pub type Value = text(Text) | number(Number) | flag(Bool)
-
-// An untagged variant won't do here, since a Number may be read from a string too.
-pub Value is StandIn {
-  rejection = "must be text, a number, true or false"
-
-  fn stand_in(self) -> json.RawJson {
-    json.RawJson.read_json("{self}") else panic("a value prints as JSON")
-  }
-
-  fn from_stand_in(take raw: json.RawJson) -> Value? {
-    match raw.text() {
-      "true" => :flag(true)
-      "false" => :flag(false)
-      other if other.starts_with(`"`) => :text(try json.unquote(other))
-      other => :number(try Number.read(other))
-    }
-  }
-}
+pub Value is Json { tag = :untagged }
 
 // Text is quoted, so that a reader can tell territory "1" from territory 1.
 pub Value is Shown {

@@ -2,6 +2,7 @@
 // holds, and only the manual may say where to round.
 import big { Integer, is_rounded_quotient, power }
 import decimal
+import json
 
 // The value is `units / 10^places`. So 1.5 and 1.50 aren't `==`, and each prints as it was
 // written. Use `compare` to compare their values.
@@ -115,25 +116,33 @@ fn shifted(units: Integer, digits: Size) -> Integer {
   units.mul(Integer.from_int(10).pow(digits))
 }
 
-pub Number is Shown, FromText {
-  is_number = true
-  misfit = "must be a number of at most 5,000 digits"
-
+pub Number is Shown {
   fn text(self) -> Text {
     digits = @units.magnitude.decimal().pad_start(@places + 1, '0')
     sign = if @is_negative() { "-" } else { "" }
     point = digits.size - @places
     if @places == 0 { "{sign}{digits}" } else { "{sign}{digits[..point]}.{digits[point..]}" }
   }
+}
 
-  // The limit is big's own. Without it, a text as short as 1e999999999 would fill the memory.
-  fn read(text: Str) -> Number? {
-    written = try decimal.split(text)
-    scale = written.scale()
-    if scale.abs() > big.max_decimal_digits { return none }
+// The limit on digits is big's own. Without it, a text as short as 1e999999999 would fill memory.
+pub fn Number.read(text: Str) -> Number? {
+  written = try decimal.split(text)
+  scale = written.scale()
+  if scale.abs() > big.max_decimal_digits { return none }
 
-    magnitude = try big.Nat.parse_decimal(written.digits() + "0".repeat(max(scale, 0)))
-    units = Integer.from_sign_and_magnitude(written.is_negative, magnitude)
-    Number { units, places: max(-scale, 0) }
+  magnitude = try big.Nat.parse_decimal(written.digits() + "0".repeat(max(scale, 0)))
+  units = Integer.from_sign_and_magnitude(written.is_negative, magnitude)
+  Number { units, places: max(-scale, 0) }
+}
+
+// In JSON it's a number, and never a string.
+pub Number is StandIn {
+  rejection = "must have at most 5,000 digits"
+
+  fn stand_in(self) -> json.Number {
+    json.Number.of("{self}") else panic("a number prints as JSON")
   }
+
+  fn from_stand_in(take written: json.Number) -> Number? { Number.read(written.source) }
 }

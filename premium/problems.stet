@@ -24,3 +24,10 @@ pub Problem is Shown {
     }
   }
 }
+
+// `place` says where the quote stopped, as in `car "van", BI, step "Territory"`.
+pub data Refusal { place: Text, problem: Problem }
+
+pub Refusal is Shown {
+  fn text(self) -> Text { "{@place}: {@problem}" }
+}
