@@ -1,0 +1,101 @@
+// An insurer's rating manual, which is checked for slips as it's read.
+import json { Json }
+import ./household { Facts, are_distinct }
+import ./patterns { Condition }
+import ./steps { Operand, Step, Tables }
+
+// Which car the riskiest driver gets: the riskiest, or the least risky.
+pub type Direction = highest_to_highest | highest_to_lowest
+
+pub data AssignmentRules {
+  // A higher score is a higher risk.
+  driver_score: List<Step>,
+  car_score: List<Step>,
+
+  // If true, a car is scored once for each coverage that it has, and the scores are added up.
+  car_score_per_coverage: Bool = false,
+  direction: Direction,
+
+  // The drivers who meet this condition get their principal cars before the rest are paired.
+  principals_first: Condition? = none,
+
+  // These stand in for a driver's facts on a car that has no driver.
+  spare_car: Facts,
+}
+
+pub data Contents {
+  name: Text,
+  coverages: List<Text>,
+  tables: Tables = Map(),
+  assignment: AssignmentRules,
+  steps: List<Step>,
+}
+
+pub Contents is Json
+
+// Only `new` makes one, so its contents have been checked.
+pub type Manual { pub readonly contents: Contents }
+
+pub data Mistake { message: Text }
+
+pub Mistake is Shown {
+  fn text(self) -> Text { @message }
+}
+
+// A table's gaps and overlaps aren't looked for here. Each stops only the quotes that meet it.
+pub fn Manual.new(take contents: Contents) -> Manual fails Mistake {
+  if not are_distinct(contents.coverages) {
+    fail Mistake { message: "coverages: one is listed twice" }
+  }
+
+  rules = contents.assignment
+  contents.check_steps("steps", contents.steps, true)
+  contents.check_steps("driver_score", rules.driver_score, false)
+  contents.check_steps("car_score", rules.car_score, rules.car_score_per_coverage)
+  Manual { contents }
+}
+
+pub fn Manual.from_json(source: [u8]) -> Manual fails json.Error | Mistake {
+  Manual.new(json.decode_strict<Contents>(source))
+}
+
+fn Contents.check_steps(self, section: Str, steps: [Step], is_per_coverage: Bool) fails Mistake {
+  for step in steps {
+    place = "{section}, step {json.quote(step.name)}"
+    if step.instruction is :apply(_, operand) { @check_operand(place, operand) }
+
+    // Otherwise a misspelled coverage would go without its step, and nothing would say so.
+    names = step.coverages else continue
+    if not is_per_coverage {
+      fail Mistake { message: "{place}: these steps aren't by coverage" }
+    }
+
+    if names.first_where(name => not @coverages.has(name)) is some(unknown) {
+      fail Mistake { message: "{place}: there's no coverage {json.quote(unknown)}" }
+    }
+  }
+
+  if not is_per_coverage { return check_start(section, steps) }
+  for coverage in @coverages {
+    check_start("{section} for {json.quote(coverage)}", steps.filter(step => step.is_for(coverage)))
+  }
+}
+
+fn Contents.check_operand(self, place: Str, operand: Operand) fails Mistake {
+  if operand is :found(:in_table(name)) and not @tables.has(name) {
+    fail Mistake { message: "{place}: there's no table {json.quote(name)}" }
+  }
+}
+
+// A second start would throw away all that came before it.
+fn check_start(place: Str, steps: [Step]) fails Mistake {
+  if not (steps.first() is some(first) and is_start(first) and first.when.is_empty()) {
+    fail Mistake { message: "{place}: the first step has to be a start that always applies" }
+  }
+
+  if steps[1..].first_where(is_start) is some(step) {
+    fail Mistake { message: "{place}: step {json.quote(step.name)} is a second start" }
+  }
+}
+
+fn is_start(step: Step) -> Bool { step.instruction is :apply(:start, _) }
