@@ -23,6 +23,8 @@ pub data AssignmentRules {
   spare_car: Facts,
 }
 
+pub AssignmentRules is Json
+
 pub data Contents {
   name: Text,
   coverages: List<Text>,
