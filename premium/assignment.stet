@@ -4,7 +4,7 @@ import ./calculation { Calculation }
 import ./facts { Subject }
 import ./household { Car, Driver, Household }
 import ./manual { Contents }
-import ./number { Number, is_less }
+import ./number { Number }
 import ./pairing { Pairing, is_order, pair }
 import ./patterns { first_unmet }
 import ./problems { Refusal }
@@ -47,13 +47,6 @@ fn rank(take scores: List<Score>) -> Ranking {
   claim result.scores == old scores
     and result.order.size == result.scores.size
     and is_order(result.order)
-
-  // Nobody is ranked above someone with a higher score.
-  tested claim every j in 0..result.order.size {
-    every i in 0..j {
-      not is_less(result.scores[result.order[i]].total, result.scores[result.order[j]].total)
-    }
-  }
 
   var order = List<Size>.filled_by(scores.size, position => position)
   order.sort_with((a, b) => is_riskier(scores[a], scores[b]))

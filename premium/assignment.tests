@@ -1,4 +1,4 @@
-import ./helpers { parsed }
+import ./helpers { num, parsed }
 import ./manual { AssignmentRules }
 
 // Ann is the riskiest driver. The van is worth more, but the coupe has two coverages.
@@ -59,4 +59,11 @@ test "a problem says who was being ranked or assigned" {
     == `ranking car "junker", step "value": car.value isn't given`
   expect drivers_under(down + `, "principals_first": {"driver.new": true}`)
     == `assigning driver "bo": driver.new isn't given`
+}
+
+test "nobody is ranked above someone with a higher score" (tenths: List<i8>) {
+  // Whole scores are written without a point, so that the numbers differ in their places.
+  totals = tenths.map(n => num(if n % 10 == 0 { "{n / 10}" } else { "{n}e-1" }))
+  ranking = rank(totals.map(total => Score { id: "same", parts: [], total }))
+  expect ranking.order.map(at => tenths[at]) == tenths.sorted().reversed()
 }

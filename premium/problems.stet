@@ -2,6 +2,7 @@
 import json
 import ./facts { Fact, Reading, cite }
 import ./number { Number }
+import ./rounding { NotMoney }
 
 pub type Problem =
   | missing_fact(Fact)
@@ -10,6 +11,9 @@ pub type Problem =
   | two_entries(table_name: Text, keys: List<Reading>, first_row: Size, second_row: Size)
   | negative_factor(Number)
   | bad_discount(percent: Number)
+  | unknown_coverage(Text)
+  | not_money(Number, NotMoney)
+  | total_too_large
 
 pub Problem is Shown {
   fn text(self) -> Text {
@@ -21,6 +25,9 @@ pub Problem is Shown {
         "rows {first + 1} and {second + 1} of table {json.quote(name)} both fit {cite(keys)}"
       :negative_factor(factor) => "the factor {factor} is negative"
       :bad_discount(percent) => "a discount has to be from 0% to 100%, not {percent}%"
+      :unknown_coverage(name) => "the manual has no coverage {json.quote(name)}"
+      :not_money(amount, why) => "the amount {amount} {why.reason}"
+      :total_too_large => "the total is too large"
     }
   }
 }

@@ -1,0 +1,99 @@
+// Turns a manual and a household into a worksheet.
+import json
+import ./assignment { assign }
+import ./facts { Subject }
+import ./household { Car, Household }
+import ./manual { Contents, Manual }
+import ./problems { Refusal }
+import ./steps { calculate }
+import ./worksheet { Charge, RatedCar, Worksheet }
+
+pub fn quote(manual: Manual, household: Household) -> Worksheet fails Refusal {
+  // Every car is on the worksheet, with the driver that the pairing gave it.
+  claim if succeeds {
+    result.assignment.pairing.is_complete(household.drivers.size, household.cars.size)
+      and result.cars.size == household.cars.size
+      and every i, car in household.cars {
+        is_rated(
+          result.cars[i],
+          car,
+          result.assignment.pairing.driver_of[i],
+          manual.contents,
+          household,
+        )
+      }
+  }
+
+  contents = manual.contents
+  for car in household.cars { check_coverages(contents, car) }
+  assignment = assign(contents, household)
+  var cars = List<RatedCar>()
+  for at, car in household.cars {
+    invariant cars.size == at
+    invariant every i in 0..at {
+      is_rated(cars[i], household.cars[i], assignment.pairing.driver_of[i], contents, household)
+    }
+
+    cars.push(rate_car(contents, household, car, assignment.pairing.driver_of[at]))
+  }
+
+  Worksheet.new(contents.name, assignment, cars) catch problem {
+    fail Refusal { place: "policy", problem }
+  }
+}
+
+// The car is listed with that driver, and is charged for just the coverages that were chosen.
+pub spec fn is_rated(
+  rated: RatedCar,
+  car: Car,
+  driver: Size?,
+  manual: Contents,
+  household: Household,
+) -> Bool {
+  rated.id == car.id
+    and (if driver is some(at) {
+      at < household.drivers.size and rated.driver == household.drivers[at].id
+    } else {
+      rated.driver is none
+    })
+    and rated.coverages.map(charge => charge.name)
+      == manual.coverages.filter(name => car.coverages.has(name))
+}
+
+// Otherwise the household would go without a coverage that it believes it has.
+fn check_coverages(manual: Contents, car: Car) fails Refusal {
+  for name, _ in car.coverages {
+    if not manual.coverages.has(name) {
+      fail Refusal { place: "car {json.quote(car.id)}", problem: :unknown_coverage(name) }
+    }
+  }
+}
+
+fn rate_car(manual: Contents, household: Household, car: Car, driver_at: Size?) -> RatedCar
+    fails Refusal {
+  claim if succeeds { is_rated(result, car, driver_at, manual, household) }
+
+  driver = driver_at.map(at => household.drivers[at])
+  driver_facts = driver?.facts else manual.assignment.spare_car
+  subject = Subject {
+    household,
+    driver: driver_facts,
+    car: car.facts,
+    is_spare_car: driver is none,
+  }
+
+  rated_as = if driver is some(rated) { "driver {json.quote(rated.id)}" } else { "spare" }
+
+  var coverages = List<Charge>()
+  for coverage in manual.coverages {
+    choices = car.coverages.get(coverage) else continue
+    place = "car {json.quote(car.id)} ({rated_as}), {coverage}"
+    calculation =
+      calculate(manual.steps, manual.tables, Subject { ..subject, coverage, choices }, place)
+    coverages.push(Charge.new(coverage, calculation) catch problem {
+      fail Refusal { place, problem }
+    })
+  }
+
+  RatedCar { id: car.id, driver: driver?.id, coverages }
+}
