@@ -10,7 +10,7 @@ import ./tables { Origin }
 pub data Figure { value: Number, source: Source }
 
 pub type Source =
-  | stated  // in the step itself
+  | stated  // it needed no looking up
   | fact(Fact)
   | entry(table_name: Text, keys: List<Reading>, origin: Origin)
 

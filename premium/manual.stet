@@ -2,6 +2,7 @@
 import json { Json }
 import ./household { Facts, are_distinct }
 import ./patterns { Condition }
+import ./rounding { Money }
 import ./steps { Operand, Step, Tables }
 
 // Which car the riskiest driver gets: the riskiest, or the least risky.
@@ -25,12 +26,18 @@ pub data AssignmentRules {
 
 pub AssignmentRules is Json
 
+pub type FeeBasis = policy | car | driver
+
+pub data Fee { name: Text, per: FeeBasis, amount: Operand, when: Condition = Map() }
+
 pub data Contents {
   name: Text,
   coverages: List<Text>,
   tables: Tables = Map(),
   assignment: AssignmentRules,
   steps: List<Step>,
+  minimum_premium: Money = 0,  // for all of the coverages together, before fees
+  fees: List<Fee> = [],
 }
 
 pub Contents is Json
@@ -54,6 +61,10 @@ pub fn Manual.new(take contents: Contents) -> Manual fails Mistake {
   contents.check_steps("steps", contents.steps, true)
   contents.check_steps("driver_score", rules.driver_score, false)
   contents.check_steps("car_score", rules.car_score, rules.car_score_per_coverage)
+  for fee in contents.fees {
+    contents.check_operand("fee {json.quote(fee.name)}", fee.amount)
+  }
+
   Manual { contents }
 }
 

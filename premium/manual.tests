@@ -31,6 +31,8 @@ test "a name has to stand for something" {
   expect mistake(`["BI"]`, `["Bi"]`) == `steps, step "load": there's no coverage "Bi"`
   expect mistake(`"COLL"`, `"BI"`) == "coverages: one is listed twice"
   expect mistake("driver.age", "drivers.age").contains("must be a fact such as driver.age")
+  fees = `"fees": [{"name": "tax", "per": "car", "amount": {"table": "taxes"}}], "steps"`
+  expect mistake(`"steps"`, fees) == `fee "tax": there's no table "taxes"`
   expect mistake("times", "tiems").contains("steps[1]")
 }
 

@@ -2,6 +2,7 @@
 import json
 import ./assignment { assign }
 import ./facts { Subject }
+import ./fees { charge_fees }
 import ./household { Car, Household }
 import ./manual { Contents, Manual }
 import ./problems { Refusal }
@@ -24,6 +25,9 @@ pub fn quote(manual: Manual, household: Household) -> Worksheet fails Refusal {
       }
   }
 
+  // Nobody pays less than the manual's minimum.
+  claim if succeeds { result.premium >= manual.contents.minimum_premium }
+
   contents = manual.contents
   for car in household.cars { check_coverages(contents, car) }
   assignment = assign(contents, household)
@@ -37,7 +41,8 @@ pub fn quote(manual: Manual, household: Household) -> Worksheet fails Refusal {
     cars.push(rate_car(contents, household, car, assignment.pairing.driver_of[at]))
   }
 
-  Worksheet.new(contents.name, assignment, cars) catch problem {
+  fees = charge_fees(contents, household)
+  Worksheet.new(contents.name, assignment, cars, contents.minimum_premium, fees) catch problem {
     fail Refusal { place: "policy", problem }
   }
 }

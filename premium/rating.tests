@@ -32,7 +32,22 @@ test "the example's cars are rated with their drivers" {
     "wagon, Theo: BI 485.00, PD 294.00, COLL 536.00",
     "hatchback, Maria: BI 253.00, PD 153.00",
   ]
-  expect sheet.premium == 1932.00
+  expect sheet.premium == 1954.64
+}
+
+test "a fee is charged for the policy, or for each car or driver that it applies to" {
+  expect listed(quoted(`"points": 1`, `"points": 3`).fees)
+    == "Policy fee 20.00, Theft prevention fund (pickup) 0.88, Theft prevention fund (wagon) 0.88, "
+      + "Theft prevention fund (hatchback) 0.88, State filing (Maria) 25.00"
+  expect refusal("0.88", "0.875")
+    .starts_with(`fee "Theft prevention fund (pickup)": the amount 0.875`)
+}
+
+test "a shortfall from the policy minimum is a fee, and other fees come on top" {
+  short = quoted(`"minimum_premium": 250`, `"minimum_premium": 1932.01`)
+  expect listed(short.fees[..2]) == "Minimum premium adjustment 0.01, Policy fee 20.00"
+  expect short.premium == 1954.65
+  expect quoted(`"minimum_premium": 250`, `"minimum_premium": 1932`).fees[0].name == "Policy fee"
 }
 
 test "a missing entry stops the quote, and is named" {

@@ -46,6 +46,12 @@ pub spec fn is_worth(amount: Number, money: Money) -> Bool {
   amount.numerator() * 100 == money.units * amount.denominator()
 }
 
+pub fn from_money(money: Money) -> Number {
+  claim is_worth(result, money)
+
+  Number { units: Integer.from_int(money.units), places: 2 }
+}
+
 pub table NotMoney | reason: Str {
   negative         | "is negative"
   fraction_of_cent | "isn't a whole number of cents, so the manual has to round it"
@@ -57,7 +63,7 @@ pub fn to_money(amount: Number) -> Money fails NotMoney {
   claim if succeeds { is_worth(amount, result) and result >= 0 }
 
   if amount.is_negative() { fail :negative }
-  cent = Number { units: Integer.from_int(1), places: 2 }
+  cent = from_money(0.01)
   cents = amount.divided_by(cent, :down)
   if cent.times_whole(cents).compare(amount) != 0 { fail :fraction_of_cent }
 

@@ -1,8 +1,8 @@
 // A finished quote, with all of its working.
 import ./assignment { Assignment }
-import ./calculation { Calculation }
+import ./calculation { Calculation, Figure }
 import ./problems { Problem }
-import ./rounding { Money, is_worth, to_money }
+import ./rounding { Money, from_money, is_worth, to_money }
 
 // A calculation, and the money that it comes to.
 pub type Charge {
@@ -30,23 +30,54 @@ pub type Worksheet {
   pub readonly manual_name: Text,
   pub readonly assignment: Assignment,
   pub readonly cars: List<RatedCar>,  // in the household's order
+  pub readonly fees: List<Charge>,
   pub readonly premium: Money,
 }
-  // The coverages sum exactly to the premium.
-  claim @premium == @cars.sum(car => car.coverages.sum(coverage => coverage.amount))
+  // The coverages and fees sum exactly to the premium.
+  claim @premium.units == cents_for_cars(@cars) + cents(@fees)
 
+pub spec fn cents(charges: [Charge]) -> Int { charges.sum(charge => charge.amount.units) }
+pub spec fn cents_for_cars(cars: [RatedCar]) -> Int { cars.sum(car => cents(car.coverages)) }
+
+// If the coverages come to less than `minimum`, the shortfall is listed first among the fees.
 pub fn Worksheet.new(
   manual_name: Str,
   take assignment: Assignment,
   take cars: List<RatedCar>,
+  minimum: Money,
+  fees: [Charge],
 ) -> Worksheet fails Problem {
-  var premium: Money = 0
-  for car in cars { premium = add(premium, total(car.coverages)) }
-  Worksheet { manual_name, assignment, cars, premium }
+  claim if succeeds {
+    result.premium.units == max(cents_for_cars(old cars), minimum.units) + cents(fees)
+  }
+
+  var coverages: Money = 0
+  for car in cars { coverages = add(coverages, total(car.coverages)) }
+  all_fees = if coverages < minimum { [shortfall(coverages, minimum)] + fees } else { copy fees }
+  Worksheet {
+    manual_name,
+    assignment,
+    cars,
+    fees: all_fees,
+    premium: add(coverages, total(all_fees)),
+  }
+}
+
+fn shortfall(coverages: Money, minimum: Money) -> Charge fails Problem {
+  claim if succeeds { result.amount.units == minimum.units - coverages.units }
+
+  var calculation =
+    Calculation.start("Policy minimum", Figure { value: from_money(minimum), source: :stated })
+  calculation.push("All coverages", :apply(:subtract, Figure {
+    value: from_money(coverages),
+    source: :stated,
+  }))
+
+  Charge.new("Minimum premium adjustment", calculation)
 }
 
 fn total(charges: [Charge]) -> Money fails Problem {
-  claim if succeeds { result == charges.sum(charge => charge.amount) }
+  claim if succeeds { result.units == cents(charges) }
 
   var sum: Money = 0
   for charge in charges { sum = add(sum, charge.amount) }

@@ -68,5 +68,12 @@
     {"name": "Multi-car", "when": {"car_count": {"from": 2}}, "discount": 15},
     {"name": "Dollars", "round": {"to": 1}},
     {"name": "Minimum", "minimum": 35}
+  ],
+
+  "minimum_premium": 250,
+  "fees": [
+    {"name": "Policy fee", "per": "policy", "amount": 20},
+    {"name": "Theft prevention fund", "per": "car", "amount": 0.88},
+    {"name": "State filing", "per": "driver", "when": {"driver.points": {"from": 3}}, "amount": 25}
   ]
 }
