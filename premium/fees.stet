@@ -33,9 +33,7 @@ fn charge(edit charges: List<Charge>, fee: Fee, name: Str, tables: Tables, subje
     fails Refusal {
   {
     if first_unmet(fee.when, subject) is none {
-      charges.push(
-        Charge.new(name, Calculation.start(fee.name, fee.amount.figure(tables, subject)))
-      )
+      charges.push(Charge.new(name, Calculation.start(name, fee.amount.figure(tables, subject))))
     }
   } catch problem {
     fail Refusal { place: "fee {json.quote(name)}", problem }

@@ -1,0 +1,164 @@
+// Writes a worksheet as text that an underwriter can check by hand.
+import unicode
+import ./assignment { Ranking }
+import ./calculation { Action, Calculation, Operator, Source }
+import ./facts { cite }
+import ./number { Number }
+import ./tables { Point }
+import ./worksheet { Charge, Worksheet }
+
+type Rows = List<List<Text>>
+
+pub fn worksheet_text(sheet: Worksheet) -> Text {
+  assignment = sheet.assignment
+  var sections: List<Text> = [
+    heading(sheet.manual_name),
+    ranking_section("Drivers, riskiest first", assignment.drivers),
+    ranking_section("Cars, riskiest first", assignment.cars),
+    assignment_section(sheet),
+  ]
+
+  for car in sheet.cars {
+    rating = if car.driver is some(id) { "rated with {id}" } else { "rated as a spare car" }
+    sections.push(charges_section("Car {car.id}, {rating}", car.coverages))
+  }
+
+  if not sheet.fees.is_empty() { sections.push(charges_section("Fees", sheet.fees)) }
+  sections.push(summary_section(sheet))
+  sections.join("\n")
+}
+
+fn ranking_section(title: Str, ranking: Ranking) -> Text {
+  var rows = Rows()
+  for rank, position in ranking.order {
+    score = ranking.scores[position]
+    rows.push(["  {rank + 1}. {score.id}", "score", amount_text(score.total)])
+    for part in score.parts {
+      prefix = if part.coverage is some(name) { "    {name}: " } else { "    " }
+      rows.append(calculation_rows(prefix, part.calculation))
+    }
+  }
+
+  working(title, rows)
+}
+
+fn assignment_section(sheet: Worksheet) -> Text {
+  assignment = sheet.assignment
+  var rows = Rows()
+  for position in assignment.cars.order {
+    car = "  {sheet.cars[position].id}"
+    if assignment.pairing.driver_of[position] is some(driver) {
+      basis = if assignment.principal_cars[driver] == position {
+        "principal driver"
+      } else {
+        "by rank"
+      }
+
+      rows.push([car, assignment.drivers.scores[driver].id, basis])
+    } else {
+      rows.push([car, "(spare car)"])
+    }
+  }
+
+  for driver in assignment.pairing.left_over {
+    rows.push(["  (no car)", assignment.drivers.scores[driver].id, "not rated"])
+  }
+
+  heading("Assignment") + unicode.format_table(rows, [])
+}
+
+fn charges_section(title: Str, charges: [Charge]) -> Text {
+  var rows = Rows()
+  for charge in charges {
+    // Most fees are one line that's named after the fee, and so they need no title.
+    lines = charge.calculation.lines
+    if lines.size == 1 and lines[0].name == charge.name {
+      rows.append(calculation_rows("  ", charge.calculation))
+    } else {
+      rows.push(["  {charge.name}"])
+      rows.append(calculation_rows("    ", charge.calculation))
+    }
+  }
+
+  working(title, rows)
+}
+
+fn summary_section(sheet: Worksheet) -> Text {
+  var rows = Rows()
+  for car in sheet.cars {
+    for coverage in car.coverages {
+      rows.push(["  {car.id} {coverage.name}", "{coverage.amount}"])
+    }
+  }
+
+  for fee in sheet.fees { rows.push(["  {fee.name}", "{fee.amount}"]) }
+  rows.push(["Premium", "{sheet.premium}"])
+  heading("Summary") + unicode.format_table(rows, [:left, :right])
+}
+
+// The columns are the step, what it did, the amount after it, and where its figure came from.
+fn calculation_rows(prefix: Str, calculation: Calculation) -> Rows {
+  calculation.lines.map(line => {
+    (operation, note) = describe(line.action)
+    cells: List<Text> = ["{prefix}{line.name}", operation, amount_text(line.amount), note]
+    cells
+  })
+}
+
+fn describe(action: Action) -> (Text, Text) {
+  match action {
+    :apply(operator, figure) => (operation_text(operator, figure.value), source_text(figure.source))
+    :round(rounding) => ("round", "{rounding}")
+    :skip(unmet) => ("skip", "doesn't apply: {unmet}")
+  }
+}
+
+fn operation_text(operator: Operator, figure: Number) -> Text {
+  match operator {
+    :start => "start {figure}"
+    :times => "x {figure}"
+    :add => "+ {figure}"
+    :subtract => "- {figure}"
+    :discount => "less {figure}%"
+    :minimum => "at least {figure}"
+  }
+}
+
+fn source_text(source: Source) -> Text {
+  match source {
+    :stated => ""
+    :fact(fact) => "{fact}"
+    :entry(name, keys, :row(row)) => "{name}, row {row + 1}: {cite(keys)}"
+    :entry(name, keys, :between(low, high, rounding)) => "{name}, between rows {point_text(low)} and {point_text(high)}, rounded {rounding}: {cite(keys)}"
+  }
+}
+
+fn point_text(point: Point) -> Text { "{point.row + 1} ({point.at} -> {point.value})" }
+
+// Has at least two places, and after those, every digit but the zeros at the end.
+fn amount_text(amount: Number) -> Text {
+  written = "{amount}"
+  (whole, fraction) = written.cut('.')
+  digits = fraction else ""
+  kept = if digits.bytes.find_last_where(digit => digit != '0') is some(last) {
+    last + 1
+  } else {
+    0
+  }
+
+  "{whole}.{digits[..kept].pad_end(2, '0')}"
+}
+
+// Lines up the amounts, which are in the third column, at their points.
+fn working(title: Str, take rows: Rows) -> Text {
+  width = rows.filter_map(row => row.get(2)?.find('.')).max() else 0
+  var aligned = rows
+  for edit row in aligned {
+    if row.get(2)?.find('.') is some(point) { row[2] = " ".repeat(width - point) + row[2] }
+  }
+
+  heading(title) + unicode.format_table(aligned, [])
+}
+
+// A table replaces control characters, so that a name can't forge a line of the worksheet.
+fn heading(title: Str) -> Text { unicode.format_table([[title]], []) }

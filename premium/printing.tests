@@ -1,0 +1,40 @@
+import ./helpers { num }
+import ./household { Household }
+import ./manual { Manual }
+import ./rating { quote }
+
+const manual_file: [u8] = embed "examples/manual.json"
+const household_file: [u8] = embed "examples/household.json"
+const worksheet_file: [u8] = embed "examples/worksheet.txt"
+
+fn printed(rules: [u8], members: [u8]) -> Text {
+  worksheet_text(quote(Manual.from_json(rules), Household.from_json(members)))
+}
+
+test "the example's worksheet" {
+  expect printed(manual_file, household_file).bytes == worksheet_file
+}
+
+test "a principal driver and a driver with no car are pointed out" {
+  rules = manual_file.replace(`"direction"`, `"principals_first": {}, "direction"`)
+  members = """
+    \{"facts": \{"territory": "02"\},
+     "drivers": [
+       \{"id": "Al", "facts": \{"age": 30, "points": 0, "good_student": false\}, "principal_car": "van"\},
+       \{"id": "Bo", "facts": \{"age": 30, "points": 1\}\}],
+     "cars": [\{"id": "van", "coverages": \{"PD": \{"limit": 25000\}\}\}]\}
+    """
+  expect printed(rules, members)
+    .contains("  van       Al  principal driver\n  (no car)  Bo  not rated\n")
+}
+
+test "a name can't add a line to the worksheet" {
+  forged = printed(manual_file, household_file.replace("Theo", `Theo\nPremium 1.00`))
+  expect forged.lines().count(line => line.starts_with("Premium")) == 1
+}
+
+test "an amount loses only zeros" {
+  amounts = ["100", "0", "1.5", "1.50000", "-0.001000", "20.0000001"]
+  expect amounts.map(amount => amount_text(num(amount)))
+    == ["100.00", "0.00", "1.50", "1.50", "-0.001", "20.0000001"]
+}
