@@ -60,13 +60,13 @@ pub type Calculation { pub readonly lines: List<Line> }
     follows(@lines[i - 1].amount, @lines[i].action, @lines[i].amount)
   }
 
-pub fn Calculation.start(name: Str, figure: Figure) -> Calculation {
+internal fn Calculation.start(name: Str, figure: Figure) -> Calculation {
   Calculation { lines: [Line { name, action: :apply(:start, figure), amount: figure.value }] }
 }
 
 pub fn Calculation.amount(self) -> read Number { @lines[@lines.size - 1].amount }
 
-pub fn Calculation.push(edit self, name: Str, take action: Action) fails Problem {
+internal fn Calculation.push(edit self, name: Str, take action: Action) fails Problem {
   amount = amount_after(@amount(), action)
   @lines.push(Line { name, action, amount })
 }

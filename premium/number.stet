@@ -81,14 +81,14 @@ pub fn Number.times(self, other: Number) -> Number {
   Number { units: @units.mul(other.units), places: @places + other.places }
 }
 
-pub fn Number.times_whole(self, count: Integer) -> Number {
+internal fn Number.times_whole(self, count: Integer) -> Number {
   claim result.numerator() == count.value() * @numerator() and result.places == @places
 
   Number { units: count.mul(@units), places: @places }
 }
 
 // Returns the quotient, rounded to a whole number.
-pub fn Number.divided_by(self, divisor: Number, mode: Round) -> Integer {
+internal fn Number.divided_by(self, divisor: Number, mode: Round) -> Integer {
   require divisor.units.sign() > 0
   claim is_rounded_quotient(
     result.value(),

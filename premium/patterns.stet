@@ -47,7 +47,7 @@ pub spec fn fits(value: Value, pattern: Pattern) -> Bool {
   }
 }
 
-pub fn Pattern.matches(self, value: Value) -> Bool {
+internal fn Pattern.matches(self, value: Value) -> Bool {
   claim result == fits(value, self)
 
   match self {

@@ -32,7 +32,7 @@ pub fn Rounding.apply(self, exact: Number) -> Number {
 }
 
 // Returns `dividend / divisor`, which is rounded only once, however many digits it would have.
-pub fn Rounding.divide(self, dividend: Number, divisor: Number) -> Number {
+internal fn Rounding.divide(self, dividend: Number, divisor: Number) -> Number {
   require divisor.units.sign() > 0
 
   @to.times_whole(dividend.divided_by(divisor.times(@to), @mode))

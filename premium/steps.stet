@@ -69,7 +69,7 @@ pub Step is StandIn {
   }
 }
 
-pub fn Step.is_for(self, coverage: Str?) -> Bool {
+internal fn Step.is_for(self, coverage: Str?) -> Bool {
   names = @coverages else return true
   coverage is some(name) and names.has(name)
 }
@@ -115,7 +115,7 @@ fn Step.action_for(self, tables: Tables, subject: Subject) -> Action fails Probl
   }
 }
 
-pub fn Operand.figure(self, tables: Tables, subject: Subject) -> Figure fails Problem {
+internal fn Operand.figure(self, tables: Tables, subject: Subject) -> Figure fails Problem {
   match self {
     :stated(value) => Figure { value, source: :stated }
     :found(:fact(fact)) => {

@@ -55,7 +55,7 @@ pub spec fn Table.has_point(self, point: Point, keys: [Reading]) -> Bool {
 }
 
 // `keys` has a reading for each of the table's keys, and `name` is for a problem to cite.
-pub fn Table.look_up(self, name: Str, keys: [Reading]) -> Entry fails Problem {
+internal fn Table.look_up(self, name: Str, keys: [Reading]) -> Entry fails Problem {
   require keys.size == @keys.size
 
   // An entry is the number in the only row that fits, or else lies between two of the rows.

@@ -13,7 +13,7 @@ pub type Charge {
   // What's charged is exactly what the last line says, and is never negative.
   claim is_worth(@calculation.lines[@calculation.lines.size - 1].amount, @amount) and @amount >= 0
 
-pub fn Charge.new(name: Str, take calculation: Calculation) -> Charge fails Problem {
+internal fn Charge.new(name: Str, take calculation: Calculation) -> Charge fails Problem {
   claim if succeeds { result.name == name }
 
   amount = to_money(calculation.amount()) catch reason {
@@ -40,7 +40,7 @@ pub spec fn cents(charges: [Charge]) -> Int { charges.sum(charge => charge.amoun
 pub spec fn cents_for_cars(cars: [RatedCar]) -> Int { cars.sum(car => cents(car.coverages)) }
 
 // If the coverages come to less than `minimum`, the shortfall is listed first among the fees.
-pub fn Worksheet.new(
+internal fn Worksheet.new(
   manual_name: Str,
   take assignment: Assignment,
   take cars: List<RatedCar>,

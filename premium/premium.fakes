@@ -1,0 +1,4 @@
+// The example's files, for the tests of a program that uses this library.
+pub const manual_file: [u8] = embed "examples/manual.json"
+pub const household_file: [u8] = embed "examples/household.json"
+pub const worksheet_file: [u8] = embed "examples/worksheet.txt"

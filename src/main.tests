@@ -1,0 +1,55 @@
+// These tests run the real main on a simulated machine.
+import premium { household_file, manual_file, worksheet_file }
+import server/scenarios { CommandResult, run_command, start_command, write_file }
+
+with scenarios
+
+fn with_example(scene: fn()) {
+  scenarios.run(main, autostart: false, () => {
+    write_file("manual", manual_file)
+    write_file("household", household_file)
+    scene()
+  })
+}
+
+fn stopped(exit_code: u8, message: Str) -> CommandResult {
+  CommandResult { exit_code, stderr: "quote: {message}\n" }
+}
+
+test "it prints the worksheet" {
+  with_example(() => {
+    expect run_command("manual household") == CommandResult { stdout: worksheet_file.utf8_lossy() }
+  })
+}
+
+test "a missing entry is named, and no part of a worksheet is printed" {
+  with_example(() => {
+    write_file("household", household_file.replace("21000", "90000"))
+    expect run_command("manual household") == stopped(
+      1,
+      `ranking car "wagon", COLL, step "Car value": table "car values" has no entry for car.value = 90000`,
+    )
+  })
+}
+
+test "a bad file is told apart from a refused quote" {
+  with_example(() => {
+    write_file("typo", manual_file.replace(`"table": "limits"`, `"table": "limit"`))
+    write_file("twins", household_file.replace("Theo", "Maria"))
+    expect run_command("typo household")
+      == stopped(2, `in the manual: steps, step "Limit": there's no table "limit"`)
+    expect run_command("manual twins")
+      == stopped(2, "in the household: has two drivers with the same id")
+    expect run_command("manual lost") == stopped(2, `"lost": no such file or folder`)
+    expect run_command("household manual").stderr.starts_with("quote: in the manual: ")
+    expect run_command("manual").exit_code == 2
+  })
+}
+
+test "lost output is reported" {
+  with_example(() => {
+    process = start_command("manual household")
+    process.close_output()
+    expect process.wait_for_exit(1m) == 3
+  })
+}
