@@ -25,11 +25,14 @@ pub fn quote(manual: Manual, household: Household) -> Worksheet fails Refusal {
       }
   }
 
+  // No coverage that was chosen is dropped for being unknown to the manual.
+  claim if succeeds { offers_all(manual.contents, household) }
+
   // Nobody pays less than the manual's minimum.
   claim if succeeds { result.premium >= manual.contents.minimum_premium }
 
   contents = manual.contents
-  for car in household.cars { check_coverages(contents, car) }
+  check_coverages(contents, household)
   assignment = assign(contents, household)
   var cars = List<RatedCar>()
   for at, car in household.cars {
@@ -65,11 +68,21 @@ pub spec fn is_rated(
       == manual.coverages.filter(name => car.coverages.has(name))
 }
 
+pub spec fn offers_all(manual: Contents, household: Household) -> Bool {
+  every car in household.cars {
+    every name, _ in car.coverages { manual.coverages.has(name) }
+  }
+}
+
 // Otherwise the household would go without a coverage that it believes it has.
-fn check_coverages(manual: Contents, car: Car) fails Refusal {
-  for name, _ in car.coverages {
-    if not manual.coverages.has(name) {
-      fail Refusal { place: "car {json.quote(car.id)}", problem: :unknown_coverage(name) }
+fn check_coverages(manual: Contents, household: Household) fails Refusal {
+  claim succeeds == offers_all(manual, household)
+
+  for car in household.cars {
+    for name, _ in car.coverages {
+      if not manual.coverages.has(name) {
+        fail Refusal { place: "car {json.quote(car.id)}", problem: :unknown_coverage(name) }
+      }
     }
   }
 }

@@ -48,6 +48,10 @@ internal fn Worksheet.new(
   fees: [Charge],
 ) -> Worksheet fails Problem {
   claim if succeeds {
+    identical(result.assignment, old assignment) and identical(result.cars, old cars)
+  }
+
+  claim if succeeds {
     result.premium.units == max(cents_for_cars(old cars), minimum.units) + cents(fees)
   }
 
