@@ -13,3 +13,14 @@ SPEC.md is a brief, so these were decided without the owner.
 4. The coverages and fees sum exactly to the premium.
 5. Nobody pays less than the manual's minimum, and no coverage or fee is negative.
 6. Every coverage that was chosen is charged once, and no other is.
+
+## Other rules
+- A fact that the manual asks for has to be given, even if it only decides a discount. A condition is read in order, and stops at the first fact that doesn't match. Facts and choices that the manual never asks for are ignored.
+- A condition refuses a value of another kind than its pattern, such as an age of "17" in quotes. In a table, such a value just doesn't fit that row.
+- A score sees only its own driver's or car's facts, and the household's. So does a fee per driver or per car. A fee per driver is also charged for a driver who isn't rated.
+- If two drivers have first call on one car, the riskier gets it, and the other is paired by rank. A principal driver keeps their car even if that leaves a riskier driver unrated.
+- A table's gaps and overlaps stop only the quotes that meet them.
+- An amount may go below zero between steps. A coverage or a fee that ends below zero, or on a fraction of a cent, stops the quote.
+- A household needs a driver and a car, and each car needs a coverage. Drivers' ids have to differ, and so do cars'.
+- A name that the file formats don't have is refused, since it's probably a misspelling.
+- A number in a file may have up to 5,000 digits. Money is limited to 2^63 - 1 cents.

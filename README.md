@@ -1,3 +1,93 @@
 # Household Auto Premium
 
-A library that assigns a household's drivers to its cars, and builds each coverage's premium through an insurer's ordered factor tables. The library is in premium/, and the command is in src/.
+A library that assigns a household's drivers to its cars, and builds each coverage's premium through an insurer's ordered factor tables. The result is a worksheet that an underwriter can check by hand. The library is in premium/, and a small command in src/ drives it.
+
+## The command
+
+    stet build
+    tmp/main premium/examples/manual.json premium/examples/household.json
+
+It prints [this worksheet](premium/examples/worksheet.txt), which has the rankings, the assignment, a summary, and each coverage's steps:
+
+      COMP
+        Base rate     start 74      74.00     base rates, row 4: coverage = "COMP", household.territory = "01"
+        Car value     x 0.466       34.484    car values, between rows 1 (2000 -> 0.40) and 2 (10000 -> 0.75), rounded to 0.001, half up: car.value = 3500
+        Deductible    x 0.82        28.27688  deductibles, row 3: choice.deductible = 1000
+        Cents         round         28.28     to 0.01, half up
+        Multi-car     less 15%      24.038
+        Dollars       round         24.00     to 1, half up
+        Minimum       at least 35   35.00
+
+It exits with 1 if the manual can't rate the household, with 2 if the command line or a file is wrong, and with 3 if its output was lost. A missing entry looks like this:
+
+    quote: ranking car "wagon", COLL, step "Car value": table "car values" has no entry for car.value = 90000
+
+## The library
+
+```stet
+import io
+import premium { Household, Manual }
+
+fn main() {
+  manual = Manual.from_json(io.read("manual.json"))
+  household = Household.from_json(io.read("household.json"))
+  sheet = premium.quote(manual, household)
+  for car in sheet.cars { Console.print("{car.id}: {car.driver else "spare"}") }
+  Console.print("{sheet.premium}")
+}
+```
+
+To use it in another project, copy in premium/ and add the line `folder premium restricted` to package.stet. It uses no files, clock or network. A quote that stops fails with a `Refusal`, which has the problem as data. [premium.stet](premium/premium.stet) lists the types.
+
+## A household
+
+See [the example](premium/examples/household.json). It has `facts`, `drivers` and `cars`.
+- A driver has an `id`, `facts`, and perhaps a `principal_car`, which is a car's id.
+- A car has an `id`, `facts`, and `coverages`, each with its choices, such as a limit.
+- A fact or a choice is text, a number, true or false. The manual decides which are needed. `500` equals `500.00`, but not `"500"`.
+
+## A manual
+
+See [the example](premium/examples/manual.json). It has a `name`, the `coverages` that it offers, `tables`, `steps` and an `assignment`, and may have a `minimum_premium` and `fees`.
+
+**Facts** are named `household.NAME`, `driver.NAME`, `car.NAME` and `choice.NAME`. The library supplies `coverage`, `car_count`, `driver_count` and `spare_car`, which is true or false.
+
+**A pattern** is a value, a list of values, or a range such as `{"from": 16, "below": 21}`. `from` and `to` are inside a range, and `below` isn't. **A condition** gives a pattern for some facts, as in `{"driver.good_student": true}`, and all of them have to match.
+
+**A table** has `keys`, which are facts, and `rows`. A row has a pattern for each key, and then its number. Exactly one row has to fit. With `"interpolate": {"to": 0.001}`, a last key that no row fits may lie between two rows that each give a single number for it. The result is on the straight line between the nearest two, and is rounded as given.
+
+**Steps** are taken in order. Each has a `name` and one instruction. It's for every coverage unless it lists `coverages`, and it's skipped if it has a `when` condition that doesn't hold. A figure is a number, `{"table": "ages"}` or `{"fact": "car.value"}`.
+
+| Instruction | What it does |
+|-|-|
+| `"start": figure` | Begins the amount. Each coverage has one, as its first step, with no `when` |
+| `"times": figure` | Multiplies by a factor of 0 or more |
+| `"add": figure`, `"subtract": figure` | Adds or subtracts |
+| `"discount": figure` | Takes off a percentage, from 0 to 100 |
+| `"minimum": figure` | Raises the amount to at least that |
+| `"round": {"to": 0.01, "mode": "half_up"}` | Rounds to a multiple of `to`. The mode is half_up if it's left out, or half_even, half_down, up, down, ceiling or floor |
+
+**The assignment** has these members.
+
+| Member | What it says |
+|-|-|
+| `driver_score`, `car_score` | Steps that give a score. A higher one is riskier |
+| `car_score_per_coverage` | If true, a car's score is the sum of one for each of its coverages |
+| `direction` | `highest_to_highest` gives the riskiest driver the riskiest car, and so on down. `highest_to_lowest` starts from the least risky car |
+| `principals_first` | An optional condition. Drivers who meet it get their principal cars before the rest are paired. `{}` means all drivers |
+| `spare_car` | The facts that stand in for a driver's, on a car that's left without one |
+
+**A fee** has a `name`, an `amount`, which is a figure, and perhaps a `when`. It's charged `per` `policy`, `car` or `driver`. **The minimum premium** is for all of the coverages together, before fees.
+
+## What's proved, and what's tested
+
+These are proved of every quote that succeeds.
+- Every car is listed with exactly one driver or as a spare. No driver is on two cars, and no car is spare while a driver is left over.
+- A table's number is from the only row that fits, or else the key lies between two rows of a table that interpolates. When no row fits in any other table, the lookup fails, and names the table and the keys.
+- Each line of a calculation follows exactly from the one before, and what's charged is its last line. A calculation has a line for each of the manual's steps for that coverage, in order.
+- Each car is charged for the coverages that were chosen for it, and for no others.
+- The coverages and fees sum exactly to the premium. None is negative, and the premium is at least the manual's minimum.
+
+These are only tested, by examples and against plain models: reading the files, the scores and their order, that the pairs follow the manual's direction and principal drivers, that each step uses the right facts, condition and figure, finding the nearest two rows and the number between them, which fees apply, and the printed text.
+
+A manual's names and starts, and a household's ids, are checked as they're read. A quote of 200 cars through 63 steps and a table of 42,000 rows takes about half a second.
