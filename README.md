@@ -81,7 +81,7 @@ See [the example](premium/examples/manual.json). It has a `name`, the `coverages
 
 ## What's proved, and what's tested
 
-These are proved of every quote that succeeds.
+These are proved, for every manual and household. That a sound quote isn't refused is only tested.
 - Every car is listed with exactly one driver or as a spare. No driver is on two cars, and no car is spare while a driver is left over.
 - A table's number is from the only row that fits, or else the key lies between two rows of a table that interpolates. When no row fits in any other table, the lookup fails, and names the table and the keys.
 - Each line of a calculation follows exactly from the one before, and what's charged is its last line. A calculation has a line for each of the manual's steps for that coverage, in order.
