@@ -43,6 +43,21 @@ test "a car's score may be added up over its coverages" {
   expect drivers_under(down + `, "car_score_per_coverage": true`) == "ann spare bo"
 }
 
+test "a car's score for a coverage reads that coverage's choices" {
+  assignment = parsed<AssignmentRules>("""
+    \{"driver_score": [], "direction": "highest_to_highest", "spare_car": \{\},
+     "car_score": [\{"name": "limit", "start": \{"fact": "choice.limit"\}\}],
+     "car_score_per_coverage": true\}
+    """)
+  manual = Contents { name: "test", coverages: ["BI", "COLL", "PD"], assignment, steps: [] }
+  members = family.replace(`{"BI": {}, "COLL": {}}`, `{"PD": {"limit": 5}, "BI": {"limit": 20}}`)
+  household = parsed<Household>(members)
+  score = score_car(manual, household, household.cars[0])
+  expect score.parts.map(part => "{part.coverage else "all"} {part.calculation.amount()}")
+    == ["BI 20", "PD 5"]
+  expect score.total == num("25")
+}
+
 test "only the drivers that the manual picks get their principal cars first" {
   expect drivers_under(down + `, "principals_first": {"driver.age": {"below": 25}}`)
     == "ann spare bo"

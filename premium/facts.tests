@@ -1,3 +1,4 @@
+import ./household { Car, Driver }
 import ./helpers { household_with, parsed }
 
 test "a fact's name reads back" (fact: Fact) { expect Fact.read("{fact}") == fact }
@@ -20,4 +21,16 @@ test "a fact that isn't given is named" {
   household = household_with(`{"x": 1}`)
   fact = each(Fact.household("y"), :driver("x"), :car("x"), :choice("x"), :coverage, :spare_car)
   expect Subject { household }.read(fact) fails :missing_fact(named) and named == fact
+}
+
+test "every driver and every car is counted" {
+  (driver_count, car_count) = (each(1, 2, 3, 12), each(1, 2, 3, 12))
+  plain = household_with("\{\}")
+  household = Household {
+    drivers: List.filled_by(driver_count, i => Driver { id: "d{i}" }),
+    cars: List.filled_by(car_count, i => Car { ..plain.cars[0], id: "c{i}" }),
+  }
+
+  expect cite([Fact.driver_count, :car_count].map(fact => Subject { household }.read(fact)))
+    == "driver_count = {driver_count}, car_count = {car_count}"
 }

@@ -28,6 +28,12 @@ test "a principal driver and a driver with no car are pointed out" {
     .contains("  van       Al  principal driver\n  (no car)  Bo  not rated\n")
 }
 
+test "a figure that's a fact says which one" {
+  rules = manual_file.replace(`"amount": 0.88`, `"amount": {"fact": "car.value"}`)
+  expect printed(rules, household_file)
+    .contains("  Theft prevention fund (wagon)      start 21000  21000.00  car.value\n")
+}
+
 test "a name can't add a line to the worksheet" {
   forged = printed(manual_file, household_file.replace("Theo", `Theo\nPremium 1.00`))
   expect forged.lines().count(line => line.starts_with("Premium")) == 1

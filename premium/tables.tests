@@ -66,13 +66,34 @@ test "nothing is interpolated beyond the points, from text or from a point that'
   expect interpolated(`["COMP", 700]`).starts_with("rows 7 and 8 of table")
 }
 
+// The line passes through -2.5, 1.25, 2.5, 3.5 and 3.75 at these keys.
+fn rounded_by(mode: Str) -> Text {
+  line = `{"keys": ["car.age"], "rows": [[-40, -10], [40, 10]], "interpolate": {"to": 1, "mode": "`
+  [-10, 5, 10, 14, 15].map(key => found(line + mode + `"}}`, "[{key}]")).join(" ")
+}
+
+test rounded_by {
+  "half_up"   => "-3 1 3 4 4"
+  "half_down" => "-2 1 2 3 4"
+  "half_even" => "-2 1 2 4 4"
+  "up"        => "-3 2 3 4 4"
+  "down"      => "-2 1 2 3 3"
+  "ceiling"   => "-2 2 3 4 4"
+  "floor"     => "-3 1 2 3 3"
+}
+
 type Position = Int where 0 <= it <= 12
 type Factor = Decimal(2)
 
-test "interpolation agrees with a plain search" (points: List<(Position, i16)>, sought: Position) {
+test "interpolation agrees with a plain search" (
+  points: List<(Position, i16)>,
+  sought: Position,
+  mode: Round,
+) {
   rows = points.map(((at, hundredths)) => "[{at}, {hundredths}e-2]").join(", ")
+  rounding = "\{\"to\": 0.01, \"mode\": \"{mode}\"\}"
   answer = found(
-    `{"keys": ["car.age"], "interpolate": {"to": 0.01}, "rows": [` + rows + "]}",
+    "\{\"keys\": [\"car.age\"], \"interpolate\": {rounding}, \"rows\": [{rows}]\}",
     "[{sought}]",
   )
 
@@ -100,5 +121,5 @@ test "interpolation agrees with a plain search" (points: List<(Position, i16)>, 
 
   span = max(high - low, 1)
   scaled = Int(low_value) * span + (Int(high_value) - low_value) * (sought - low)
-  expect Factor.read(answer) == Factor.units(scaled).div(span, :half_up)
+  expect Factor.read(answer) == Factor.units(scaled).div(span, mode)
 }
