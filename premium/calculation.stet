@@ -1,6 +1,7 @@
 // A running amount, with a line for each thing that was done to it.
 import big { Integer }
 import ./facts { Fact, Reading }
+import ./fractions { fraction }
 import ./number { Number, is_less, is_product, is_sum }
 import ./problems { Problem }
 import ./rounding { Rounding, is_rounded }
@@ -39,7 +40,7 @@ pub spec fn follows(before: Number, action: Action, after: Number) -> Bool {
     :apply(:discount, figure) => is_discounted(after, before, figure.value)
     :apply(:minimum, figure) => after
       == if is_less(before, figure.value) { figure.value } else { before }
-    :round(rounding) => is_rounded(after, before, rounding)
+    :round(rounding) => is_rounded(after, fraction(before), rounding)
     :skip(_) => after == before
   }
 }

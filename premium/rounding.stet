@@ -1,6 +1,7 @@
 // The ways in which a number may be rounded, and become money.
 import big { Integer, is_rounded_quotient }
 import json { Json }
+import ./fractions { Fraction, are_same, fraction, same_quotient }
 import ./number { Number }
 
 pub type Money = Decimal(2)
@@ -12,21 +13,21 @@ pub data Rounding { to: Number, mode: Round = :half_up }
 pub Rounding is Json
 
 // `rounded` is a whole count of `rounding.to`, and that count is `exact / rounding.to`, rounded.
-pub spec fn is_rounded(rounded: Number, exact: Number, rounding: Rounding) -> Bool {
+pub spec fn is_rounded(rounded: Number, exact: Fraction, rounding: Rounding) -> Bool {
   unit = rounding.to
   count = rounded.numerator() / unit.numerator()
   rounded.places == unit.places
     and rounded.numerator() == count * unit.numerator()
     and is_rounded_quotient(
       count,
-      exact.numerator() * unit.denominator(),
-      unit.numerator() * exact.denominator(),
+      exact.top * unit.denominator(),
+      unit.numerator() * exact.bottom,
       rounding.mode,
     )
 }
 
 pub fn Rounding.apply(self, exact: Number) -> Number {
-  claim is_rounded(result, exact, self)
+  claim is_rounded(result, fraction(exact), self)
 
   @to.times_whole(exact.divided_by(@to, @mode))
 }
@@ -34,8 +35,36 @@ pub fn Rounding.apply(self, exact: Number) -> Number {
 // Returns `dividend / divisor`, which is rounded only once, however many digits it would have.
 internal fn Rounding.divide(self, dividend: Number, divisor: Number) -> Number {
   require divisor.units.sign() > 0
+  claim is_rounded(result, fraction(dividend).over(fraction(divisor)), self)
 
-  @to.times_whole(dividend.divided_by(divisor.times(@to), @mode))
+  unit = divisor.times(@to)
+  count = dividend.divided_by(unit, @mode)
+  proof {
+    exact = fraction(dividend).over(fraction(divisor))
+    same_rounded_quotient(
+      count.value(),
+      fraction(dividend).over(fraction(unit)),
+      exact.over(fraction(@to)),
+      @mode,
+    )
+  }
+
+  @to.times_whole(count)
+}
+
+// How a fraction is written makes no difference to how it's rounded.
+pub proof fn same_rounding(rounded: Number, a: Fraction, b: Fraction, rounding: Rounding) {
+  require is_rounded(rounded, a, rounding), are_same(a, b)
+  claim is_rounded(rounded, b, rounding)
+
+  unit = fraction(rounding.to)
+  same_quotient(a, unit, b, unit)
+  same_rounded_quotient(rounded.numerator() / unit.top, a.over(unit), b.over(unit), rounding.mode)
+}
+
+proof fn same_rounded_quotient(count: Int, a: Fraction, b: Fraction, mode: Round) {
+  require is_rounded_quotient(count, a.top, a.bottom, mode), are_same(a, b)
+  claim is_rounded_quotient(count, b.top, b.bottom, mode)
 }
 
 pub Rounding is Shown {

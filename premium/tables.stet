@@ -1,10 +1,11 @@
 // Factor tables, and finding an entry in one.
 import json { Json }
 import ./facts { Fact, Reading }
+import ./fractions { Fraction, fraction }
 import ./number { Number, is_less }
 import ./patterns { Pattern, fits }
 import ./problems { Problem }
-import ./rounding { Rounding }
+import ./rounding { Rounding, is_rounded, same_rounding }
 
 // A manual writes a row as one list: a pattern for each of the table's keys, and then the number.
 pub data Row { patterns: List<Pattern>, value: Number }
@@ -54,6 +55,13 @@ pub spec fn Table.has_point(self, point: Point, keys: [Reading]) -> Bool {
     and row.value == point.value
 }
 
+// The height at `sought` of the straight line through the two points.
+pub spec fn on_line(low: Point, high: Point, sought: Number) -> Fraction {
+  rise = fraction(high.value).minus(fraction(low.value))
+  run = fraction(high.at).minus(fraction(low.at))
+  fraction(low.value).plus(rise.over(run).times(fraction(sought).minus(fraction(low.at))))
+}
+
 // `keys` has a reading for each of the table's keys, and `name` is for a problem to cite.
 internal fn Table.look_up(self, name: Str, keys: [Reading]) -> Entry fails Problem {
   require keys.size == @keys.size
@@ -73,6 +81,7 @@ internal fn Table.look_up(self, name: Str, keys: [Reading]) -> Entry fails Probl
       and keys[keys.size - 1].value is :number(sought)
       and is_less(low.at, sought)
       and is_less(sought, high.at)
+      and is_rounded(result.value, on_line(low, high, sought), rounding)
   }
 
   // If just one row fits, it's found.
@@ -134,8 +143,36 @@ spec fn is_on(side: Side, at: Number, sought: Number) -> Bool {
 
 // Follows the straight line from `low` to `high`. Each is weighted by the distance to the other.
 fn interpolate(low: Point, high: Point, sought: Number, rounding: Rounding) -> Number {
-  weighted = low.value.times(high.at.minus(sought)).plus(high.value.times(sought.minus(low.at)))
-  rounding.divide(weighted, high.at.minus(low.at))
+  proved require is_less(low.at, sought), is_less(sought, high.at)
+  claim is_rounded(result, on_line(low, high, sought), rounding)
+
+  (to_low, to_high, span) = (sought.minus(low.at), high.at.minus(sought), high.at.minus(low.at))
+  (low_share, high_share) = (low.value.times(to_high), high.value.times(to_low))
+  weighted = low_share.plus(high_share)
+  value = rounding.divide(weighted, span)
+  proof {
+    (x, x0, x1) = (fraction(sought), fraction(low.at), fraction(high.at))
+    (y0, y1) = (fraction(low.value), fraction(high.value))
+    fractions.same_difference(to_low, sought, low.at)
+    fractions.same_difference(to_high, high.at, sought)
+    fractions.same_difference(span, high.at, low.at)
+    fractions.same_product(low_share, low.value, to_high, y0, x1.minus(x))
+    fractions.same_product(high_share, high.value, to_low, y1, x.minus(x0))
+    fractions.same_sum(
+      weighted,
+      low_share,
+      high_share,
+      y0.times(x1.minus(x)),
+      y1.times(x.minus(x0)),
+    )
+    sum = y0.times(x1.minus(x)).plus(y1.times(x.minus(x0)))
+    fractions.same_quotient(fraction(weighted), fraction(span), sum, x1.minus(x0))
+    same_rounding(value, fraction(weighted).over(fraction(span)), sum.over(x1.minus(x0)), rounding)
+    fractions.weights_follow_line(x, x0, x1, y0, y1)
+    same_rounding(value, sum.over(x1.minus(x0)), on_line(low, high, sought), rounding)
+  }
+
+  value
 }
 
 // If two rows fit, the manual contradicts itself, and choosing either would be a guess.
