@@ -98,8 +98,11 @@ internal fn Table.look_up(self, name: Str, keys: [Reading]) -> Entry fails Probl
 
   rounding = @interpolate else fail :missing_entry(name, keys)
   :number(sought) = keys[keys.size - 1].value else fail :missing_entry(name, keys)
-  low = @nearest_point(name, keys, sought, :below)
-  high = @nearest_point(name, keys, sought, :above)
+
+  // A table is never extended past its ends, so it's a missing entry if either side has no point.
+  below = @nearest_point(keys, sought, :below) else fail :missing_entry(name, keys)
+  above = @nearest_point(keys, sought, :above) else fail :missing_entry(name, keys)
+  (low, high) = (below.only_point(name, keys), above.only_point(name, keys))
   Entry { value: interpolate(low, high, sought, rounding), origin: :between(low, high, rounding) }
 }
 
@@ -109,11 +112,19 @@ table Side | order: Int {
   above    | 1
 }
 
-// A table is never extended past its ends, so it's a missing entry if that side has no point.
-fn Table.nearest_point(self, name: Str, keys: [Reading], sought: Number, side: Side) -> Point
-    fails Problem {
+// `tied_row` is another row that gives a number for the same key.
+data Nearest { point: Point, tied_row: Size? }
+
+fn Nearest.only_point(self, name: Str, keys: [Reading]) -> Point fails Problem {
+  if @tied_row is some(other) { fail :two_entries(name, keys, @point.row, other) }
+  @point
+}
+
+fn Table.nearest_point(self, keys: [Reading], sought: Number, side: Side) -> Nearest? {
   require keys.size == @keys.size, keys.size > 0
-  claim if succeeds { @has_point(result, keys) and is_on(side, result.at, sought) }
+  claim if result is some(found) {
+    @has_point(found.point, keys) and is_on(side, found.point.at, sought)
+  }
 
   var nearest: Point? = none, tied_row: Size? = none
   for index, row in @rows {
@@ -132,9 +143,7 @@ fn Table.nearest_point(self, name: Str, keys: [Reading], sought: Number, side: S
     }
   }
 
-  point = nearest else fail :missing_entry(name, keys)
-  if tied_row is some(other) { fail :two_entries(name, keys, point.row, other) }
-  point
+  Nearest { point: try nearest, tied_row }
 }
 
 spec fn is_on(side: Side, at: Number, sought: Number) -> Bool {

@@ -66,6 +66,11 @@ test "nothing is interpolated beyond the points, from text or from a point that'
   expect interpolated(`["COMP", 700]`).starts_with("rows 7 and 8 of table")
 }
 
+test "a key beyond the points is a missing entry, even if the last point is given twice" {
+  expect interpolated(`["COMP", 901]`)
+    == `table "t" has no entry for coverage = "COMP", choice.deductible = 901`
+}
+
 // The line passes through -2.5, 1.25, 2.5, 3.5 and 3.75 at these keys.
 fn rounded_by(mode: Str) -> Text {
   line = `{"keys": ["car.age"], "rows": [[-40, -10], [40, 10]], "interpolate": {"to": 1, "mode": "`
@@ -102,11 +107,6 @@ test "interpolation agrees with a plain search" (
     return
   }
 
-  if points.count(point => point.0 == low) > 1 {
-    expect answer.contains("both fit")
-    return
-  }
-
   some((high, high_value)) = points
       .filter(point => point.0 >= sought)
       .min_by(point => point.0) else {
@@ -114,7 +114,7 @@ test "interpolation agrees with a plain search" (
     return
   }
 
-  if points.count(point => point.0 == high) > 1 {
+  if [low, high].any(end => points.count(point => point.0 == end) > 1) {
     expect answer.contains("both fit")
     return
   }
