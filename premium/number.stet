@@ -25,6 +25,13 @@ pub spec fn is_equal(a: Number, b: Number) -> Bool {
   a.numerator() * b.denominator() == b.numerator() * a.denominator()
 }
 
+// Cross-multiplying hides this from the prover.
+pub proof fn order_is_transitive(a: Number, b: Number, c: Number) {
+  about is_less(a, b), is_less(b, c)
+  claim if is_less(a, b) and not is_less(c, b) { is_less(a, c) }
+  claim if not is_less(b, a) and is_less(b, c) { is_less(a, c) }
+}
+
 pub spec fn is_sum(sum: Number, a: Number, b: Number) -> Bool {
   sum.numerator() * a.denominator() * b.denominator()
     == (a.numerator() * b.denominator() + b.numerator() * a.denominator()) * sum.denominator()

@@ -23,6 +23,8 @@ import ./steps
 import ./tables
 import ./worksheet
 
+pub type Side = tables.Side
+
 pub type Number = number.Number
 pub type Money = rounding.Money
 

@@ -2,7 +2,7 @@
 import json { Json }
 import ./facts { Fact, Reading }
 import ./fractions { Fraction, fraction }
-import ./number { Number, is_less }
+import ./number { Number, is_equal, is_less }
 import ./patterns { Pattern, fits }
 import ./problems { Problem }
 import ./rounding { Rounding, is_rounded, same_rounding }
@@ -45,14 +45,51 @@ pub spec fn row_fits(row: Row, keys: [Reading]) -> Bool {
     and every i in 0..keys.size { fits(keys[i].value, row.patterns[i]) }
 }
 
-// The point is one of the table's rows, which fits all of the keys but the last.
+// The single number that the row gives for the last key, if the row fits all of the other keys.
+pub spec fn point_at(row: Row, keys: [Reading]) -> Number? {
+  if keys.size == 0 or not row_fits(row, keys[..keys.size - 1]) { return none }
+  if row.patterns.last() is some(:exactly(:number(at))) { at } else { none }
+}
+
+// The point is one of the table's rows.
 pub spec fn Table.has_point(self, point: Point, keys: [Reading]) -> Bool {
-  keys.size > 0
-    and @rows.get(point.row) is some(row)
-    and row_fits(row, keys[..keys.size - 1])
-    and row.patterns.last() is some(:exactly(:number(at)))
-    and at == point.at
-    and row.value == point.value
+  @rows.get(point.row) is some(row) and point_at(row, keys) == point.at and row.value == point.value
+}
+
+// The row is a point on that side of `sought`, and no point lies between them.
+pub spec fn Table.is_nearest(self, row: Row, keys: [Reading], sought: Number, side: Side) -> Bool {
+  point_at(row, keys) is some(at) and is_on(side, at, sought) and every other in @rows {
+    not (point_at(other, keys) is some(near)
+      and is_on(side, near, sought)
+      and is_on(side, at, near))
+  }
+}
+
+// The point is on that side of `sought`, and every other point on that side is further away.
+pub spec fn Table.is_only_nearest(
+  self,
+  point: Point,
+  keys: [Reading],
+  sought: Number,
+  side: Side,
+) -> Bool {
+  @has_point(point, keys) and is_on(side, point.at, sought) and every i, row in @rows {
+    if i != point.row and point_at(row, keys) is some(at) and is_on(side, at, sought) {
+      is_on(side, at, point.at)
+    }
+  }
+}
+
+pub spec fn Table.has_point_on(self, side: Side, keys: [Reading], sought: Number) -> Bool {
+  any row in @rows { point_at(row, keys) is some(at) and is_on(side, at, sought) }
+}
+
+pub spec fn is_on(side: Side, at: Number, sought: Number) -> Bool {
+  if side is :below { is_less(at, sought) } else { is_less(sought, at) }
+}
+
+pub spec fn last_number(keys: [Reading]) -> Number? {
+  if keys.last() is some(key) and key.value is :number(number) { number } else { none }
 }
 
 // The height at `sought` of the straight line through the two points.
@@ -62,36 +99,66 @@ pub spec fn on_line(low: Point, high: Point, sought: Number) -> Fraction {
   fraction(low.value).plus(rise.over(run).times(fraction(sought).minus(fraction(low.at))))
 }
 
+// An entry is the number in the only row that fits. If none does, it's on the line between the
+// nearest point on each side, rounded as the table says.
+pub spec fn Table.has_entry(self, keys: [Reading], value: Number, origin: Origin) -> Bool {
+  match origin {
+    :row(at) => at < @rows.size
+      and value == @rows[at].value
+      and every i, row in @rows { row_fits(row, keys) == (i == at) }
+    :between(low, high, rounding) => @interpolate == rounding
+      and (every row in @rows { not row_fits(row, keys) })
+      and last_number(keys) is some(sought)
+      and @is_only_nearest(low, keys, sought, :below)
+      and @is_only_nearest(high, keys, sought, :above)
+      and is_rounded(value, on_line(low, high, sought), rounding)
+  }
+}
+
+// No row fits, and the last key doesn't lie between two points of a table that interpolates.
+pub spec fn Table.lacks_entry(self, keys: [Reading]) -> Bool {
+  (every row in @rows { not row_fits(row, keys) })
+    and not (@interpolate is not none
+      and last_number(keys) is some(sought)
+      and @has_point_on(:below, keys, sought)
+      and @has_point_on(:above, keys, sought))
+}
+
+// Two different rows both fit, or else no row does and they tie as the nearest point on one side.
+pub spec fn Table.has_rivals(self, keys: [Reading], first: Size, second: Size) -> Bool {
+  first != second
+    and @rows.get(first) is some(a)
+    and @rows.get(second) is some(b)
+    and ((row_fits(a, keys) and row_fits(b, keys))
+      or ((every row in @rows { not row_fits(row, keys) })
+        and last_number(keys) is some(sought)
+        and ((@is_nearest(a, keys, sought, :below) and @is_nearest(b, keys, sought, :below))
+          or (@is_nearest(a, keys, sought, :above) and @is_nearest(b, keys, sought, :above)))))
+}
+
 // `keys` has a reading for each of the table's keys, and `name` is for a problem to cite.
 internal fn Table.look_up(self, name: Str, keys: [Reading]) -> Entry fails Problem {
   require keys.size == @keys.size
-
-  // An entry is the number in the only row that fits, or else lies between two of the rows.
-  claim if succeeds and result.origin is :row(at) {
-    at < @rows.size
-      and result.value == @rows[at].value
-      and every i, row in @rows { row_fits(row, keys) == (i == at) }
-  }
-
-  claim if succeeds and result.origin is :between(low, high, rounding) {
-    @interpolate == rounding
-      and (every row in @rows { not row_fits(row, keys) })
-      and @has_point(low, keys)
-      and @has_point(high, keys)
-      and keys[keys.size - 1].value is :number(sought)
-      and is_less(low.at, sought)
-      and is_less(sought, high.at)
-      and is_rounded(result.value, on_line(low, high, sought), rounding)
-  }
+  claim if succeeds { @has_entry(keys, result.value, result.origin) }
 
   // If just one row fits, it's found.
   claim every at in 0..@rows.size {
     if every i, row in @rows { row_fits(row, keys) == (i == at) } { succeeds }
   }
 
-  // If none does, and the table doesn't interpolate, the problem names the table and the keys.
-  claim if @interpolate is none and every row in @rows { not row_fits(row, keys) } {
+  // If the entry is missing, the problem names the table and the keys.
+  claim if @lacks_entry(keys) {
     fails :missing_entry(named, sought) and named == name and sought == keys
+  }
+
+  // Nothing else stops a lookup, but for two rows that contradict each other.
+  claim if fails problem {
+    match problem {
+      :missing_entry(_, _) => @lacks_entry(keys)
+      :two_entries(named, sought, first, second) =>
+        named == name and sought == keys and @has_rivals(keys, first, second)
+      else => false
+    }
   }
 
   if @only_row(name, keys) is some(at) { return Entry { value: @rows[at].value, origin: :row(at) } }
@@ -107,9 +174,9 @@ internal fn Table.look_up(self, name: Str, keys: [Reading]) -> Entry fails Probl
 }
 
 // `order` is what `compare` returns for a number on that side of another.
-table Side | order: Int {
-  below    | -1
-  above    | 1
+pub table Side | order: Int {
+  below        | -1
+  above        | 1
 }
 
 // `tied_row` is another row that gives a number for the same key.
@@ -122,14 +189,39 @@ fn Nearest.only_point(self, name: Str, keys: [Reading]) -> Point fails Problem {
 
 fn Table.nearest_point(self, keys: [Reading], sought: Number, side: Side) -> Nearest? {
   require keys.size == @keys.size, keys.size > 0
+  claim (result is not none) == @has_point_on(side, keys, sought)
   claim if result is some(found) {
-    @has_point(found.point, keys) and is_on(side, found.point.at, sought)
+    if found.tied_row is some(tied) {
+      tied != found.point.row
+        and tied < @rows.size
+        and found.point.row < @rows.size
+        and @is_nearest(@rows[found.point.row], keys, sought, side)
+        and @is_nearest(@rows[tied], keys, sought, side)
+    } else {
+      @is_only_nearest(found.point, keys, sought, side)
+    }
   }
 
   var nearest: Point? = none, tied_row: Size? = none
   for index, row in @rows {
     invariant if nearest is some(point) {
-      @has_point(point, keys) and is_on(side, point.at, sought)
+      point.row < index and @has_point(point, keys) and is_on(side, point.at, sought)
+    }
+
+    invariant every i in 0..index {
+      if point_at(@rows[i], keys) is some(at) and is_on(side, at, sought) {
+        nearest is some(point)
+          and not is_on(side, point.at, at)
+          and (is_on(side, at, point.at) or i == point.row or tied_row is not none)
+      }
+    }
+
+    invariant if tied_row is some(tied) {
+      nearest is some(point)
+        and point.row < tied < index
+        and point_at(@rows[tied], keys) is some(at)
+        and is_on(side, at, sought)
+        and is_equal(at, point.at)
     }
 
     some(:exactly(:number(at))) = row.patterns.last() else continue
@@ -144,10 +236,6 @@ fn Table.nearest_point(self, keys: [Reading], sought: Number, side: Side) -> Nea
   }
 
   Nearest { point: try nearest, tied_row }
-}
-
-spec fn is_on(side: Side, at: Number, sought: Number) -> Bool {
-  if side is :below { is_less(at, sought) } else { is_less(sought, at) }
 }
 
 // Follows the straight line from `low` to `high`. Each is weighted by the distance to the other.
@@ -192,10 +280,13 @@ fn Table.only_row(self, name: Str, keys: [Reading]) -> Size? fails Problem {
   }
 
   claim if succeeds and result is some(at) { at < @rows.size }
-  claim if fails {
-    any j in 0..@rows.size {
-      any i in 0..j { row_fits(@rows[i], keys) and row_fits(@rows[j], keys) }
-    }
+  claim if fails problem {
+    problem is :two_entries(named, sought, i, j)
+      and named == name
+      and sought == keys
+      and i < j < @rows.size
+      and row_fits(@rows[i], keys)
+      and row_fits(@rows[j], keys)
   }
 
   var found: Size? = none
