@@ -65,7 +65,24 @@ pub data Subject {
   is_spare_car: Bool? = none,
 }
 
+// The value that the subject gives for a fact, or none if it gives none.
+pub spec fn Subject.given(self, fact: Fact) -> Value? {
+  match fact {
+    :household(name) => @household.facts.get(name)
+    :driver(name) => if @driver is some(facts) { facts.get(name) } else { none }
+    :car(name) => if @car is some(facts) { facts.get(name) } else { none }
+    :choice(name) => if @choices is some(facts) { facts.get(name) } else { none }
+    :coverage => if @coverage is some(name) { :text(name) } else { none }
+    :spare_car => if @is_spare_car is some(flag) { :flag(flag) } else { none }
+    :car_count => :number(Number.whole(@household.cars.size))
+    :driver_count => :number(Number.whole(@household.drivers.size))
+  }
+}
+
 pub fn Subject.read(self, fact: Fact) -> Reading fails Problem {
+  claim if succeeds { result.fact == fact and @given(fact) == result.value }
+  claim if fails problem { problem == :missing_fact(fact) and @given(fact) is none }
+
   Reading { fact, value: @value_of(fact) else fail :missing_fact(fact) }
 }
 

@@ -85,10 +85,24 @@ fn are_same_kind(a: Value, b: Value) -> Bool {
 // Holds when every fact matches its pattern, so an empty one always holds.
 pub type Condition = Map<Fact, Pattern>
 
+pub spec fn holds(condition: Condition, subject: Subject) -> Bool {
+  every fact, pattern in condition { subject.given(fact) is some(value) and fits(value, pattern) }
+}
+
+// The reading is the subject's own, and the condition asks for something else.
+pub spec fn rules_out(reading: Reading, condition: Condition, subject: Subject) -> Bool {
+  subject.given(reading.fact) == reading.value
+    and condition.get(reading.fact) is some(pattern)
+    and not fits(reading.value, pattern)
+}
+
 // Returns the first fact that doesn't match, or none if the condition holds. The facts after that
 // one needn't be given. A value of the wrong kind is refused, or else an age of "17" in quotes
 // would slip past a surcharge for those under 25.
 pub fn first_unmet(condition: Condition, subject: Subject) -> Reading? fails Problem {
+  claim if succeeds { (result is none) == holds(condition, subject) }
+  claim if succeeds and result is some(unmet) { rules_out(unmet, condition, subject) }
+
   for fact, pattern in condition {
     reading = subject.read(fact)
     if not pattern.expects_kind_of(reading.value) { fail :wrong_kind(reading) }

@@ -6,7 +6,7 @@ import ./fees { charge_fees }
 import ./household { Car, Household }
 import ./manual { Contents, Manual }
 import ./problems { Refusal }
-import ./steps { calculate }
+import ./steps { calculate, is_worked }
 import ./worksheet { Charge, RatedCar, Worksheet }
 
 pub fn quote(manual: Manual, household: Household) -> Worksheet fails Refusal {
@@ -51,6 +51,7 @@ pub fn quote(manual: Manual, household: Household) -> Worksheet fails Refusal {
 }
 
 // The car is listed with that driver, and is charged for just the coverages that were chosen.
+// Each is worked out from that driver's facts, the car's, and its own choices.
 pub spec fn is_rated(
   rated: RatedCar,
   car: Car,
@@ -66,6 +67,32 @@ pub spec fn is_rated(
     })
     and rated.coverages.map(charge => charge.name)
       == manual.coverages.filter(name => car.coverages.has(name))
+    and every charge in rated.coverages { is_priced(charge, car, driver, manual, household) }
+}
+
+pub spec fn is_priced(
+  charge: Charge,
+  car: Car,
+  driver: Size?,
+  manual: Contents,
+  household: Household,
+) -> Bool {
+  choices = car.coverages.get(charge.name) else return false
+  if driver is some(at) and at >= household.drivers.size { return false }
+  driver_facts = if driver is some(at) {
+    household.drivers[at].facts
+  } else {
+    manual.assignment.spare_car
+  }
+
+  is_worked(charge.calculation.lines, manual.steps, manual.tables, Subject {
+    household,
+    driver: driver_facts,
+    car: car.facts,
+    coverage: charge.name,
+    choices,
+    is_spare_car: driver is none,
+  })
 }
 
 pub spec fn offers_all(manual: Contents, household: Household) -> Bool {
@@ -104,6 +131,8 @@ fn rate_car(manual: Contents, household: Household, car: Car, driver_at: Size?) 
 
   var coverages = List<Charge>()
   for coverage in manual.coverages {
+    invariant every charge in coverages { is_priced(charge, car, driver_at, manual, household) }
+
     choices = car.coverages.get(coverage) else continue
     place = "car {json.quote(car.id)} ({rated_as}), {coverage}"
     calculation =

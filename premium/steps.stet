@@ -1,10 +1,11 @@
 // A manual's ordered steps, and working through them.
 import format
 import json { Json }
-import ./calculation { Action, Calculation, Figure, Operator }
-import ./facts { Fact, Subject }
+import ./calculation { Action, Calculation, Figure, Line, Operator }
+import ./facts { Fact, Reading, Subject }
+import ./household { Value }
 import ./number { Number }
-import ./patterns { Condition, first_unmet }
+import ./patterns { Condition, first_unmet, holds, rules_out }
 import ./problems { Problem, Refusal }
 import ./rounding { Rounding }
 import ./tables { Table }
@@ -69,7 +70,65 @@ pub Step is StandIn {
   }
 }
 
+pub spec fn Step.covers(self, coverage: Str?) -> Bool {
+  if @coverages is some(names) {
+    any name in names { coverage == name }
+  } else {
+    true
+  }
+}
+
+// The figure is the number that the manual states, the subject's fact, or the entry for the
+// subject's facts in the table that the manual names. Its source says which.
+pub spec fn is_figure_for(
+  figure: Figure,
+  operand: Operand,
+  tables: Tables,
+  subject: Subject,
+) -> Bool {
+  match operand {
+    :stated(value) => figure.value == value and figure.source is :stated
+    :found(:fact(fact)) =>
+      subject.given(fact) == Value.number(figure.value) and figure.source == :fact(fact)
+    :found(:in_table(name)) => figure.source is :entry(cited, keys, origin)
+      and cited == name
+      and tables.get(name) is some(factors)
+      and are_keys_for(keys, factors, subject)
+      and factors.has_entry(keys, figure.value, origin)
+  }
+}
+
+pub spec fn are_keys_for(keys: [Reading], factors: Table, subject: Subject) -> Bool {
+  keys.size == factors.keys.size and every i, key in keys {
+    key.fact == factors.keys[i] and subject.given(key.fact) == key.value
+  }
+}
+
+// The action is the step's instruction if its condition holds, and otherwise says why it doesn't.
+pub spec fn is_action_for(action: Action, step: Step, tables: Tables, subject: Subject) -> Bool {
+  if not holds(step.when, subject) {
+    return action is :skip(unmet) and rules_out(unmet, step.when, subject)
+  }
+
+  match step.instruction {
+    :apply(operator, operand) => action is :apply(applied, figure)
+      and applied == operator
+      and is_figure_for(figure, operand, tables, subject)
+    :round(rounding) => action == :round(rounding)
+  }
+}
+
+// There's a line for each step that covers the subject, in order, and it does what that step says.
+pub spec fn is_worked(lines: [Line], steps: [Step], tables: Tables, subject: Subject) -> Bool {
+  own = steps.filter(step => step.covers(subject.coverage))
+  lines.size == own.size and every i, line in lines {
+    line.name == own[i].name and is_action_for(line.action, own[i], tables, subject)
+  }
+}
+
 internal fn Step.is_for(self, coverage: Str?) -> Bool {
+  claim result == @covers(coverage)
+
   names = @coverages else return true
   coverage is some(name) and names.has(name)
 }
@@ -78,11 +137,8 @@ internal fn Step.is_for(self, coverage: Str?) -> Bool {
 // `place` says what's being rated, in case there's a problem.
 pub fn calculate(steps: [Step], tables: Tables, subject: Subject, place: Str) -> Calculation
     fails Refusal {
-  // No step is left out, repeated or moved.
-  claim if succeeds {
-    result.lines.map(line => line.name)
-      == steps.filter(step => step.is_for(subject.coverage)).map(step => step.name)
-  }
+  // No step is left out, repeated, moved or changed.
+  claim if succeeds { is_worked(result.lines, steps, tables, subject) }
 
   own = steps.filter(step => step.is_for(subject.coverage))
   first = own.first() else panic("a checked manual has steps for each coverage")
@@ -92,7 +148,10 @@ pub fn calculate(steps: [Step], tables: Tables, subject: Subject, place: Str) ->
   var calculation = Calculation.start(first.name, figure)
   for at in 1..own.size {
     invariant calculation.lines.size == at
-    invariant every i in 0..at { calculation.lines[i].name == own[i].name }
+    invariant every i in 0..at {
+      calculation.lines[i].name == own[i].name
+        and is_action_for(calculation.lines[i].action, own[i], tables, subject)
+    }
 
     step = own[at]
     calculation.push(step.name, step.action_for(tables, subject)) catch problem {
@@ -108,6 +167,8 @@ fn Step.refusal(self, place: Str, take problem: Problem) -> Refusal {
 }
 
 fn Step.action_for(self, tables: Tables, subject: Subject) -> Action fails Problem {
+  claim if succeeds { is_action_for(result, self, tables, subject) }
+
   if first_unmet(@when, subject) is some(unmet) { return :skip(unmet) }
   match @instruction {
     :apply(operator, operand) => :apply(operator, operand.figure(tables, subject))
@@ -116,6 +177,8 @@ fn Step.action_for(self, tables: Tables, subject: Subject) -> Action fails Probl
 }
 
 internal fn Operand.figure(self, tables: Tables, subject: Subject) -> Figure fails Problem {
+  claim if succeeds { is_figure_for(result, self, tables, subject) }
+
   match self {
     :stated(value) => Figure { value, source: :stated }
     :found(:fact(fact)) => {

@@ -14,7 +14,9 @@ pub type Charge {
   claim is_worth(@calculation.lines[@calculation.lines.size - 1].amount, @amount) and @amount >= 0
 
 internal fn Charge.new(name: Str, take calculation: Calculation) -> Charge fails Problem {
-  claim if succeeds { result.name == name }
+  claim if succeeds {
+    result.name == name and identical(result.calculation, old calculation)
+  }
 
   amount = to_money(calculation.amount()) catch reason {
     fail Problem.not_money(calculation.amount(), reason)
