@@ -28,12 +28,55 @@ spec fn appearances(driver_of: [Size?], waiting: [Size], driver: Int) -> Int {
     + waiting.count(other => other == driver)
 }
 
+// A car goes to the first driver who has first call on it. The other cars go in order to the other
+// drivers in order, and whoever remains is left over.
+pub spec fn Pairing.is_in_order(
+  self,
+  drivers: [Size],
+  cars: [Size],
+  principal_cars: [Size?],
+) -> Bool {
+  waiting = drivers.filter(driver => not keeps_car(driver, drivers, principal_cars))
+  free = cars.filter(car => first_caller(car, drivers, principal_cars) is none)
+  (every car, rated in @driver_of {
+    if first_caller(car, drivers, principal_cars) is some(driver) { rated == driver }
+  })
+    and (every k, car in free { car < @driver_of.size and @driver_of[car] == waiting.get(k) })
+    and @left_over == waiting[min(free.size, waiting.size)..]
+}
+
+pub spec fn first_caller(car: Int, drivers: [Size], principal_cars: [Size?]) -> Size? {
+  at = drivers.find_where(
+    driver => called_car(driver, principal_cars) is some(called) and called == car
+  ) else return none
+  drivers[at]
+}
+
+pub spec fn called_car(driver: Size, principal_cars: [Size?]) -> Size? {
+  if driver < principal_cars.size { principal_cars[driver] } else { none }
+}
+
+pub spec fn keeps_car(driver: Size, drivers: [Size], principal_cars: [Size?]) -> Bool {
+  called_car(driver, principal_cars) is some(car)
+    and first_caller(car, drivers, principal_cars) == driver
+}
+
 // `drivers` and `cars` are in the order in which they're paired. First, each driver who has an item
 // in `principal_cars` gets that car, unless an earlier driver already has it.
 pub fn pair(drivers: [Size], cars: [Size], principal_cars: [Size?]) -> Pairing {
   proved require is_order(drivers) and is_order(cars)
   require principal_cars.size == drivers.size
   claim result.is_complete(drivers.size, cars.size)
+  claim result.is_in_order(drivers, cars, principal_cars)
+
+  // Nobody goes unrated while a later driver is rated, unless that one had first call on a car.
+  claim every j in 0..drivers.size {
+    every i in 0..j {
+      if result.left_over.has(drivers[i]) and principal_cars[drivers[j]] is none {
+        result.left_over.has(drivers[j])
+      }
+    }
+  }
 
   // Without principal drivers, the first driver gets the first car, and so on down.
   spec has_no_principals = every car in principal_cars { car is none }
@@ -53,6 +96,12 @@ pub fn pair(drivers: [Size], cars: [Size], principal_cars: [Size?]) -> Pairing {
       appearances(driver_of, waiting, other) == drivers[..at].count(item => item == other)
     }
 
+    invariant every car, rated in driver_of {
+      rated == first_caller(car, drivers[..at], principal_cars)
+    }
+
+    invariant waiting
+      == drivers[..at].filter(other => not keeps_car(other, drivers, principal_cars))
     invariant if has_no_principals {
       waiting == drivers[..at] and every rated in driver_of { rated is none }
     }
@@ -64,6 +113,8 @@ pub fn pair(drivers: [Size], cars: [Size], principal_cars: [Size?]) -> Pairing {
     }
   }
 
+  spec seated = driver_of
+  prove every car, rated in seated { rated == first_caller(car, drivers, principal_cars) }
   var next = 0
   for at, car in cars {
     invariant driver_of.size == cars.size and 0 <= next <= waiting.size
@@ -74,6 +125,15 @@ pub fn pair(drivers: [Size], cars: [Size], principal_cars: [Size?]) -> Pairing {
     invariant every other in 0..drivers.size { appearances(driver_of, waiting[next..], other) == 1 }
     invariant next == waiting.size or every done in cars[..at] { driver_of[done] is not none }
 
+    spec free = cars[..at].filter(other => first_caller(other, drivers, principal_cars) is none)
+
+    invariant next == min(free.size, waiting.size)
+    invariant every other, rated in seated {
+      if rated is not none { driver_of[other] == rated }
+    }
+
+    invariant every k in at..cars.size { driver_of[cars[k]] == seated[cars[k]] }
+    invariant every k, other in free { other < cars.size and driver_of[other] == waiting.get(k) }
     invariant if has_no_principals {
       next == min(at, waiting.size)
         and (every k in 0..next { driver_of[cars[k]] == drivers[k] })
