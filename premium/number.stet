@@ -108,6 +108,35 @@ internal fn Number.divided_by(self, divisor: Number, mode: Round) -> Integer {
     else panic("the divisor is above 0")
 }
 
+// Writes the numbers with the same places, so that their units compare as their values do.
+pub fn in_common_units(numbers: [Number]) -> List<Integer> {
+  claim result.size == numbers.size
+  claim every i, a in numbers {
+    every j, b in numbers { (result[i].value() < result[j].value()) == is_less(a, b) }
+  }
+
+  places = numbers.map(number => number.places).max() else 0
+  units = numbers.map(number => number.units_at(places))
+  prove every i, a in numbers {
+    units[i].value() * a.denominator() == a.numerator() * power(10, places)
+  }
+
+  prove every i, a in numbers {
+    every j, b in numbers { (units[i].value() < units[j].value()) == is_less(a, b) }
+  } by {
+    units_keep_order(a, b, units[i].value(), units[j].value(), power(10, places))
+  }
+
+  units
+}
+
+proof fn units_keep_order(a: Number, b: Number, a_units: Int, b_units: Int, scale: Int) {
+  require scale > 0
+  require a_units * a.denominator() == a.numerator() * scale
+  require b_units * b.denominator() == b.numerator() * scale
+  claim (a_units < b_units) == is_less(a, b)
+}
+
 // Returns the units that this number would have if it were written with more places.
 fn Number.units_at(self, places: Size) -> Integer {
   require places >= @places

@@ -25,6 +25,9 @@ pub fn quote(manual: Manual, household: Household) -> Worksheet fails Refusal {
       }
   }
 
+  // That pairing is the one that the manual directs.
+  claim if succeeds { result.assignment.follows(manual.contents, household) }
+
   // No coverage that was chosen is dropped for being unknown to the manual.
   claim if succeeds { offers_all(manual.contents, household) }
 
