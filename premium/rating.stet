@@ -2,12 +2,12 @@
 import json
 import ./assignment { assign }
 import ./facts { Subject }
-import ./fees { charge_fees }
+import ./fees { are_charged, charge_fees, dues }
 import ./household { Car, Household }
 import ./manual { Contents, Manual }
 import ./problems { Refusal }
 import ./steps { calculate, is_worked }
-import ./worksheet { Charge, RatedCar, Worksheet }
+import ./worksheet { Charge, RatedCar, Worksheet, cents, cents_for_cars, is_shortfall }
 
 pub fn quote(manual: Manual, household: Household) -> Worksheet fails Refusal {
   // Every car is on the worksheet, with the driver that the pairing gave it.
@@ -31,8 +31,19 @@ pub fn quote(manual: Manual, household: Household) -> Worksheet fails Refusal {
   // No coverage that was chosen is dropped for being unknown to the manual.
   claim if succeeds { offers_all(manual.contents, household) }
 
+  // The fees are the ones that are due, after any shortfall of the coverages from the minimum.
+  claim if succeeds { has_fees(result, manual.contents, household) }
+
   // Nobody pays less than the manual's minimum.
   claim if succeeds { result.premium >= manual.contents.minimum_premium }
+
+  // The manual's fees never count toward that minimum.
+  claim if succeeds {
+    count = dues(manual.contents.fees, household).size
+    count <= result.fees.size
+      and result.premium.units - cents(result.fees[result.fees.size - count..])
+        >= manual.contents.minimum_premium.units
+  }
 
   contents = manual.contents
   check_coverages(contents, household)
@@ -96,6 +107,18 @@ pub spec fn is_priced(
     choices,
     is_spare_car: driver is none,
   })
+}
+
+pub spec fn has_fees(sheet: Worksheet, manual: Contents, household: Household) -> Bool {
+  due = dues(manual.fees, household)
+  short = manual.minimum_premium.units - cents_for_cars(sheet.cars)
+  if short <= 0 {
+    return are_charged(due, sheet.fees, manual.tables, household)
+  }
+
+  sheet.fees.size > 0
+    and is_shortfall(sheet.fees[0], short)
+    and are_charged(due, sheet.fees[1..], manual.tables, household)
 }
 
 pub spec fn offers_all(manual: Contents, household: Household) -> Bool {

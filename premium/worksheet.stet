@@ -41,6 +41,10 @@ pub type Worksheet {
 pub spec fn cents(charges: [Charge]) -> Int { charges.sum(charge => charge.amount.units) }
 pub spec fn cents_for_cars(cars: [RatedCar]) -> Int { cars.sum(car => cents(car.coverages)) }
 
+pub spec fn is_shortfall(charge: Charge, cents_short: Int) -> Bool {
+  charge.name == "Minimum premium adjustment" and charge.amount.units == cents_short
+}
+
 // If the coverages come to less than `minimum`, the shortfall is listed first among the fees.
 internal fn Worksheet.new(
   manual_name: Str,
@@ -57,6 +61,17 @@ internal fn Worksheet.new(
     result.premium.units == max(cents_for_cars(old cars), minimum.units) + cents(fees)
   }
 
+  claim if succeeds {
+    short = minimum.units - cents_for_cars(old cars)
+    if short > 0 {
+      result.fees.size > 0
+        and is_shortfall(result.fees[0], short)
+        and identical(result.fees[1..], fees)
+    } else {
+      identical(result.fees, fees)
+    }
+  }
+
   var coverages: Money = 0
   for car in cars { coverages = add(coverages, total(car.coverages)) }
   all_fees = if coverages < minimum { [shortfall(coverages, minimum)] + fees } else { copy fees }
@@ -70,7 +85,7 @@ internal fn Worksheet.new(
 }
 
 fn shortfall(coverages: Money, minimum: Money) -> Charge fails Problem {
-  claim if succeeds { result.amount.units == minimum.units - coverages.units }
+  claim if succeeds { is_shortfall(result, minimum.units - coverages.units) }
 
   var calculation =
     Calculation.start("Policy minimum", Figure { value: from_money(minimum), source: :stated })
