@@ -9,7 +9,7 @@ import ./number { Number, in_common_units, is_equal, is_less }
 import ./pairing { Pairing, is_order, pair }
 import ./patterns { first_unmet, holds }
 import ./problems { Refusal }
-import ./steps { calculate, is_worked }
+import ./steps { calculate, found_all, is_cause, is_worked }
 
 // `coverage` is none unless a car is scored for each of its coverages.
 pub data ScorePart { coverage: Text?, calculation: Calculation }
@@ -128,6 +128,7 @@ pub fn assign(manual: Contents, household: Household) -> Assignment fails Refusa
   }
 
   claim if succeeds { result.follows(manual, household) }
+  claim if fails refusal { is_cause(refusal.problem, manual.tables) } else { found_all() }
 
   drivers = rank(household.drivers.map(driver => score_driver(manual, household, driver)))
   cars = rank(household.cars.map(car => score_car(manual, household, car)))
@@ -158,6 +159,7 @@ fn rank(take scores: List<Score>) -> Ranking {
 
 fn score_driver(manual: Contents, household: Household, driver: Driver) -> Score fails Refusal {
   claim if succeeds { is_driver_score(result, driver, manual, household) }
+  claim if fails refusal { is_cause(refusal.problem, manual.tables) } else { found_all() }
 
   subject = Subject { household, driver: driver.facts }
   place = "ranking driver {json.quote(driver.id)}"
@@ -167,6 +169,7 @@ fn score_driver(manual: Contents, household: Household, driver: Driver) -> Score
 
 fn score_car(manual: Contents, household: Household, car: Car) -> Score fails Refusal {
   claim if succeeds { is_car_score(result, car, manual, household) }
+  claim if fails refusal { is_cause(refusal.problem, manual.tables) } else { found_all() }
 
   rules = manual.assignment
   subject = Subject { household, car: car.facts }
@@ -182,6 +185,7 @@ fn score_car(manual: Contents, household: Household, car: Car) -> Score fails Re
 
     invariant parts.size == chosen.size and every i, part in parts { part.coverage == chosen[i] }
     invariant every part in parts { is_car_part(part, car, manual, household) }
+    invariant found_all()
 
     choices = car.coverages.get(coverage) else continue
     covered = Subject { ..subject, coverage, choices }
@@ -211,6 +215,7 @@ fn add_up(id: Str, take parts: List<ScorePart>) -> Score {
 // Returns the position of the driver's principal car, if the manual gives them first call on it.
 fn principal_car(manual: Contents, household: Household, driver: Driver) -> Size? fails Refusal {
   claim if succeeds { is_first_call(result, driver, manual, household) }
+  claim if fails refusal { is_cause(refusal.problem, manual.tables) } else { found_all() }
 
   condition = try manual.assignment.principals_first
   car_id = try driver.principal_car

@@ -74,6 +74,7 @@ internal fn Calculation.push(edit self, name: Str, take action: Action) fails Pr
 
 fn amount_after(before: Number, action: Action) -> Number fails Problem {
   claim if succeeds { follows(before, action, result) }
+  claim if fails problem { problem is :negative_factor(_) | :bad_discount(_) }
 
   match action {
     :apply(operator, figure) => operator.apply(before, figure.value)

@@ -6,7 +6,7 @@ import ./household { Household }
 import ./manual { Contents, Fee }
 import ./patterns { first_unmet, holds }
 import ./problems { Refusal }
-import ./steps { Tables, is_figure_for }
+import ./steps { Tables, found_all, is_cause, is_figure_for }
 import ./worksheet { Charge }
 
 // A fee, and the position of the car or driver that it's for. That's 0 for the policy.
@@ -74,15 +74,19 @@ pub fn charge_fees(manual: Contents, household: Household) -> List<Charge> fails
     are_charged(dues(manual.fees, household), result, manual.tables, household)
   }
 
+  claim if fails refusal { is_cause(refusal.problem, manual.tables) } else { found_all() }
+
   var charges = List<Charge>()
   for done, fee in manual.fees {
     spec earlier = dues(manual.fees[..done], household)
 
+    invariant found_all()
     invariant are_charged(earlier, charges, manual.tables, household)
 
     match fee.per {
       :policy => charge(edit charges, fee, fee.name, manual.tables, Subject { household })
       :car => for at, car in household.cars {
+        invariant found_all()
         invariant are_charged(
           earlier + dues_among(at, fee, household),
           charges,
@@ -94,6 +98,7 @@ pub fn charge_fees(manual: Contents, household: Household) -> List<Charge> fails
         charge(edit charges, fee, "{fee.name} ({car.id})", manual.tables, subject)
       }
       :driver => for at, driver in household.drivers {
+        invariant found_all()
         invariant are_charged(
           earlier + dues_among(at, fee, household),
           charges,
@@ -122,6 +127,8 @@ fn charge(edit charges: List<Charge>, fee: Fee, name: Str, tables: Tables, subje
       identical(charges, old charges)
     }
   }
+
+  claim if fails refusal { is_cause(refusal.problem, tables) } else { found_all() }
 
   {
     if first_unmet(fee.when, subject) is none {

@@ -102,6 +102,8 @@ pub spec fn rules_out(reading: Reading, condition: Condition, subject: Subject) 
 pub fn first_unmet(condition: Condition, subject: Subject) -> Reading? fails Problem {
   claim if succeeds { (result is none) == holds(condition, subject) }
   claim if succeeds and result is some(unmet) { rules_out(unmet, condition, subject) }
+  claim every Subject.read failed met { fails problem and identical(met, problem) }
+  claim if fails problem { problem is :missing_fact(_) | :wrong_kind(_) }
 
   for fact, pattern in condition {
     reading = subject.read(fact)

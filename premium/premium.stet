@@ -80,6 +80,9 @@ pub type NotMoney = rounding.NotMoney
 
 // Assigns the drivers to the cars, and works out the premium. Stops at the first problem.
 pub fn quote(rules: Manual, members: Household) -> Worksheet fails Refusal {
+  // So the claims on rating.quote hold for what callers get.
+  claim same as rating.quote
+
   rating.quote(rules, members)
 }
 

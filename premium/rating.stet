@@ -6,59 +6,63 @@ import ./fees { are_charged, charge_fees, dues }
 import ./household { Car, Household }
 import ./manual { Contents, Manual }
 import ./problems { Refusal }
-import ./steps { calculate, is_worked }
+import ./steps { calculate, found_all, is_cause, is_worked }
 import ./worksheet { Charge, RatedCar, Worksheet, cents, cents_for_cars, is_shortfall }
 
-pub fn quote(manual: Manual, household: Household) -> Worksheet fails Refusal {
+pub fn quote(rules: Manual, members: Household) -> Worksheet fails Refusal {
   // Every car is on the worksheet, with the driver that the pairing gave it.
   claim if succeeds {
-    result.assignment.pairing.is_complete(household.drivers.size, household.cars.size)
-      and result.cars.size == household.cars.size
-      and every i, car in household.cars {
+    result.assignment.pairing.is_complete(members.drivers.size, members.cars.size)
+      and result.cars.size == members.cars.size
+      and every i, car in members.cars {
         is_rated(
           result.cars[i],
           car,
           result.assignment.pairing.driver_of[i],
-          manual.contents,
-          household,
+          rules.contents,
+          members,
         )
       }
   }
 
   // That pairing is the one that the manual directs.
-  claim if succeeds { result.assignment.follows(manual.contents, household) }
+  claim if succeeds { result.assignment.follows(rules.contents, members) }
 
   // No coverage that was chosen is dropped for being unknown to the manual.
-  claim if succeeds { offers_all(manual.contents, household) }
+  claim if succeeds { offers_all(rules.contents, members) }
 
   // The fees are the ones that are due, after any shortfall of the coverages from the minimum.
-  claim if succeeds { has_fees(result, manual.contents, household) }
+  claim if succeeds { has_fees(result, rules.contents, members) }
 
   // Nobody pays less than the manual's minimum.
-  claim if succeeds { result.premium >= manual.contents.minimum_premium }
+  claim if succeeds { result.premium >= rules.contents.minimum_premium }
 
   // The manual's fees never count toward that minimum.
   claim if succeeds {
-    count = dues(manual.contents.fees, household).size
+    count = dues(rules.contents.fees, members).size
     count <= result.fees.size
       and result.premium.units - cents(result.fees[result.fees.size - count..])
-        >= manual.contents.minimum_premium.units
+        >= rules.contents.minimum_premium.units
   }
 
-  contents = manual.contents
-  check_coverages(contents, household)
-  assignment = assign(contents, household)
+  // A table's entry or a fact that's missing stops the quote, and is what the refusal names.
+  claim if fails refusal { is_cause(refusal.problem, rules.contents.tables) } else { found_all() }
+
+  contents = rules.contents
+  check_coverages(contents, members)
+  assignment = assign(contents, members)
   var cars = List<RatedCar>()
-  for at, car in household.cars {
+  for at, car in members.cars {
     invariant cars.size == at
+    invariant found_all()
     invariant every i in 0..at {
-      is_rated(cars[i], household.cars[i], assignment.pairing.driver_of[i], contents, household)
+      is_rated(cars[i], members.cars[i], assignment.pairing.driver_of[i], contents, members)
     }
 
-    cars.push(rate_car(contents, household, car, assignment.pairing.driver_of[at]))
+    cars.push(rate_car(contents, members, car, assignment.pairing.driver_of[at]))
   }
 
-  fees = charge_fees(contents, household)
+  fees = charge_fees(contents, members)
   Worksheet.new(contents.name, assignment, cars, contents.minimum_premium, fees) catch problem {
     fail Refusal { place: "policy", problem }
   }
@@ -130,6 +134,7 @@ pub spec fn offers_all(manual: Contents, household: Household) -> Bool {
 // Otherwise the household would go without a coverage that it believes it has.
 fn check_coverages(manual: Contents, household: Household) fails Refusal {
   claim succeeds == offers_all(manual, household)
+  claim if fails refusal { refusal.problem is :unknown_coverage(_) }
 
   for car in household.cars {
     for name, _ in car.coverages {
@@ -143,6 +148,7 @@ fn check_coverages(manual: Contents, household: Household) fails Refusal {
 fn rate_car(manual: Contents, household: Household, car: Car, driver_at: Size?) -> RatedCar
     fails Refusal {
   claim if succeeds { is_rated(result, car, driver_at, manual, household) }
+  claim if fails refusal { is_cause(refusal.problem, manual.tables) } else { found_all() }
 
   driver = driver_at.map(at => household.drivers[at])
   driver_facts = driver?.facts else manual.assignment.spare_car
@@ -158,6 +164,7 @@ fn rate_car(manual: Contents, household: Household, car: Car, driver_at: Size?) 
   var coverages = List<Charge>()
   for coverage in manual.coverages {
     invariant every charge in coverages { is_priced(charge, car, driver_at, manual, household) }
+    invariant found_all()
 
     choices = car.coverages.get(coverage) else continue
     place = "car {json.quote(car.id)} ({rated_as}), {coverage}"

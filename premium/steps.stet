@@ -126,6 +126,29 @@ pub spec fn is_worked(lines: [Line], steps: [Step], tables: Tables, subject: Sub
   }
 }
 
+// Each lookup so far has found its entry, and each fact that was asked for was given.
+pub spec fn found_all() -> Bool { Table.look_up never failed _ and Subject.read never failed _ }
+
+// If a lookup has failed or a fact wasn't given, then this is the problem that it failed with.
+pub spec fn is_cause(problem: Problem, tables: Tables) -> Bool {
+  (every Table.look_up failed met { identical(met, problem) })
+    and (every Subject.read failed met { identical(met, problem) })
+    and is_true_of(problem, tables)
+}
+
+// If the problem blames a table, it names one of these and its keys, and what it says is so.
+pub spec fn is_true_of(problem: Problem, tables: Tables) -> Bool {
+  match problem {
+    :missing_entry(name, keys) => tables.get(name) is some(factors)
+      and keys.map(key => key.fact) == factors.keys
+      and factors.lacks_entry(keys)
+    :two_entries(name, keys, first, second) => tables.get(name) is some(factors)
+      and keys.map(key => key.fact) == factors.keys
+      and factors.has_rivals(keys, first, second)
+    else => true
+  }
+}
+
 internal fn Step.is_for(self, coverage: Str?) -> Bool {
   claim result == @covers(coverage)
 
@@ -139,6 +162,7 @@ pub fn calculate(steps: [Step], tables: Tables, subject: Subject, place: Str) ->
     fails Refusal {
   // No step is left out, repeated, moved or changed.
   claim if succeeds { is_worked(result.lines, steps, tables, subject) }
+  claim if fails refusal { is_cause(refusal.problem, tables) } else { found_all() }
 
   own = steps.filter(step => step.is_for(subject.coverage))
   first = own.first() else panic("a checked manual has steps for each coverage")
@@ -148,6 +172,7 @@ pub fn calculate(steps: [Step], tables: Tables, subject: Subject, place: Str) ->
   var calculation = Calculation.start(first.name, figure)
   for at in 1..own.size {
     invariant calculation.lines.size == at
+    invariant found_all()
     invariant every i in 0..at {
       calculation.lines[i].name == own[i].name
         and is_action_for(calculation.lines[i].action, own[i], tables, subject)
@@ -168,6 +193,7 @@ fn Step.refusal(self, place: Str, take problem: Problem) -> Refusal {
 
 fn Step.action_for(self, tables: Tables, subject: Subject) -> Action fails Problem {
   claim if succeeds { is_action_for(result, self, tables, subject) }
+  claim if fails problem { is_cause(problem, tables) } else { found_all() }
 
   if first_unmet(@when, subject) is some(unmet) { return :skip(unmet) }
   match @instruction {
@@ -178,6 +204,7 @@ fn Step.action_for(self, tables: Tables, subject: Subject) -> Action fails Probl
 
 internal fn Operand.figure(self, tables: Tables, subject: Subject) -> Figure fails Problem {
   claim if succeeds { is_figure_for(result, self, tables, subject) }
+  claim if fails problem { is_cause(problem, tables) } else { found_all() }
 
   match self {
     :stated(value) => Figure { value, source: :stated }

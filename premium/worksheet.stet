@@ -72,6 +72,8 @@ internal fn Worksheet.new(
     }
   }
 
+  claim if fails problem { problem is :not_money(_, _) | :total_too_large }
+
   var coverages: Money = 0
   for car in cars { coverages = add(coverages, total(car.coverages)) }
   all_fees = if coverages < minimum { [shortfall(coverages, minimum)] + fees } else { copy fees }
