@@ -40,7 +40,17 @@ pub fn Household.from_json(source: [u8]) -> Household fails json.Error {
   json.decode_strict<Household>(source)
 }
 
-pub fn are_distinct(names: [Text]) -> Bool { Set.of(names).size == names.size }
+pub spec fn has_no_repeats(names: [Text]) -> Bool {
+  every j in 0..names.size {
+    every i in 0..j { names[i] != names[j] }
+  }
+}
+
+pub fn are_distinct(names: [Text]) -> Bool {
+  claim result == has_no_repeats(names)
+
+  Set.of(names).size == names.size
+}
 
 fn has_principal_cars(drivers: [Driver], cars: [Car]) -> Bool {
   ids = Set.of(cars.map(car => car.id))

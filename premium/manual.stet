@@ -1,6 +1,6 @@
 // An insurer's rating manual, which is checked for slips as it's read.
 import json { Json }
-import ./household { Facts, are_distinct }
+import ./household { Facts, are_distinct, has_no_repeats }
 import ./patterns { Condition }
 import ./rounding { Money }
 import ./steps { Operand, Step, Tables }
@@ -44,6 +44,7 @@ pub Contents is Json
 
 // Only `new` makes one, so its contents have been checked.
 pub type Manual { pub readonly contents: Contents }
+  claim has_no_repeats(@contents.coverages)
 
 pub data Mistake { message: Text }
 
@@ -53,6 +54,8 @@ pub Mistake is Shown {
 
 // A table's gaps and overlaps aren't looked for here. Each stops only the quotes that meet it.
 pub fn Manual.new(take contents: Contents) -> Manual fails Mistake {
+  claim if succeeds { identical(result.contents, old contents) }
+
   if not are_distinct(contents.coverages) {
     fail Mistake { message: "coverages: one is listed twice" }
   }

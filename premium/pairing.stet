@@ -148,3 +148,24 @@ pub fn pair(drivers: [Size], cars: [Size], principal_cars: [Size?]) -> Pairing {
 
   Pairing { driver_of, left_over: waiting[next..] }
 }
+
+pub proof fn nobody_has_two_cars(pairing: Pairing, driver_count: Int, car_count: Int) {
+  require pairing.is_complete(driver_count, car_count)
+  claim every j in 0..car_count {
+    every i in 0..j {
+      pairing.driver_of[i] is none or pairing.driver_of[i] != pairing.driver_of[j]
+    }
+  } by {
+    if pairing.driver_of[j] is some(driver) and pairing.driver_of[i] == driver {
+      appears_twice(pairing.driver_of, pairing.left_over, driver, i, j)
+    }
+  }
+}
+
+proof fn appears_twice(driver_of: [Size?], waiting: [Size], driver: Size, i: Int, j: Int) {
+  require 0 <= i < j < driver_of.size, driver_of[i] == driver, driver_of[j] == driver
+  claim appearances(driver_of, waiting, driver) >= 2
+
+  prove appearances(driver_of[..j], waiting, driver) >= 1
+  prove appearances(driver_of[j..], [], driver) >= 1
+}

@@ -3,8 +3,9 @@ import json
 import ./assignment { assign }
 import ./facts { Subject }
 import ./fees { are_charged, charge_fees, dues }
-import ./household { Car, Household }
+import ./household { Car, Household, has_no_repeats }
 import ./manual { Contents, Manual }
+import ./pairing { nobody_has_two_cars }
 import ./problems { Refusal }
 import ./steps { calculate, found_all, is_cause, is_worked }
 import ./worksheet { Charge, RatedCar, Worksheet, cents, cents_for_cars, is_shortfall }
@@ -30,6 +31,23 @@ pub fn quote(rules: Manual, members: Household) -> Worksheet fails Refusal {
 
   // No coverage that was chosen is dropped for being unknown to the manual.
   claim if succeeds { offers_all(rules.contents, members) }
+
+  // Nobody is named on two cars, and nothing that was chosen is charged twice or goes uncharged.
+  claim if succeeds {
+    every j in 0..result.cars.size {
+      every i in 0..j {
+        result.cars[i].driver is none or result.cars[i].driver != result.cars[j].driver
+      }
+    }
+  }
+
+  claim if succeeds {
+    every i, car in members.cars {
+      every name, _ in car.coverages {
+        result.cars[i].coverages.count(charge => charge.name == name) == 1
+      }
+    }
+  }
 
   // The fees are the ones that are due, after any shortfall of the coverages from the minimum.
   claim if succeeds { has_fees(result, rules.contents, members) }
@@ -60,6 +78,16 @@ pub fn quote(rules: Manual, members: Household) -> Worksheet fails Refusal {
     }
 
     cars.push(rate_car(contents, members, car, assignment.pairing.driver_of[at]))
+  }
+
+  proof {
+    nobody_has_two_cars(assignment.pairing, members.drivers.size, members.cars.size)
+    prove has_no_repeats(members.drivers.map(driver => driver.id))
+    prove every i, car in members.cars {
+      every name, _ in car.coverages { cars[i].coverages.count(charge => charge.name == name) == 1 }
+    } by {
+      charged_once(cars[i].coverages, car, contents.coverages)
+    }
   }
 
   fees = charge_fees(contents, members)
@@ -176,4 +204,10 @@ fn rate_car(manual: Contents, household: Household, car: Car, driver_at: Size?) 
   }
 
   RatedCar { id: car.id, driver: driver?.id, coverages }
+}
+
+proof fn charged_once(charges: [Charge], car: Car, offered: [Text]) {
+  require has_no_repeats(offered), every name, _ in car.coverages { offered.has(name) }
+  require charges.map(charge => charge.name) == offered.filter(name => car.coverages.has(name))
+  claim every name, _ in car.coverages { charges.count(charge => charge.name == name) == 1 }
 }
