@@ -123,6 +123,7 @@ pub spec fn is_first_call(
 }
 
 pub fn assign(manual: Contents, household: Household) -> Assignment fails Refusal {
+  proved require manual.has_starts()
   claim if succeeds {
     result.pairing.is_complete(household.drivers.size, household.cars.size)
   }
@@ -158,6 +159,7 @@ fn rank(take scores: List<Score>) -> Ranking {
 }
 
 fn score_driver(manual: Contents, household: Household, driver: Driver) -> Score fails Refusal {
+  proved require manual.has_starts()
   claim if succeeds { is_driver_score(result, driver, manual, household) }
   claim if fails refusal { is_cause(refusal.problem, manual.tables) } else { found_all() }
 
@@ -168,6 +170,7 @@ fn score_driver(manual: Contents, household: Household, driver: Driver) -> Score
 }
 
 fn score_car(manual: Contents, household: Household, car: Car) -> Score fails Refusal {
+  proved require manual.has_starts()
   claim if succeeds { is_car_score(result, car, manual, household) }
   claim if fails refusal { is_cause(refusal.problem, manual.tables) } else { found_all() }
 

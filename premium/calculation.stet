@@ -33,7 +33,7 @@ pub data Line { name: Text, action: Action, amount: Number }
 // Whether doing the action by hand to `before` gives exactly `after`.
 pub spec fn follows(before: Number, action: Action, after: Number) -> Bool {
   match action {
-    :apply(:start, figure) => after == figure.value
+    :apply(:start, _) => false  // It would throw away all that came before.
     :apply(:times, figure) => is_product(after, before, figure.value)
     :apply(:add, figure) => is_sum(after, before, figure.value)
     :apply(:subtract, figure) => is_sum(before, after, figure.value)
@@ -68,11 +68,14 @@ internal fn Calculation.start(name: Str, figure: Figure) -> Calculation {
 pub fn Calculation.amount(self) -> read Number { @lines[@lines.size - 1].amount }
 
 internal fn Calculation.push(edit self, name: Str, take action: Action) fails Problem {
+  proved require action is not :apply(:start, _)
+
   amount = amount_after(@amount(), action)
   @lines.push(Line { name, action, amount })
 }
 
 fn amount_after(before: Number, action: Action) -> Number fails Problem {
+  proved require action is not :apply(:start, _)
   claim if succeeds { follows(before, action, result) }
   claim if fails problem { problem is :negative_factor(_) | :bad_discount(_) }
 

@@ -3,7 +3,7 @@ import json { Json }
 import ./household { Facts, are_distinct, has_no_repeats }
 import ./patterns { Condition }
 import ./rounding { Money }
-import ./steps { Operand, Step, Tables }
+import ./steps { Operand, Step, Tables, has_one_start, starts_once }
 
 // Which car the riskiest driver gets: the riskiest, or the least risky.
 pub type Direction = highest_to_highest | highest_to_lowest
@@ -42,9 +42,21 @@ pub data Contents {
 
 pub Contents is Json
 
+// Every calculation that a quote can ask for starts once.
+pub spec fn Contents.has_starts(self) -> Bool {
+  @starts_each(@steps, true)
+    and @starts_each(@assignment.driver_score, false)
+    and @starts_each(@assignment.car_score, @assignment.car_score_per_coverage)
+}
+
+pub spec fn Contents.starts_each(self, steps: [Step], is_per_coverage: Bool) -> Bool {
+  if not is_per_coverage { return starts_once(steps, none) }
+  every coverage in @coverages { starts_once(steps, coverage) }
+}
+
 // Only `new` makes one, so its contents have been checked.
 pub type Manual { pub readonly contents: Contents }
-  claim has_no_repeats(@contents.coverages)
+  claim has_no_repeats(@contents.coverages) and @contents.has_starts()
 
 pub data Mistake { message: Text }
 
@@ -76,6 +88,8 @@ pub fn Manual.from_json(source: [u8]) -> Manual fails json.Error | Mistake {
 }
 
 fn Contents.check_steps(self, section: Str, steps: [Step], is_per_coverage: Bool) fails Mistake {
+  claim if succeeds { @starts_each(steps, is_per_coverage) }
+
   for step in steps {
     place = "{section}, step {json.quote(step.name)}"
     if step.instruction is :apply(_, operand) { @check_operand(place, operand) }
@@ -105,6 +119,8 @@ fn Contents.check_operand(self, place: Str, operand: Operand) fails Mistake {
 
 // A second start would throw away all that came before it.
 fn check_start(place: Str, steps: [Step]) fails Mistake {
+  claim succeeds == has_one_start(steps)
+
   if not (steps.first() is some(first) and is_start(first) and first.when.is_empty()) {
     fail Mistake { message: "{place}: the first step has to be a start that always applies" }
   }

@@ -175,6 +175,7 @@ fn check_coverages(manual: Contents, household: Household) fails Refusal {
 
 fn rate_car(manual: Contents, household: Household, car: Car, driver_at: Size?) -> RatedCar
     fails Refusal {
+  proved require manual.has_starts()
   claim if succeeds { is_rated(result, car, driver_at, manual, household) }
   claim if fails refusal { is_cause(refusal.problem, manual.tables) } else { found_all() }
 

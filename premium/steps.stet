@@ -78,6 +78,18 @@ pub spec fn Step.covers(self, coverage: Str?) -> Bool {
   }
 }
 
+// Of the steps for this coverage, the first is a start that always applies, and no other is a
+// start.
+pub spec fn starts_once(steps: [Step], coverage: Str?) -> Bool {
+  has_one_start(steps.filter(step => step.covers(coverage)))
+}
+
+pub spec fn has_one_start(steps: [Step]) -> Bool {
+  steps.size > 0
+    and steps[0].when.size == 0
+    and every i, step in steps { (step.instruction is :apply(:start, _)) == (i == 0) }
+}
+
 // The figure is the number that the manual states, the subject's fact, or the entry for the
 // subject's facts in the table that the manual names. Its source says which.
 pub spec fn is_figure_for(
@@ -160,6 +172,8 @@ internal fn Step.is_for(self, coverage: Str?) -> Bool {
 // `place` says what's being rated, in case there's a problem.
 pub fn calculate(steps: [Step], tables: Tables, subject: Subject, place: Str) -> Calculation
     fails Refusal {
+  proved require starts_once(steps, subject.coverage)
+
   // No step is left out, repeated, moved or changed.
   claim if succeeds { is_worked(result.lines, steps, tables, subject) }
   claim if fails refusal { is_cause(refusal.problem, tables) } else { found_all() }
