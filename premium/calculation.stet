@@ -52,6 +52,16 @@ pub spec fn is_discounted(after: Number, before: Number, percent: Number) -> Boo
       * after.denominator()
 }
 
+// A factor can't be negative, and a discount has to be from 0% to 100%.
+pub spec fn is_out_of_bounds(action: Action) -> Bool {
+  match action {
+    :apply(:times, figure) => figure.value.numerator() < 0
+    :apply(:discount, figure) =>
+      not (0 <= figure.value.numerator() <= 100 * figure.value.denominator())
+    else => false
+  }
+}
+
 pub type Calculation { pub readonly lines: List<Line> }
   // It opens with a start, and each step follows from the one before.
   claim @lines.size > 0
@@ -77,6 +87,7 @@ internal fn Calculation.push(edit self, name: Str, take action: Action) fails Pr
 fn amount_after(before: Number, action: Action) -> Number fails Problem {
   proved require action is not :apply(:start, _)
   claim if succeeds { follows(before, action, result) }
+  claim fails == is_out_of_bounds(action)
   claim if fails problem { problem is :negative_factor(_) | :bad_discount(_) }
 
   match action {
@@ -102,6 +113,8 @@ fn Operator.apply(self, before: Number, figure: Number) -> Number fails Problem 
 
 fn discounted(before: Number, percent: Number) -> Number fails Problem {
   claim if succeeds { is_discounted(result, before, percent) }
+  claim succeeds == (0 <= percent.numerator() <= 100 * percent.denominator())
+  claim if fails problem { problem is :bad_discount(_) }
 
   percent_left = Number.whole(100).minus(percent)
   if percent.is_negative() or percent_left.is_negative() { fail :bad_discount(percent) }

@@ -40,3 +40,31 @@ test judged {
   `{"student": true}`               => "household.grade isn't given"
   `{"student": "yes"}`              => `household.student = "yes" isn't the kind of value that the manual expects`
 }
+
+fn verdict(pattern: Str, value: Str) -> Str {
+  condition = parsed<Condition>(`{"household.x": ` + pattern + "}")
+  household = household_with(`{"x": ` + value + "}")
+  unmet = first_unmet(condition, Subject { household }) catch problem {
+    return if problem is :wrong_kind(_) { "refused" } else { "another problem" }
+  }
+
+  if unmet is none { "yes" } else { "no" }
+}
+
+// A list may mix kinds, and then a value only has to be of one of them.
+test verdict {
+  `"farm"`, `"farm"`         => "yes"
+  `"farm"`, `"city"`         => "no"
+  `"17"`, "17"               => "refused"
+  `"true"`, "true"           => "refused"
+  "17", "17.0"               => "yes"
+  "17", `"17"`               => "refused"
+  "1", "true"                => "refused"
+  "true", "1"                => "refused"
+  `{"below": 25}`, `"17"`    => "refused"
+  `{"below": 25}`, "true"    => "refused"
+  "[16, 17]", `"17"`         => "refused"
+  `[16, "spare"]`, `"spare"` => "yes"
+  `[16, "spare"]`, "17"      => "no"
+  `[16, "spare"]`, "false"   => "refused"
+}
