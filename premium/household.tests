@@ -35,6 +35,11 @@ test refusal {
   ann, `{"id": "van", "coverages": {"BI": {}, "BI": {}}}` => `"cars[0].coverages.BI": appears twice`
 }
 
+test "every driver's principal car is checked" {
+  expect refusal(ann + `, {"id": "bo", "principal_car": "vam"}`, van)
+    == "has a principal_car that isn't one of its cars"
+}
+
 test "a fact is one plain value, and is written as it was read" {
   written = each(`"a\"b"`, `"12"`, "12.0", "false")
   expect json.try_decode<Value>(written).map(value => json.encode(value)) == written

@@ -51,3 +51,43 @@ test "a score that isn't by coverage can't have steps for some coverages" {
   expect mistake(`"same",`, `"same", "coverages": ["BI"],`)
     == `car_score, step "same": these steps aren't by coverage`
 }
+
+test "a misspelled table is found in any step of any section, and in any fee" {
+  operator = each("times", "add", "subtract", "discount", "minimum")
+  (section, last_step) = each(
+    ("driver_score", `{"table": "ages"}}`),
+    ("car_score", `"start": 1}`),
+    ("steps", `"times": 2}`),
+  )
+  extra = ", \{\"name\": \"x\", \"{operator}\": \{\"table\": \"age\"\}\}"
+  expect mistake(last_step, last_step + extra) == section + `, step "x": there's no table "age"`
+
+  fees = `"fees": [{"name": "a", "per": "car", "amount": 1}, `
+    + `{"name": "b", "per": "policy", "amount": {"table": "age"}}], "steps"`
+  expect mistake(`"steps"`, fees) == `fee "b": there's no table "age"`
+}
+
+test "a misspelled coverage is found anywhere in a step's list" {
+  expect mistake(`["BI"]`, `["BI", "Coll"]`) == `steps, step "load": there's no coverage "Coll"`
+}
+
+// Each of these is optional, so skipping it would change premiums and say nothing.
+test "a misspelled member is refused" {
+  (before, member) = each(
+    (`"steps"`, `"minimum_premum": 250, `),
+    (`"direction"`, `"principal_first": {}, `),
+    (`"rows"`, `"interpolated": {"to": 1}, `),
+    (`"rows"`, `"interpolate": {"to": 1, "mod": "up"}, `),
+    (`"steps"`, `"fees": [{"name": "a", "per": "car", "amount": 1, "wehn": {}}], `),
+  )
+  expect mistake(before, member + before).contains("isn't allowed here")
+}
+
+test "a manual has no minimum or fees unless it gives them" {
+  contents = Manual.from_json(plain).contents
+  expect contents.minimum_premium == 0 and contents.fees.is_empty()
+}
+
+test "a minimum premium isn't rounded as it's read" {
+  expect mistake(`"steps"`, `"minimum_premium": 250.005, "steps"`).contains("minimum_premium")
+}

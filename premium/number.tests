@@ -15,6 +15,12 @@ test reprinted {
   "1e-5001"     => none
 }
 
+test "a number may have 5,000 digits" {
+  longest = each("9".repeat(5000), "0." + "9".repeat(4999))
+  expect reprinted(longest) == longest
+  expect reprinted("9".repeat(5001)) is none
+}
+
 test "sums and products lose nothing" {
   expect "{num("0.1").plus(num("0.2"))}" == "0.3"
   expect "{num("1").minus(num("1.005"))}" == "-0.005"

@@ -49,6 +49,7 @@ test "a step has exactly one instruction, and nothing misspelled" {
   step = each(
     `{"name": "x"}`,
     `{"name": "x", "times": 2, "add": 1}`,
+    `{"name": "x", "times": 2, "round": {"to": 1}}`,
     `{"name": "x", "times": 2, "wehn": {}}`,
     `{"name": "x", "times": {"table": "t", "fact": "car.age"}}`,
   )

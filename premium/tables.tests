@@ -35,6 +35,11 @@ test "a row needs a cell for each key, and then a number" {
   expect json.try_decode<Table>(`{"keys": ["car.age"], "rows": [` + row + "]}") is none
 }
 
+test "a table with no keys can't interpolate" {
+  expect json.try_decode<Table>(`{"keys": [], "rows": [[1]]}`) is not none
+  expect json.try_decode<Table>(`{"keys": [], "rows": [[1]], "interpolate": {"to": 1}}`) is none
+}
+
 // The rows are out of order, and the two coverages have different points.
 const deductibles = """
   \{"keys": ["coverage", "choice.deductible"], "interpolate": \{"to": 0.001\}, "rows": [
