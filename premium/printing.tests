@@ -15,6 +15,21 @@ test "the example's worksheet" {
   expect printed(manual_file, household_file).bytes == worksheet_file
 }
 
+const odd_manual: [u8] = embed "golden/manual.json"
+const odd_household: [u8] = embed "golden/household.json"
+const odd_worksheet: [u8] = embed "golden/worksheet.txt"
+
+// This was checked by hand. The coupe's factor is 1.125, or 22.5 steps of 0.05, and so goes to
+// 1.10. Bo loses the van to Cy, and is paired by rank.
+test "a worksheet with all that the example leaves out" {
+  expect printed(odd_manual, odd_household).bytes == odd_worksheet
+}
+
+test "there's no section for fees if there are none" {
+  text = printed(odd_manual.replace("300", "125"), odd_household)
+  expect not text.contains("Fees") and text.ends_with("125.00\n")
+}
+
 test "a principal driver and a driver with no car are pointed out" {
   rules = manual_file.replace(`"direction"`, `"principals_first": {}, "direction"`)
   members = """
