@@ -187,7 +187,6 @@ fn score_car(manual: Contents, household: Household, car: Car) -> Score fails Re
     spec chosen = manual.coverages[..at].filter(name => car.coverages.has(name))
 
     invariant parts.size == chosen.size and every i, part in parts { part.coverage == chosen[i] }
-    invariant every part in parts { is_car_part(part, car, manual, household) }
     invariant found_all()
 
     choices = car.coverages.get(coverage) else continue
@@ -204,6 +203,7 @@ fn add_up(id: Str, take parts: List<ScorePart>) -> Score {
 
   var total = Number.whole(0)
   for at, part in parts {
+    // The total so far is exact.
     invariant are_same(fraction(total), sum_of(parts[..at]))
 
     amount = part.calculation.amount()

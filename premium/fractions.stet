@@ -35,6 +35,7 @@ pub proof fn same_sum(sum: Number, a: Number, b: Number, x: Fraction, y: Fractio
   require is_sum(sum, a, b), are_same(fraction(a), x), are_same(fraction(b), y)
   claim are_same(fraction(sum), x.plus(y))
 
+  // Scale each known equation by the other fraction's parts, and put the two together.
   (p, q) = (fraction(a), fraction(b))
   multiply_both_sides(p.top * x.bottom, x.top * p.bottom, q.bottom * y.bottom)
   multiply_both_sides(q.top * y.bottom, y.top * q.bottom, p.bottom * x.bottom)
@@ -46,6 +47,7 @@ pub proof fn same_product(product: Number, a: Number, b: Number, x: Fraction, y:
   require is_product(product, a, b), are_same(fraction(a), x), are_same(fraction(b), y)
   claim are_same(fraction(product), x.times(y))
 
+  // Scale each known equation by the other fraction's parts, and put the two together.
   (p, q) = (fraction(a), fraction(b))
   multiply_both_sides(p.top * x.bottom, x.top * p.bottom, q.top * y.bottom)
   multiply_both_sides(q.top * y.bottom, y.top * q.bottom, x.top * p.bottom)
@@ -76,7 +78,6 @@ proof fn same_if_scaled(scaled: Fraction, plain: Fraction, factor: Int) {
 }
 
 // Weighting each of two points by the distance to the other gives the straight line through them.
-// Both sides are multiples of one reduced fraction.
 pub proof fn weights_follow_line(
   x: Fraction,
   x0: Fraction,
@@ -91,6 +92,7 @@ pub proof fn weights_follow_line(
     y0.plus(y1.minus(y0).over(x1.minus(x0)).times(x.minus(x0))),
   )
 
+  // Both sides are the same reduced fraction, with its top and bottom scaled alike.
   (run, along, rise) = (x1.minus(x0), x.minus(x0), y1.minus(y0))
   (weighted, line) = (y0.times(x1.minus(x)).plus(y1.times(along)), rise.over(run).times(along))
   prove weighted.over(run).bottom > 0

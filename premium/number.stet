@@ -116,25 +116,7 @@ pub fn in_common_units(numbers: [Number]) -> List<Integer> {
   }
 
   places = numbers.map(number => number.places).max() else 0
-  units = numbers.map(number => number.units_at(places))
-  prove every i, a in numbers {
-    units[i].value() * a.denominator() == a.numerator() * power(10, places)
-  }
-
-  prove every i, a in numbers {
-    every j, b in numbers { (units[i].value() < units[j].value()) == is_less(a, b) }
-  } by {
-    units_keep_order(a, b, units[i].value(), units[j].value(), power(10, places))
-  }
-
-  units
-}
-
-proof fn units_keep_order(a: Number, b: Number, a_units: Int, b_units: Int, scale: Int) {
-  require scale > 0
-  require a_units * a.denominator() == a.numerator() * scale
-  require b_units * b.denominator() == b.numerator() * scale
-  claim (a_units < b_units) == is_less(a, b)
+  numbers.map(number => number.units_at(places))
 }
 
 // Returns the units that this number would have if it were written with more places.

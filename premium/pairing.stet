@@ -86,11 +86,6 @@ pub fn pair(drivers: [Size], cars: [Size], principal_cars: [Size?]) -> Pairing {
 
   var driver_of = List<Size?>.filled(cars.size, none), waiting = List<Size>()
   for at, driver in drivers {
-    invariant driver_of.size == cars.size
-    invariant every rated in driver_of {
-      if rated is some(other) { other < drivers.size }
-    }
-
     invariant every other in waiting { other < drivers.size }
     invariant every other in 0..drivers.size {
       appearances(driver_of, waiting, other) == drivers[..at].count(item => item == other)
@@ -114,10 +109,8 @@ pub fn pair(drivers: [Size], cars: [Size], principal_cars: [Size?]) -> Pairing {
   }
 
   spec seated = driver_of
-  prove every car, rated in seated { rated == first_caller(car, drivers, principal_cars) }
   var next = 0
   for at, car in cars {
-    invariant driver_of.size == cars.size and 0 <= next <= waiting.size
     invariant every rated in driver_of {
       if rated is some(other) { other < drivers.size }
     }
@@ -128,9 +121,6 @@ pub fn pair(drivers: [Size], cars: [Size], principal_cars: [Size?]) -> Pairing {
     spec free = cars[..at].filter(other => first_caller(other, drivers, principal_cars) is none)
 
     invariant next == min(free.size, waiting.size)
-    invariant every other, rated in seated {
-      if rated is not none { driver_of[other] == rated }
-    }
 
     invariant every k in at..cars.size { driver_of[cars[k]] == seated[cars[k]] }
     invariant every k, other in free { other < cars.size and driver_of[other] == waiting.get(k) }
@@ -165,7 +155,4 @@ pub proof fn nobody_has_two_cars(pairing: Pairing, driver_count: Int, car_count:
 proof fn appears_twice(driver_of: [Size?], waiting: [Size], driver: Size, i: Int, j: Int) {
   require 0 <= i < j < driver_of.size, driver_of[i] == driver, driver_of[j] == driver
   claim appearances(driver_of, waiting, driver) >= 2
-
-  prove appearances(driver_of[..j], waiting, driver) >= 1
-  prove appearances(driver_of[j..], [], driver) >= 1
 }

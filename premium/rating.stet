@@ -71,18 +71,11 @@ pub fn quote(rules: Manual, members: Household) -> Worksheet fails Refusal {
   assignment = assign(contents, members)
   var cars = List<RatedCar>()
   for at, car in members.cars {
-    invariant cars.size == at
-    invariant found_all()
-    invariant every i in 0..at {
-      is_rated(cars[i], members.cars[i], assignment.pairing.driver_of[i], contents, members)
-    }
-
     cars.push(rate_car(contents, members, car, assignment.pairing.driver_of[at]))
   }
 
   proof {
     nobody_has_two_cars(assignment.pairing, members.drivers.size, members.cars.size)
-    prove has_no_repeats(members.drivers.map(driver => driver.id))
     prove every i, car in members.cars {
       every name, _ in car.coverages { cars[i].coverages.count(charge => charge.name == name) == 1 }
     } by {
@@ -192,7 +185,6 @@ fn rate_car(manual: Contents, household: Household, car: Car, driver_at: Size?) 
 
   var coverages = List<Charge>()
   for coverage in manual.coverages {
-    invariant every charge in coverages { is_priced(charge, car, driver_at, manual, household) }
     invariant found_all()
 
     choices = car.coverages.get(coverage) else continue

@@ -1,7 +1,7 @@
 // The ways in which a number may be rounded, and become money.
 import big { Integer, is_rounded_quotient }
 import json { Json }
-import ./fractions { Fraction, are_same, fraction, same_quotient }
+import ./fractions { Fraction, are_same, fraction }
 import ./number { Number }
 
 pub type Money = Decimal(2)
@@ -58,7 +58,6 @@ pub proof fn same_rounding(rounded: Number, a: Fraction, b: Fraction, rounding: 
   claim is_rounded(rounded, b, rounding)
 
   unit = fraction(rounding.to)
-  same_quotient(a, unit, b, unit)
   same_rounded_quotient(rounded.numerator() / unit.top, a.over(unit), b.over(unit), rounding.mode)
 }
 

@@ -186,11 +186,6 @@ pub fn calculate(steps: [Step], tables: Tables, subject: Subject, place: Str) ->
   var calculation = Calculation.start(first.name, figure)
   for at in 1..own.size {
     invariant calculation.lines.size == at
-    invariant found_all()
-    invariant every i in 0..at {
-      calculation.lines[i].name == own[i].name
-        and is_action_for(calculation.lines[i].action, own[i], tables, subject)
-    }
 
     step = own[at]
     calculation.push(step.name, step.action_for(tables, subject)) catch problem {

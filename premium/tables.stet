@@ -247,6 +247,8 @@ fn interpolate(low: Point, high: Point, sought: Number, rounding: Rounding) -> N
   (low_share, high_share) = (low.value.times(to_high), high.value.times(to_low))
   weighted = low_share.plus(high_share)
   value = rounding.divide(weighted, span)
+
+  // Follows each line above in fractions, and then shows that the quotient is on the line.
   proof {
     (x, x0, x1) = (fraction(sought), fraction(low.at), fraction(high.at))
     (y0, y1) = (fraction(low.value), fraction(high.value))
