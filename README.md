@@ -81,13 +81,35 @@ See [the example](premium/examples/manual.json). It has a `name`, the `coverages
 
 ## What's proved, and what's tested
 
-These are proved, for every manual and household. That a sound quote isn't refused is only tested.
+These are proved of the `Worksheet` or the `Refusal` that `quote` gives, for every manual and household.
+
+**Assignment**
 - Every car is listed with exactly one driver or as a spare. No driver is on two cars, and no car is spare while a driver is left over.
-- A table's number is from the only row that fits, or else the key lies between two rows of a table that interpolates. When no row fits in any other table, the lookup fails, and names the table and the keys.
-- Each line of a calculation follows exactly from the one before, and what's charged is its last line. A calculation has a line for each of the manual's steps for that coverage, in order.
-- Each car is charged for the coverages that were chosen for it, and for no others.
-- The coverages and fees sum exactly to the premium. None is negative, and the premium is at least the manual's minimum.
+- Each score is worked out by the manual's steps from that driver's or car's own facts, and is the exact sum of its parts. The rankings are in order of score, and a tie goes by id.
+- A car goes to the riskiest of the principal drivers who have first call on it. The other drivers and cars are paired by rank, in the manual's direction.
 
-These are only tested, by examples and against plain models: reading the files, the scores and their order, that the pairs follow the manual's direction and principal drivers, that each step uses the right facts, condition and figure, finding the nearest two rows and the number between them, which fees apply, and the printed text.
+**Steps**
+- Each car is charged once for each coverage that was chosen for it, and for no other.
+- A calculation has a line for each of the manual's steps for that coverage, in order. A line is skipped only if its condition doesn't hold. Otherwise it has that step's instruction and figure, from the facts of that car, that coverage's choices, and the driver who is listed on the car, or the spare-car rating.
+- A calculation starts once, each later line follows exactly from the one before, and what's charged is its last line.
 
-A manual's names and starts, and a household's ids, are checked as they're read. A quote of 200 cars through 63 steps and a table of 42,000 rows takes about half a second.
+**Tables**
+- A table's number is from the only row that fits. If none fits and the table interpolates, it's on the straight line between the nearest point on each side, rounded once, as that table says.
+- If a quote looks for an entry or a fact that's missing, it stops, and its refusal names the table and the keys, or the fact. That goes for scores and fees too.
+- If a refusal says that a table has no entry for some keys, or has two, that's true of the manual's table.
+
+**Money**
+- The fees are just those whose conditions hold, for the policy or for each car or driver, with the amounts that their own facts give. They come after any shortfall of the coverages from the manual's minimum, and never count toward that minimum.
+- The coverages and fees sum exactly to the premium. None is negative, and the premium is at least the minimum.
+
+**Where the proofs stop.** They begin with a `Manual` and a `Household`, and end before anything is printed. They don't rule out a panic, and they rely on the claims of Stet's library of big integers. These are only tested, by examples and against plain models:
+- reading the files, which includes refusing a misspelled member, table or coverage
+- that a sound quote isn't refused. That's proved only of a single lookup and of a step's arithmetic
+- that a condition is read in order, and refuses a value of the wrong kind
+- the place that a refusal gives, its wording, and the names on a shortfall's two lines
+- that the order of a household's lists doesn't change its premium
+- the printed worksheet, and the command.
+
+**Checked at run time.** A manual's names, starts and rows, and a household's ids, are checked as they're read or built. It's proved that no repeated id or coverage, and no missing or second start, gets past those checks.
+
+A quote of 200 cars through 63 steps and a table of 42,000 rows takes about half a second.
