@@ -76,6 +76,34 @@ test "a key beyond the points is a missing entry, even if the last point is give
     == `table "t" has no entry for coverage = "COMP", choice.deductible = 901`
 }
 
+// Looks up a car's value in a table that has this cell in a row between its two points.
+fn beside(cell: Str, value: Str) -> Text {
+  rows = "[[2000, 0.40], [{cell}, 2.00], [25000, 1.20]]"
+  answer =
+    found(`{"keys": ["car.value"], "interpolate": {"to": 0.01}, "rows": ` + rows + "}", "[{value}]")
+  if answer == `table "t" has no entry for car.value = ` + value { "missing" } else { answer }
+}
+
+test beside {
+  `{"from": 10000, "to": 12000}`, "12000"    => "2.00"
+  `{"from": 10000, "to": 12000}`, "12001"    => "missing"
+  `{"from": 10000, "to": 12000}`, "9999"     => "missing"
+  `{"from": 10000, "below": 12000}`, "12000" => "missing"
+  `{"from": 24999}`, "13500"                 => "missing"
+  "[10000, 30000]", "13500"                  => "missing"
+
+  // These are outside the two points, or only touch one.
+  `{"below": 2000}`, "13500"                 => "0.80"
+  `{"to": 2000}`, "13500"                    => "0.80"
+  `{"from": 25000}`, "13500"                 => "0.80"
+  `[1000, 30000, "spare"]`, "13500"          => "0.80"
+}
+
+test "a row for other keys doesn't come between two points" {
+  banded = deductibles.replace(`{"from": 2000}`, `{"from": 100, "to": 150}`)
+  expect found(banded, `["COMP", 200]`) == "1.167"
+}
+
 // The line passes through -2.5, 1.25, 2.5, 3.5 and 3.75 at these keys.
 fn rounded_by(mode: Str) -> Text {
   line = `{"keys": ["car.age"], "rows": [[-40, -10], [40, 10]], "interpolate": {"to": 1, "mode": "`
