@@ -45,10 +45,14 @@ pub spec fn row_fits(row: Row, keys: [Reading]) -> Bool {
     and every i in 0..keys.size { fits(keys[i].value, row.patterns[i]) }
 }
 
-// The single number that the row gives for the last key, if the row fits all of the other keys.
+// The row's pattern for the last key, if the row fits all of the other keys.
+pub spec fn last_pattern(row: Row, keys: [Reading]) -> Pattern? {
+  if keys.size > 0 and row_fits(row, keys[..keys.size - 1]) { row.patterns.last() } else { none }
+}
+
+// The single number that such a row gives for the last key.
 pub spec fn point_at(row: Row, keys: [Reading]) -> Number? {
-  if keys.size == 0 or not row_fits(row, keys[..keys.size - 1]) { return none }
-  if row.patterns.last() is some(:exactly(:number(at))) { at } else { none }
+  if last_pattern(row, keys) is some(:exactly(:number(at))) { at } else { none }
 }
 
 // The point is one of the table's rows.
@@ -92,6 +96,17 @@ pub spec fn last_number(keys: [Reading]) -> Number? {
   if keys.last() is some(key) and key.value is :number(number) { number } else { none }
 }
 
+// No row for these other keys has a number of its own between the two.
+pub spec fn Table.is_silent_between(self, low: Number, high: Number, keys: [Reading]) -> Bool {
+  every row in @rows {
+    if last_pattern(row, keys) is some(pattern) {
+      every x: Number {
+        not (is_less(low, x) and is_less(x, high) and fits(:number(x), pattern))
+      }
+    }
+  }
+}
+
 // The height at `sought` of the straight line through the two points.
 pub spec fn on_line(low: Point, high: Point, sought: Number) -> Fraction {
   rise = fraction(high.value).minus(fraction(low.value))
@@ -100,7 +115,7 @@ pub spec fn on_line(low: Point, high: Point, sought: Number) -> Fraction {
 }
 
 // An entry is the number in the only row that fits. If none does, it's on the line between the
-// nearest point on each side, rounded as the table says.
+// nearest point on each side, rounded as the table says. That line never crosses another row.
 pub spec fn Table.has_entry(self, keys: [Reading], value: Number, origin: Origin) -> Bool {
   match origin {
     :row(at) => at < @rows.size
@@ -111,6 +126,7 @@ pub spec fn Table.has_entry(self, keys: [Reading], value: Number, origin: Origin
       and last_number(keys) is some(sought)
       and @is_only_nearest(low, keys, sought, :below)
       and @is_only_nearest(high, keys, sought, :above)
+      and @is_silent_between(low.at, high.at, keys)
       and is_rounded(value, on_line(low, high, sought), rounding)
   }
 }
