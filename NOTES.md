@@ -8,7 +8,7 @@ SPEC.md is a brief, so these were decided without the owner.
 
 ## Rules that always hold
 1. Every car gets exactly one rated driver or the manual's spare-car rating. No driver is rated on two cars, and no car is spare while a driver is left over.
-2. A missing table entry stops the quote and is named. Nothing is guessed: not a default, not a point beyond the table, and not one of two rows that both fit.
+2. A missing table entry stops the quote and is named. Nothing is guessed: not a default, not a point beyond the table, not a line across another row, and not one of two rows that both fit.
 3. Each worksheet step follows from the one before. Arithmetic is exact, and nothing is rounded except where the manual says.
 4. The coverages and fees sum exactly to the premium.
 5. Nobody pays less than the manual's minimum, and no coverage or fee is negative.

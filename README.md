@@ -54,7 +54,7 @@ See [the example](premium/examples/manual.json). It has a `name`, the `coverages
 
 **A pattern** is a value, a list of values, or a range such as `{"from": 16, "below": 21}`. `from` and `to` are inside a range, and `below` isn't. **A condition** gives a pattern for some facts, as in `{"driver.good_student": true}`, and all of them have to match.
 
-**A table** has `keys`, which are facts, and `rows`. A row has a pattern for each key, and then its number. Exactly one row has to fit. With `"interpolate": {"to": 0.001}`, a last key that no row fits may lie between two rows that each give a single number for it. The result is on the straight line between the nearest two, and is rounded as given.
+**A table** has `keys`, which are facts, and `rows`. A row has a pattern for each key, and then its number. Exactly one row has to fit. With `"interpolate": {"to": 0.001}`, a last key that no row fits may lie between two rows that each give a single number for it. The result is on the straight line between the nearest two, and is rounded as given. If a row with a range or a list comes between those two, there's no line, and the entry is missing.
 
 **Steps** are taken in order. Each has a `name` and one instruction. It's for every coverage unless it lists `coverages`, and it's skipped if it has a `when` condition that doesn't hold. A figure is a number, `{"table": "ages"}` or `{"fact": "car.value"}`.
 
@@ -94,7 +94,7 @@ These are proved of the `Worksheet` or the `Refusal` that `quote` gives, for eve
 - A calculation starts once, each later line follows exactly from the one before, and what's charged is its last line.
 
 **Tables**
-- A table's number is from the only row that fits. If none fits and the table interpolates, it's on the straight line between the nearest point on each side, rounded once, as that table says.
+- A table's number is from the only row that fits. If none fits and the table interpolates, it's on the straight line between the nearest point on each side, rounded once, as that table says. That line never crosses another row.
 - If a quote looks for an entry or a fact that's missing, it stops, and its refusal names the table and the keys, or the fact. That goes for scores and fees too.
 - If a refusal says that a table has no entry for some keys, or has two, that's true of the manual's table.
 

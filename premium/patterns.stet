@@ -70,6 +70,42 @@ fn Range.has(self, number: Number) -> Bool {
   true
 }
 
+// The pattern lists a number that's above `low` and below `high`, or its range overlaps theirs.
+pub spec fn lies_between(pattern: Pattern, low: Number, high: Number) -> Bool {
+  match pattern {
+    :exactly(value) => value is :number(x) and is_less(low, x) and is_less(x, high)
+    :one_of(values) => any value in values {
+      value is :number(x) and is_less(low, x) and is_less(x, high)
+    }
+    :within(range) => not (range.from is some(start) and not is_less(start, high))
+      and not (range.to is some(end) and not is_less(low, end))
+      and not (range.below is some(limit) and not is_less(low, limit))
+  }
+}
+
+internal fn Pattern.is_between(self, low: Number, high: Number) -> Bool {
+  claim result == lies_between(self, low, high)
+
+  match self {
+    :exactly(value) => is_inside(value, low, high)
+    :one_of(values) => values.any(value => is_inside(value, low, high))
+    :within(range) => range.overlaps(low, high)
+  }
+}
+
+fn is_inside(value: Value, low: Number, high: Number) -> Bool {
+  claim result == (value is :number(x) and is_less(low, x) and is_less(x, high))
+
+  value is :number(number) and low.compare(number) < 0 and number.compare(high) < 0
+}
+
+fn Range.overlaps(self, low: Number, high: Number) -> Bool {
+  if @from is some(start) and start.compare(high) >= 0 { return false }
+  if @to is some(end) and end.compare(low) <= 0 { return false }
+  if @below is some(limit) and limit.compare(low) <= 0 { return false }
+  true
+}
+
 fn Pattern.expects_kind_of(self, value: Value) -> Bool {
   match self {
     :exactly(wanted) => are_same_kind(value, wanted)

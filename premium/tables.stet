@@ -3,7 +3,7 @@ import json { Json }
 import ./facts { Fact, Reading }
 import ./fractions { Fraction, fraction }
 import ./number { Number, is_equal, is_less }
-import ./patterns { Pattern, fits }
+import ./patterns { Pattern, fits, lies_between }
 import ./problems { Problem }
 import ./rounding { Rounding, is_rounded, same_rounding }
 
@@ -23,7 +23,8 @@ pub Row is StandIn {
 }
 
 // With `interpolate`, a last key that no row fits may lie between two rows that each give a single
-// number for it. The result often has no end to its digits, so the manual says how to round it.
+// number for it, with no other row between them. The result often has no end to its digits, so the
+// manual says how to round it.
 pub data Table { keys: List<Fact>, rows: List<Row>, interpolate: Rounding? = none }
   where rows.all(row => row.patterns.size == keys.size),
     "each row needs a cell for each key, and then its number",
@@ -88,6 +89,23 @@ pub spec fn Table.has_point_on(self, side: Side, keys: [Reading], sought: Number
   any row in @rows { point_at(row, keys) is some(at) and is_on(side, at, sought) }
 }
 
+// There's a point on each side of `sought`, and no other row comes between the two.
+pub spec fn Table.has_line_over(self, keys: [Reading], sought: Number) -> Bool {
+  any first in @rows {
+    point_at(first, keys) is some(low) and is_less(low, sought) and any second in @rows {
+      point_at(second, keys) is some(high)
+        and is_less(sought, high)
+        and not @has_row_between(low, high, keys)
+    }
+  }
+}
+
+pub spec fn Table.has_row_between(self, low: Number, high: Number, keys: [Reading]) -> Bool {
+  any row in @rows {
+    last_pattern(row, keys) is some(pattern) and lies_between(pattern, low, high)
+  }
+}
+
 pub spec fn is_on(side: Side, at: Number, sought: Number) -> Bool {
   if side is :below { is_less(at, sought) } else { is_less(sought, at) }
 }
@@ -131,13 +149,13 @@ pub spec fn Table.has_entry(self, keys: [Reading], value: Number, origin: Origin
   }
 }
 
-// No row fits, and the last key doesn't lie between two points of a table that interpolates.
+// No row fits, and the last key doesn't lie between neighboring points of a table that
+// interpolates.
 pub spec fn Table.lacks_entry(self, keys: [Reading]) -> Bool {
   (every row in @rows { not row_fits(row, keys) })
     and not (@interpolate is not none
       and last_number(keys) is some(sought)
-      and @has_point_on(:below, keys, sought)
-      and @has_point_on(:above, keys, sought))
+      and @has_line_over(keys, sought))
 }
 
 // Two different rows both fit, or else no row does and they tie as the nearest point on one side.
@@ -185,6 +203,13 @@ internal fn Table.look_up(self, name: Str, keys: [Reading]) -> Entry fails Probl
   // A table is never extended past its ends, so it's a missing entry if either side has no point.
   below = @nearest_point(keys, sought, :below) else fail :missing_entry(name, keys)
   above = @nearest_point(keys, sought, :above) else fail :missing_entry(name, keys)
+
+  // A line that crossed a band or a list of values would contradict it.
+  if @is_interrupted(below.point.at, above.point.at, keys) {
+    proof no_line_over(self, keys, sought, below.point.at, above.point.at)
+    fail :missing_entry(name, keys)
+  }
+
   (low, high) = (below.only_point(name, keys), above.only_point(name, keys))
   Entry { value: interpolate(low, high, sought, rounding), origin: :between(low, high, rounding) }
 }
@@ -252,6 +277,35 @@ fn Table.nearest_point(self, keys: [Reading], sought: Number, side: Side) -> Nea
   }
 
   Nearest { point: try nearest, tied_row }
+}
+
+fn Table.is_interrupted(self, low: Number, high: Number, keys: [Reading]) -> Bool {
+  require keys.size == @keys.size, keys.size > 0
+  claim result == @has_row_between(low, high, keys)
+  claim if not result { @is_silent_between(low, high, keys) } by {
+    silent_unless_interrupted(self, low, high, keys)
+  }
+
+  last = keys.size - 1
+  @rows.any(row => row.matches(keys[..last]) and row.patterns[last].is_between(low, high))
+}
+
+proof fn silent_unless_interrupted(factors: Table, low: Number, high: Number, keys: [Reading]) {
+  require not factors.has_row_between(low, high, keys)
+  claim factors.is_silent_between(low, high, keys)
+}
+
+// A row that's between the nearest two points is between any others too.
+proof fn no_line_over(factors: Table, keys: [Reading], sought: Number, low: Number, high: Number) {
+  require factors.has_row_between(low, high, keys)
+  require every row in factors.rows {
+    if point_at(row, keys) is some(at) {
+      not (is_less(low, at) and is_less(at, sought))
+        and not (is_less(sought, at) and is_less(at, high))
+    }
+  }
+
+  claim not factors.has_line_over(keys, sought)
 }
 
 // Follows the straight line from `low` to `high`. Each is weighted by the distance to the other.
