@@ -91,3 +91,62 @@ test "a manual has no minimum or fees unless it gives them" {
 test "a minimum premium isn't rounded as it's read" {
   expect mistake(`"steps"`, `"minimum_premium": 250.005, "steps"`).contains("minimum_premium")
 }
+
+// Returns what's wrong with the plain manual once it has this pattern for the fact, in each of the
+// places where one that nothing matches would be passed over without a word.
+fn mistakes_with(fact: Str, pattern: Str) -> List<Text> {
+  condition = "\{\"car.new\": true, \"{fact}\": {pattern}\}"
+  step = `, {"name": "x", "add": 1, "when": ` + condition + "}"
+  fee = `{"name": "x", "per": "car", "amount": 1, "when": ` + condition + "}"
+  rows = "\"keys\": [\"{fact}\", \"car.value\"], \"rows\": [[{pattern}, 0, 1]]"
+  [
+    mistake(`"times": 2}`, `"times": 2}` + step),
+    mistake(`{"table": "ages"}}`, `{"table": "ages"}}` + step),
+    mistake(`"start": 1}`, `"start": 1}` + step),
+    mistake(`"direction"`, `"principals_first": ` + condition + `, "direction"`),
+    mistake(`"steps"`, `"fees": [` + fee + `], "steps"`),
+    mistake(`]]}`, `]]}, "x": {"interpolate": {"to": 1}, ` + rows + "}"),
+  ]
+}
+
+fn in_each_place(slip: Str) -> List<Text> {
+  places = [
+    `steps, step "x"`,
+    `driver_score, step "x"`,
+    `car_score, step "x"`,
+    "principals_first",
+    `fee "x"`,
+    `table "x"`,
+  ]
+
+  places.map(place => "{place}: {slip}")
+}
+
+test "a misspelled coverage is found in a condition, or in a table that interpolates" {
+  expect mistakes_with("coverage", each(`"Coll"`, `["BI", "Coll"]`))
+    == in_each_place(`there's no coverage "Coll"`)
+}
+
+test "a range with nothing in it is found in the same places" {
+  range = each(`{"from":6,"to":3}`, `{"from":3,"below":3.0}`, `{"from":3,"to":6,"below":2}`)
+  expect mistakes_with("driver.points", range)
+    == in_each_place("no number is in the range {range} for driver.points")
+}
+
+test "a pattern that something can match is accepted" {
+  (fact, pattern) = each(
+    ("coverage", `"COLL"`),
+    ("coverage", `["BI", "COLL"]`),
+    ("car.use", `"Coll"`),
+    ("driver.points", `{"from": 3, "to": 3.0}`),
+    ("driver.points", `{"from": 3, "below": 3.01}`),
+    ("driver.points", `{"below": -1}`),
+  )
+  expect mistakes_with(fact, pattern).all(found => found == "none")
+}
+
+// A quote that needs such a row stops, and names the missing entry.
+test "a table that doesn't interpolate may have rows that nothing matches" {
+  rows = `["coverage", "driver.age"], "rows": [["UM", {"from": 6, "to": 3}, 1]]`
+  expect mistake(`["driver.age"], "rows": [[40, 1]]`, rows) == "none"
+}
