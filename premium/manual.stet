@@ -1,9 +1,10 @@
 // An insurer's rating manual, which is checked for slips as it's read.
 import json { Json }
 import ./household { Facts, are_distinct, has_no_repeats }
-import ./patterns { Condition }
+import ./patterns { Condition, can_match }
 import ./rounding { Money }
 import ./steps { Operand, Step, Tables, has_one_start, starts_once }
+import ./tables { Table }
 
 // Which car the riskiest driver gets: the riskiest, or the least risky.
 pub type Direction = highest_to_highest | highest_to_lowest
@@ -54,9 +55,33 @@ pub spec fn Contents.starts_each(self, steps: [Step], is_per_coverage: Bool) -> 
   every coverage in @coverages { starts_once(steps, coverage) }
 }
 
+// Nothing is passed over in silence for having a pattern that no quote can match. A table that
+// doesn't interpolate is left out, since a quote that needs such a row of it stops.
+pub spec fn Contents.can_match_all(self) -> Bool {
+  (every step in @steps { @can_meet(step.when) })
+    and (every step in @assignment.driver_score { @can_meet(step.when) })
+    and (every step in @assignment.car_score { @can_meet(step.when) })
+    and (if @assignment.principals_first is some(condition) { @can_meet(condition) })
+    and (every fee in @fees { @can_meet(fee.when) })
+    and every _, factors in @tables { factors.interpolate is none or @can_match_rows(factors) }
+}
+
+pub spec fn Contents.can_meet(self, condition: Condition) -> Bool {
+  every fact, pattern in condition { can_match(pattern, fact, @coverages) }
+}
+
+pub spec fn Contents.can_match_rows(self, factors: Table) -> Bool {
+  every row in factors.rows {
+    every i, fact in factors.keys {
+      row.patterns.get(i) is some(pattern) and can_match(pattern, fact, @coverages)
+    }
+  }
+}
+
 // Only `new` makes one, so its contents have been checked.
 pub type Manual { pub readonly contents: Contents }
   claim has_no_repeats(@contents.coverages) and @contents.has_starts()
+  claim @contents.can_match_all()
 
 pub data Mistake { message: Text }
 

@@ -70,6 +70,21 @@ fn Range.has(self, number: Number) -> Bool {
   true
 }
 
+// A quote can match each part of the pattern: it names only coverages that are offered, and a range
+// that has a start has that number in it.
+pub spec fn can_match(pattern: Pattern, fact: Fact, coverages: [Text]) -> Bool {
+  match pattern {
+    :exactly(value) => can_be(value, fact, coverages)
+    :one_of(values) => every value in values { can_be(value, fact, coverages) }
+    :within(range) => fact is not :coverage
+      and if range.from is some(start) { fits(:number(start), pattern) }
+  }
+}
+
+pub spec fn can_be(value: Value, fact: Fact, coverages: [Text]) -> Bool {
+  fact is not :coverage or (value is :text(name) and coverages.has(name))
+}
+
 // The pattern lists a number that's above `low` and below `high`, or its range overlaps theirs.
 pub spec fn lies_between(pattern: Pattern, low: Number, high: Number) -> Bool {
   match pattern {
