@@ -1,7 +1,8 @@
 // An insurer's rating manual, which is checked for slips as it's read.
 import json { Json }
+import ./facts { Fact }
 import ./household { Facts, are_distinct, has_no_repeats }
-import ./patterns { Condition, can_match }
+import ./patterns { Condition, Pattern, can_match }
 import ./rounding { Money }
 import ./steps { Operand, Step, Tables, has_one_start, starts_once }
 import ./tables { Table }
@@ -101,8 +102,18 @@ pub fn Manual.new(take contents: Contents) -> Manual fails Mistake {
   contents.check_steps("steps", contents.steps, true)
   contents.check_steps("driver_score", rules.driver_score, false)
   contents.check_steps("car_score", rules.car_score, rules.car_score_per_coverage)
+  if rules.principals_first is some(condition) {
+    contents.check_condition("principals_first", condition)
+  }
+
   for fee in contents.fees {
-    contents.check_operand("fee {json.quote(fee.name)}", fee.amount)
+    place = "fee {json.quote(fee.name)}"
+    contents.check_operand(place, fee.amount)
+    contents.check_condition(place, fee.when)
+  }
+
+  for name, factors in contents.tables {
+    if factors.interpolate is not none { contents.check_rows("table {json.quote(name)}", factors) }
   }
 
   Manual { contents }
@@ -114,10 +125,14 @@ pub fn Manual.from_json(source: [u8]) -> Manual fails json.Error | Mistake {
 
 fn Contents.check_steps(self, section: Str, steps: [Step], is_per_coverage: Bool) fails Mistake {
   claim if succeeds { @starts_each(steps, is_per_coverage) }
+  claim if succeeds {
+    every step in steps { @can_meet(step.when) }
+  }
 
   for step in steps {
     place = "{section}, step {json.quote(step.name)}"
     if step.instruction is :apply(_, operand) { @check_operand(place, operand) }
+    @check_condition(place, step.when)
 
     // Otherwise a misspelled coverage would go without its step, and nothing would say so.
     names = step.coverages else continue
@@ -140,6 +155,27 @@ fn Contents.check_operand(self, place: Str, operand: Operand) fails Mistake {
   if operand is :found(:in_table(name)) and not @tables.has(name) {
     fail Mistake { message: "{place}: there's no table {json.quote(name)}" }
   }
+}
+
+fn Contents.check_condition(self, place: Str, condition: Condition) fails Mistake {
+  claim succeeds == @can_meet(condition)
+
+  for fact, pattern in condition { @check_pattern(place, fact, pattern) }
+}
+
+// A line would be drawn past a row that nothing matches, as if it weren't there.
+fn Contents.check_rows(self, place: Str, factors: Table) fails Mistake {
+  claim succeeds == @can_match_rows(factors)
+
+  for row in factors.rows {
+    for i, fact in factors.keys { @check_pattern(place, fact, row.patterns[i]) }
+  }
+}
+
+fn Contents.check_pattern(self, place: Str, fact: Fact, pattern: Pattern) fails Mistake {
+  claim succeeds == can_match(pattern, fact, @coverages)
+
+  if pattern.flaw(fact, @coverages) is some(flaw) { fail Mistake { message: "{place}: {flaw}" } }
 }
 
 // A second start would throw away all that came before it.

@@ -127,6 +127,10 @@ test "a misspelled coverage is found in a condition, or in a table that interpol
     == in_each_place(`there's no coverage "Coll"`)
 }
 
+test "an open range doesn't stand for every coverage" {
+  expect mistakes_with("coverage", `{}`) == in_each_place("a range can't match a coverage")
+}
+
 test "a range with nothing in it is found in the same places" {
   range = each(`{"from":6,"to":3}`, `{"from":3,"below":3.0}`, `{"from":3,"to":6,"below":2}`)
   expect mistakes_with("driver.points", range)

@@ -85,6 +85,28 @@ pub spec fn can_be(value: Value, fact: Fact, coverages: [Text]) -> Bool {
   fact is not :coverage or (value is :text(name) and coverages.has(name))
 }
 
+// Says why no quote can match some part of the pattern, or returns none if there's no such part.
+internal fn Pattern.flaw(self, fact: Fact, coverages: [Text]) -> Text? {
+  claim (result is none) == can_match(self, fact, coverages)
+
+  match self {
+    :exactly(value) => unknown_coverage([value], fact, coverages)
+    :one_of(values) => unknown_coverage(values, fact, coverages)
+    :within(_) if fact is :coverage => "a range can't match a coverage"
+    :within(range) if range.from is some(start) and not range.has(start) =>
+      "no number is in the range {json.encode(range)} for {fact}"
+    :within(_) => none
+  }
+}
+
+fn unknown_coverage(values: [Value], fact: Fact, coverages: [Text]) -> Text? {
+  claim (result is none) == every value in values { can_be(value, fact, coverages) }
+
+  if fact is not :coverage { return none }
+  unknown = try values.first_where(value => not (value is :text(name) and coverages.has(name)))
+  "there's no coverage {unknown}"
+}
+
 // The pattern lists a number that's above `low` and below `high`, or its range overlaps theirs.
 pub spec fn lies_between(pattern: Pattern, low: Number, high: Number) -> Bool {
   match pattern {
