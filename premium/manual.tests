@@ -154,3 +154,18 @@ test "a table that doesn't interpolate may have rows that nothing matches" {
   rows = `["coverage", "driver.age"], "rows": [["UM", {"from": 6, "to": 3}, 1]]`
   expect mistake(`["driver.age"], "rows": [[40, 1]]`, rows) == "none"
 }
+
+test "a number in quotes is found among the numbers of a list, or of a table that interpolates" {
+  slip = `driver.points has numbers, but "2" is in quotes`
+  expect mistakes_with("driver.points", `[1, "2"]`) == in_each_place(slip)
+
+  rows = each(`[[0, 1], ["2", 3], [4, 4]]`, `[["2", 3], [{"from": 4}, 4]]`)
+  factors = `["driver.points"], "interpolate": {"to": 1}, "rows": ` + rows
+  expect mistake(`["driver.age"], "rows": [[40, 1]]`, factors) == `table "ages": ` + slip
+}
+
+// The table here has a number for its other key, car.value.
+test "codes may be in quotes, and a word may be among numbers" {
+  expect mistakes_with("car.code", each(`["01", "02"]`, `[1, "spare"]`))
+    .all(found => found == "none")
+}

@@ -66,5 +66,7 @@ test verdict {
   "[16, 17]", `"17"`         => "refused"
   `[16, "spare"]`, `"spare"` => "yes"
   `[16, "spare"]`, "17"      => "no"
+  `[16, "spare"]`, `"16"`    => "refused"
+  `["01", "spare"]`, `"16"`  => "no"
   `[16, "spare"]`, "false"   => "refused"
 }
