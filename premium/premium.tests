@@ -30,3 +30,66 @@ test "a caller can tell which entry is missing" {
     ..,
   } and keys[1].value == :text("99")
 }
+
+// This has a number in each kind of place where a manual can.
+const numeric_manual = """
+  \{"name": "numeric", "coverages": ["BI"], "minimum_premium": 10,
+   "tables": \{
+     "points": \{"keys": ["driver.points"], "rows": [[[1, 2], 1.2], ["spare", 0.8]]\},
+     "values": \{"keys": ["choice.limit", "car.value"], "interpolate": \{"to": 0.01\}, "rows": [
+       [50, 0, 1], [50, 100, 3], [[25, 50], 200, 4], [50, 300, 9], [50, \{"from": 301\}, 10]]\}\},
+   "assignment": \{
+     "driver_score": [\{"name": "same", "start": 1\}],
+     "car_score": [\{"name": "value", "start": \{"fact": "car.value"\}\}],
+     "direction": "highest_to_highest",
+     "principals_first": \{"driver.age": [17, 18, "unknown"]\},
+     "spare_car": \{"points": "spare", "age": 40\}\},
+   "steps": [
+     \{"name": "base", "start": 100\},
+     \{"name": "value", "times": \{"table": "values"\}\},
+     \{"name": "points", "times": \{"table": "points"\}\},
+     \{"name": "unrated", "when": \{"driver.age": [40, 41, "unknown"]\}, "discount": 5\},
+     \{"name": "young", "when": \{"driver.age": \{"below": 25\}\}, "add": 30\},
+     \{"name": "cents", "round": \{"to": 0.01\}\}],
+   "fees": [
+     \{"name": "city", "per": "policy", "when": \{"household.zone": [7, 8, "port"]\}, "amount": 9\},
+     \{"name": "fleet", "per": "car", "when": \{"car_count": 2\}, "amount": 3\}]\}
+  """
+
+const numeric_household = """
+  \{"facts": \{"zone": 7\},
+   "drivers": [\{"id": "Al", "facts": \{"age": 17, "points": 2\}, "principal_car": "van"\}],
+   "cars": [
+     \{"id": "van", "facts": \{"value": 100\}, "coverages": \{"BI": \{"limit": 50\}\}\},
+     \{"id": "bus", "facts": \{"value": 150\}, "coverages": \{"BI": \{"limit": 50\}\}\}]\}
+  """
+
+// Returns a copy of the file for each of its numbers, with that one in quotes.
+fn with_each_number_quoted(file: Str) -> List<Text> {
+  digits = ascii_set("0123456789.")
+  var copies = List<Text>(), start = 0
+  while file[start..].find_in(ascii_set("0123456789")) is some(distance) {
+    start += distance
+    end = file.skip(start, digits)
+    copies.push("{file[..start]}\"{file[start..end]}\"{file[end..]}")
+    start = end
+  }
+
+  copies
+}
+
+fn premium_under(rules: Str, members: Str) -> Money? {
+  quote(Manual.from_json(rules), Household.from_json(members)).premium catch _ { return none }
+}
+
+test "quotes around any one number may stop a quote, but never change its price" {
+  // The van is 100 x 3 x 1.2 + 30, the bus is 100 x 3.5 x 0.8 less 5%, and the fees are 15.
+  price: Money = 671.00
+  expect premium_under(numeric_manual, numeric_household) == price
+
+  prices = with_each_number_quoted(numeric_manual)
+      .filter_map(rules => premium_under(rules, numeric_household))
+    + with_each_number_quoted(numeric_household)
+      .filter_map(members => premium_under(numeric_manual, members))
+  expect prices.filter(other => other != price) == []
+}
