@@ -16,12 +16,12 @@ SPEC.md is a brief, so these were decided without the owner.
 
 ## Other rules
 - A fact that the manual asks for has to be given, even if it only decides a discount. A condition is read in order, and stops at the first fact that doesn't match. Facts and choices that the manual never asks for are ignored.
-- A condition refuses a value of another kind than its pattern, such as an age of "17" in quotes. In a table, such a value just doesn't fit that row.
+- A condition refuses a value of another kind than its pattern, such as an age of "17" in quotes, even if the pattern lists words beside its numbers. In a table, such a value just doesn't fit that row.
 - A score sees only its own driver's or car's facts, and the household's. So does a fee per driver or per car. A fee per driver is also charged for a driver who isn't rated.
 - If two drivers have first call on one car, the riskier gets it, and the other is paired by rank. A principal driver keeps their car even if that leaves a riskier driver unrated.
 - A table's gaps and overlaps stop only the quotes that meet them. A key beyond an interpolating table's points is a missing entry, even if the last point is given twice.
 - An amount may go below zero between steps. A coverage or a fee that ends below zero, or on a fraction of a cent, stops the quote.
 - A household needs a driver and a car, and each car needs a coverage. Drivers' ids have to differ, and so do cars'.
 - A name that the file formats don't have is refused, since it's probably a misspelling.
-- A manual is refused if a condition, or a table that interpolates, names a coverage that it doesn't offer or has a range with no number in it. In any other table, such a row just never fits.
+- A manual is refused if a condition, or a table that interpolates, names a coverage that it doesn't offer, has a range with no number in it, or has a number in quotes among a fact's other numbers. In any other table, such a row stops only the quotes that need it.
 - A number in a file may have up to 5,000 digits. Money is limited to 2^63 - 1 cents.

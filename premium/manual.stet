@@ -2,7 +2,7 @@
 import json { Json }
 import ./facts { Fact }
 import ./household { Facts, are_distinct, has_no_repeats }
-import ./patterns { Condition, Pattern, can_match }
+import ./patterns { Condition, Pattern, can_match, quoted_among_numbers }
 import ./rounding { Money }
 import ./steps { Operand, Step, Tables, has_one_start, starts_once }
 import ./tables { Table }
@@ -158,24 +158,38 @@ fn Contents.check_operand(self, place: Str, operand: Operand) fails Mistake {
 }
 
 fn Contents.check_condition(self, place: Str, condition: Condition) fails Mistake {
-  claim succeeds == @can_meet(condition)
+  claim if succeeds { @can_meet(condition) }
 
-  for fact, pattern in condition { @check_pattern(place, fact, pattern) }
+  for fact, pattern in condition { @check_patterns(place, fact, [pattern]) }
 }
 
 // A line would be drawn past a row that nothing matches, as if it weren't there.
 fn Contents.check_rows(self, place: Str, factors: Table) fails Mistake {
-  claim succeeds == @can_match_rows(factors)
+  claim if succeeds { @can_match_rows(factors) }
 
-  for row in factors.rows {
-    for i, fact in factors.keys { @check_pattern(place, fact, row.patterns[i]) }
+  for i, fact in factors.keys {
+    @check_patterns(place, fact, factors.rows.map(row => row.patterns[i]))
   }
 }
 
-fn Contents.check_pattern(self, place: Str, fact: Fact, pattern: Pattern) fails Mistake {
-  claim succeeds == can_match(pattern, fact, @coverages)
+// `patterns` are all that one condition or table has for the fact.
+fn Contents.check_patterns(self, place: Str, fact: Fact, patterns: [Pattern]) fails Mistake {
+  claim if succeeds {
+    every pattern in patterns { can_match(pattern, fact, @coverages) }
+  }
 
-  if pattern.flaw(fact, @coverages) is some(flaw) { fail Mistake { message: "{place}: {flaw}" } }
+  claim if fails {
+    quoted_among_numbers(patterns) is not none
+      or any pattern in patterns { not can_match(pattern, fact, @coverages) }
+  }
+
+  for pattern in patterns {
+    if pattern.flaw(fact, @coverages) is some(flaw) { fail Mistake { message: "{place}: {flaw}" } }
+  }
+
+  if quoted_among_numbers(patterns) is some(quoted) {
+    fail Mistake { message: "{place}: {fact} has numbers, but {quoted} is in quotes" }
+  }
 }
 
 // A second start would throw away all that came before it.

@@ -147,12 +147,34 @@ fn Pattern.expects_kind_of(self, value: Value) -> Bool {
   match self {
     :exactly(wanted) => are_same_kind(value, wanted)
     :one_of(wanted) => wanted.any(each => are_same_kind(value, each))
+      and not (is_quoted_number(value) and @has_numbers())
     :within(_) => value is :number(_)
   }
 }
 
 fn are_same_kind(a: Value, b: Value) -> Bool {
   (a, b) is (:text(_), :text(_)) | (:number(_), :number(_)) | (:flag(_), :flag(_))
+}
+
+// Text may stand among one fact's numbers, as "spare" does among ages. But "17" there is a slip,
+// and the 17 that it means would never match it.
+pub fn quoted_among_numbers(patterns: [Pattern]) -> Value? {
+  if not patterns.any(pattern => pattern.has_numbers()) { return none }
+  patterns.flat_map(pattern => pattern.listed()).first_where(is_quoted_number)
+}
+
+fn is_quoted_number(value: Value) -> Bool { value is :text(text) and Number.read(text) is not none }
+
+fn Pattern.has_numbers(self) -> Bool {
+  self is :within(_) or @listed().any(value => value is :number(_))
+}
+
+fn Pattern.listed(self) -> List<Value> {
+  match self {
+    :exactly(value) => [value]
+    :one_of(values) => values
+    :within(_) => []
+  }
 }
 
 // Holds when every fact matches its pattern, so an empty one always holds.
