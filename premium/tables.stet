@@ -282,17 +282,10 @@ fn Table.nearest_point(self, keys: [Reading], sought: Number, side: Side) -> Nea
 fn Table.is_interrupted(self, low: Number, high: Number, keys: [Reading]) -> Bool {
   require keys.size == @keys.size, keys.size > 0
   claim result == @has_row_between(low, high, keys)
-  claim if not result { @is_silent_between(low, high, keys) } by {
-    silent_unless_interrupted(self, low, high, keys)
-  }
+  claim if not result { @is_silent_between(low, high, keys) }
 
   last = keys.size - 1
   @rows.any(row => row.matches(keys[..last]) and row.patterns[last].is_between(low, high))
-}
-
-proof fn silent_unless_interrupted(factors: Table, low: Number, high: Number, keys: [Reading]) {
-  require not factors.has_row_between(low, high, keys)
-  claim factors.is_silent_between(low, high, keys)
 }
 
 // A row that's between the nearest two points is between any others too.
