@@ -3,8 +3,11 @@
 ## Open questions
 SPEC.md is a brief, so these were decided without the owner.
 - **Where does a policy minimum's shortfall go?** The coverages and fees have to sum to the premium, so it's listed as a fee, and isn't spread over the coverages. Other fees don't count toward the minimum.
-- **Who wins a tie in rank?** The id that sorts first counts as the riskier, so that the order of a household's lists can't change its price. Renaming a tied driver or car can.
-- **What if there are more drivers than cars?** Those left over aren't rated, and the worksheet names them.
+- **Who wins a tie in rank?** The id that sorts first counts as the riskier, so that the order of a household's lists can't change its price. Renaming a tied driver or car can: two cars that differ only in their BI limit come to 725.76 or 816.76 under the example manual. The tie could go to the higher premium instead.
+- **What if there are more drivers than cars?** Those left over aren't rated, and the worksheet names them. Under `principals_first`, that can be the riskiest: with only the example's wagon, naming Maria as its principal driver leaves Theo unrated, and takes the premium from 1,567.88 to 826.88. The riskiest drivers could be rated first instead.
+- **What's the factor for a key between a point and a range or a list?** It's a missing entry. The line could instead run to the range's end, or to the nearest number in the list.
+- **Should a manual declare its facts, and the values that each may have?** It doesn't, so some slips change a price and give no warning. A car whose use is "Business" escapes a surcharge for "business". A deductible that's chosen for a coverage that has none is ignored. A line is drawn past a point that's written "10,000", or whose territory is mistyped. A step with `"coverages": []` is never taken.
+- **Should a condition on a driver's age stop a quote that has a spare car?** It does if the spare car's age is a word, as in the example, unless the condition begins with `"spare_car": false`. The step could be skipped instead. A fee per car can't ask for `spare_car` at all.
 
 ## Rules that always hold
 1. Every car gets exactly one rated driver or the manual's spare-car rating. No driver is rated on two cars, and no car is spare while a driver is left over.

@@ -103,13 +103,18 @@ These are proved of the `Worksheet` or the `Refusal` that `quote` gives, for eve
 - The coverages and fees sum exactly to the premium. None is negative, and the premium is at least the minimum.
 
 **Where the proofs stop.** They begin with a `Manual` and a `Household`, and end before anything is printed. They don't rule out a panic, and they rely on the claims of Stet's library of big integers. These are only tested, by examples and against plain models:
-- reading the files, which includes refusing a misspelled member, table or coverage
+- reading the files, which includes refusing a misspelled member or table, a misspelled coverage in a step's `coverages`, and a number in quotes among other numbers
 - that a sound quote isn't refused. That's proved only of a single lookup and of a step's arithmetic
 - that a condition is read in order, and refuses a value of the wrong kind
-- the place that a refusal gives, its wording, and the names on a shortfall's two lines
+- the place that a refusal gives, its wording, and a shortfall's two lines of working, though its amount is proved
 - that the order of a household's lists doesn't change its premium
 - the printed worksheet, and the command.
 
-**Checked at run time.** A manual's names, starts and rows, and a household's ids, are checked as they're read or built. It's proved that no repeated id or coverage, and no missing or second start, gets past those checks.
+**Checked at run time.** A manual's names, starts and rows, and a household's ids, are checked as they're read or built. It's proved that none of these gets past those checks:
+- a repeated id or coverage
+- a missing or second start
+- a coverage that isn't offered, or a range with no number in it, in a condition or a table that interpolates.
+
+`from_json` and `Manual.new` fail with the reason. But a `Household`, `Car`, `Table` or `Rounding` that's built in code panics if it breaks its rules, so read what a user has typed with `from_json`.
 
 A quote of 200 cars through 63 steps and a table of 42,000 rows takes about half a second.
