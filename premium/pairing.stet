@@ -28,6 +28,15 @@ spec fn appearances(driver_of: [Size?], waiting: [Size], driver: Int) -> Int {
     + waiting.count(other => other == driver)
 }
 
+// If a driver is left over, so is every driver after them.
+pub spec fn Pairing.skips_nobody(self, drivers: [Size]) -> Bool {
+  every j in 0..drivers.size {
+    every i in 0..j {
+      if @left_over.has(drivers[i]) { @left_over.has(drivers[j]) }
+    }
+  }
+}
+
 // A car goes to the first driver who has first call on it. The other cars go in order to the other
 // drivers in order, and whoever remains is left over.
 pub spec fn Pairing.is_in_order(
@@ -68,15 +77,7 @@ pub fn pair(drivers: [Size], cars: [Size], principal_cars: [Size?]) -> Pairing {
   require principal_cars.size == drivers.size
   claim result.is_complete(drivers.size, cars.size)
   claim result.is_in_order(drivers, cars, principal_cars)
-
-  // Nobody goes unrated while a later driver is rated, unless that one had first call on a car.
-  claim every j in 0..drivers.size {
-    every i in 0..j {
-      if result.left_over.has(drivers[i]) and principal_cars[drivers[j]] is none {
-        result.left_over.has(drivers[j])
-      }
-    }
-  }
+  claim result.skips_nobody(drivers)
 
   // Without principal drivers, the first driver gets the first car, and so on down.
   spec has_no_principals = every car in principal_cars { car is none }

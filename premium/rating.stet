@@ -29,6 +29,11 @@ pub fn quote(rules: Manual, members: Household) -> Worksheet fails Refusal {
   // That pairing is the one that the manual directs.
   claim if succeeds { result.assignment.follows(rules.contents, members) }
 
+  // No driver goes unrated while a lower-ranked driver is rated.
+  claim if succeeds {
+    result.assignment.pairing.skips_nobody(result.assignment.drivers.order)
+  }
+
   // No coverage that was chosen is dropped for being unknown to the manual.
   claim if succeeds { offers_all(rules.contents, members) }
 
