@@ -74,8 +74,10 @@ See [the example](premium/examples/manual.json). It has a `name`, the `coverages
 | `driver_score`, `car_score` | Steps that give a score. A higher one is riskier |
 | `car_score_per_coverage` | If true, a car's score is the sum of one for each of its coverages |
 | `direction` | `highest_to_highest` gives the riskiest driver the riskiest car, and so on down. `highest_to_lowest` starts from the least risky car |
-| `principals_first` | An optional condition. Drivers who meet it get their principal cars before the rest are paired. `{}` means all drivers |
+| `principals_first` | An optional condition. Rated drivers who meet it get their principal cars before the rest are paired. `{}` means all of them |
 | `spare_car` | The facts that stand in for a driver's, on a car that's left without one |
+
+If drivers outnumber cars, only the highest ranked are rated, as many as there are cars. The others have no first call on a car.
 
 **A fee** has a `name`, an `amount`, which is a figure, and perhaps a `when`. It's charged `per` `policy`, `car` or `driver`. **The minimum premium** is for all of the coverages together, before fees.
 
@@ -86,7 +88,8 @@ These are proved of the `Worksheet` or the `Refusal` that `quote` gives, for eve
 **Assignment**
 - Every car is listed with exactly one driver or as a spare. No driver is on two cars, and no car is spare while a driver is left over.
 - Each score is worked out by the manual's steps from that driver's or car's own facts, and is the exact sum of its parts. The rankings are in order of score, and a tie goes by id.
-- A car goes to the riskiest of the principal drivers who have first call on it. The other drivers and cars are paired by rank, in the manual's direction.
+- No driver goes unrated while a lower-ranked driver is rated.
+- A car goes to the riskiest of the rated drivers who have first call on it. The other drivers and cars are paired by rank, in the manual's direction.
 
 **Steps**
 - Each car is charged once for each coverage that was chosen for it, and for no other.

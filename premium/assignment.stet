@@ -18,7 +18,7 @@ pub data Score { id: Text, parts: List<ScorePart>, total: Number }
 // `scores` is in the household's order. `order` has their positions, with the riskiest first.
 pub data Ranking { scores: List<Score>, order: List<Size> }
 
-// `principal_cars` has the car that each driver had first call on, if any.
+// `principal_cars` has the car, if any, that each driver has first call on if they're rated.
 pub data Assignment {
   drivers: Ranking,
   cars: Ranking,
@@ -105,8 +105,8 @@ pub spec fn sum_of(parts: [ScorePart]) -> Fraction {
   sum_of(parts[..parts.size - 1]).plus(fraction(lines[lines.size - 1].amount))
 }
 
-// A driver has first call on a car if it's their principal car, and they meet the manual's
-// condition.
+// A driver who is rated has first call on a car if it's their principal car, and they meet the
+// manual's condition.
 pub spec fn is_first_call(
   call: Size?,
   driver: Driver,
@@ -129,6 +129,7 @@ pub fn assign(manual: Contents, household: Household) -> Assignment fails Refusa
   }
 
   claim if succeeds { result.follows(manual, household) }
+  claim if succeeds { result.pairing.skips_nobody(result.drivers.order) }
   claim if fails refusal { is_cause(refusal.problem, manual.tables) } else { found_all() }
 
   drivers = rank(household.drivers.map(driver => score_driver(manual, household, driver)))
@@ -215,7 +216,7 @@ fn add_up(id: Str, take parts: List<ScorePart>) -> Score {
   Score { id, parts, total }
 }
 
-// Returns the position of the driver's principal car, if the manual gives them first call on it.
+// Returns the position of the driver's principal car, if they meet the condition for first call.
 fn principal_car(manual: Contents, household: Household, driver: Driver) -> Size? fails Refusal {
   claim if succeeds { is_first_call(result, driver, manual, household) }
   claim if fails refusal { is_cause(refusal.problem, manual.tables) } else { found_all() }

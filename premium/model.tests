@@ -91,7 +91,8 @@ fn positions(count: Size) -> List<Int> { List.filled_by(count, i => i) }
 
 // Returns the driver of each car that has one.
 fn model_pairs(terms: Terms, people: People, vehicles: Vehicles) -> Map<Int, Int> {
-  drivers = positions(people.size).sorted_by(i => (-level_factor(people[i].level), i))
+  var drivers = positions(people.size).sorted_by(i => (-level_factor(people[i].level), i))
+  drivers.truncate(vehicles.size)
   var cars = positions(vehicles.size).sorted_by(i => {
     (-worth_factor(vehicles[i].worth) * if vehicles[i].has_collision { 2 } else { 1 }, i)
   })

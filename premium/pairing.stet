@@ -28,6 +28,8 @@ spec fn appearances(driver_of: [Size?], waiting: [Size], driver: Int) -> Int {
     + waiting.count(other => other == driver)
 }
 
+spec fn taken_count(driver_of: [Size?]) -> Int { driver_of.count(rated => rated is not none) }
+
 // If a driver is left over, so is every driver after them.
 pub spec fn Pairing.skips_nobody(self, drivers: [Size]) -> Bool {
   every j in 0..drivers.size {
@@ -37,18 +39,20 @@ pub spec fn Pairing.skips_nobody(self, drivers: [Size]) -> Bool {
   }
 }
 
-// A car goes to the first driver who has first call on it. The other cars go in order to the other
-// drivers in order, and whoever remains is left over.
+// Only the first drivers have first call, as many as there are cars, and a car goes to the first of
+// them who calls it. The other cars go in order to the other drivers in order, and whoever remains
+// is left over.
 pub spec fn Pairing.is_in_order(
   self,
   drivers: [Size],
   cars: [Size],
   principal_cars: [Size?],
 ) -> Bool {
-  waiting = drivers.filter(driver => not keeps_car(driver, drivers, principal_cars))
-  free = cars.filter(car => first_caller(car, drivers, principal_cars) is none)
+  callers = drivers[..min(drivers.size, cars.size)]
+  waiting = drivers.filter(driver => not keeps_car(driver, callers, principal_cars))
+  free = cars.filter(car => first_caller(car, callers, principal_cars) is none)
   (every car, rated in @driver_of {
-    if first_caller(car, drivers, principal_cars) is some(driver) { rated == driver }
+    if first_caller(car, callers, principal_cars) is some(driver) { rated == driver }
   })
     and (every k, car in free { car < @driver_of.size and @driver_of[car] == waiting.get(k) })
     and @left_over == waiting[min(free.size, waiting.size)..]
@@ -70,13 +74,15 @@ pub spec fn keeps_car(driver: Size, drivers: [Size], principal_cars: [Size?]) ->
     and first_caller(car, drivers, principal_cars) == driver
 }
 
-// `drivers` and `cars` are in the order in which they're paired. First, each driver who has an item
-// in `principal_cars` gets that car, unless an earlier driver already has it.
+// `drivers` and `cars` are in the order in which they're paired. Only the first drivers are rated,
+// as many as there are cars. Each of those who has an item in `principal_cars` gets that car,
+// unless an earlier driver already has it.
 pub fn pair(drivers: [Size], cars: [Size], principal_cars: [Size?]) -> Pairing {
   proved require is_order(drivers) and is_order(cars)
   require principal_cars.size == drivers.size
   claim result.is_complete(drivers.size, cars.size)
   claim result.is_in_order(drivers, cars, principal_cars)
+  claim result.left_over == drivers[min(drivers.size, cars.size)..]
   claim result.skips_nobody(drivers)
 
   // Without principal drivers, the first driver gets the first car, and so on down.
@@ -85,6 +91,8 @@ pub fn pair(drivers: [Size], cars: [Size], principal_cars: [Size?]) -> Pairing {
     every k in 0..min(drivers.size, cars.size) { result.driver_of[cars[k]] == drivers[k] }
   }
 
+  rated_count = min(drivers.size, cars.size)
+  spec callers = drivers[..rated_count]
   var driver_of = List<Size?>.filled(cars.size, none), waiting = List<Size>()
   for at, driver in drivers {
     invariant every other in waiting { other < drivers.size }
@@ -93,16 +101,21 @@ pub fn pair(drivers: [Size], cars: [Size], principal_cars: [Size?]) -> Pairing {
     }
 
     invariant every car, rated in driver_of {
-      rated == first_caller(car, drivers[..at], principal_cars)
+      rated == first_caller(car, drivers[..min(at, rated_count)], principal_cars)
     }
 
     invariant waiting
-      == drivers[..at].filter(other => not keeps_car(other, drivers, principal_cars))
+      == drivers[..at].filter(other => not keeps_car(other, callers, principal_cars))
+    invariant taken_count(driver_of) + waiting.size == at
+    invariant if at >= rated_count {
+      waiting[rated_count - taken_count(driver_of)..] == drivers[rated_count..at]
+    }
+
     invariant if has_no_principals {
       waiting == drivers[..at] and every rated in driver_of { rated is none }
     }
 
-    if principal_cars[driver] is some(car) and driver_of[car] is none {
+    if at < rated_count and principal_cars[driver] is some(car) and driver_of[car] is none {
       driver_of[car] = driver
     } else {
       waiting.push(driver)
@@ -119,9 +132,10 @@ pub fn pair(drivers: [Size], cars: [Size], principal_cars: [Size?]) -> Pairing {
     invariant every other in 0..drivers.size { appearances(driver_of, waiting[next..], other) == 1 }
     invariant next == waiting.size or every done in cars[..at] { driver_of[done] is not none }
 
-    spec free = cars[..at].filter(other => first_caller(other, drivers, principal_cars) is none)
+    spec free = cars[..at].filter(other => first_caller(other, callers, principal_cars) is none)
 
     invariant next == min(free.size, waiting.size)
+    invariant taken_count(driver_of) == taken_count(seated) + next
 
     invariant every k in at..cars.size { driver_of[cars[k]] == seated[cars[k]] }
     invariant every k, other in free { other < cars.size and driver_of[other] == waiting.get(k) }

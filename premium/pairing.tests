@@ -19,3 +19,7 @@ test "a principal driver keeps their car, and the others fill in around them" {
 test "if two drivers name one car, the earlier gets it and the other waits their turn" {
   expect pair([1, 2, 0], [0, 1, 2], [2, 2, none]) == Pairing { driver_of: [2, 0, 1], left_over: [] }
 }
+
+test "a driver beyond the number of cars has no first call" {
+  expect pair([1, 2, 0], [0, 1], [1, none, 0]) == Pairing { driver_of: [2, 1], left_over: [0] }
+}

@@ -35,7 +35,7 @@ test "a principal driver and a driver with no car are pointed out" {
   members = """
     \{"facts": \{"territory": "02"\},
      "drivers": [
-       \{"id": "Al", "facts": \{"age": 30, "points": 0, "good_student": false\}, "principal_car": "van"\},
+       \{"id": "Al", "facts": \{"age": 30, "points": 2, "good_student": false\}, "principal_car": "van"\},
        \{"id": "Bo", "facts": \{"age": 30, "points": 1\}\}],
      "cars": [\{"id": "van", "coverages": \{"PD": \{"limit": 25000\}\}\}]\}
     """
