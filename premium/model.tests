@@ -203,3 +203,38 @@ test "the printed worksheet checks out by hand" (terms: Terms, people: People, v
 
   expect summary.lines().map(line => amount(cells(line)[1])) == totals + [totals.sum()]
 }
+
+// Returns the printed line that gives each driver's or car's rank, by id.
+fn rank_lines(sheet: Worksheet) -> Map<Text, List<Text>> {
+  rows = premium.worksheet_text(sheet).lines().map(line => cells(line))
+  ranked = rows.filter(row => row.get(1) == "score")
+  Map.of(ranked, row => (Text(row[0].last_bytes(2)), row))
+}
+
+// The new ids sort the other way, so each rank that an id decided gets the opposite verdict.
+fn renamed(id: Str) -> Text { "{id[..1]}{Char('z' - (id[1] - '0'))}" }
+
+test "the worksheet marks just those whom a name ranked, and no other name changes a price" (
+  terms: Terms,
+  people: People,
+  vehicles: Vehicles,
+) {
+  sheet = quoted(terms, people, vehicles, false)
+  before = rank_lines(sheet)
+  expect before.size == people.size + vehicles.size
+
+  var members = household_json(people, vehicles, false)
+  for id, _ in before { members = members.replace(id, renamed(id)) }
+  other = premium.quote(Manual.from_json(manual_json(terms)), Household.from_json(members))
+  after = rank_lines(other)
+
+  for id, row in before {
+    has_swapped = before.any((rival, rival_row) => {
+      rival[0] == id[0] and (row < rival_row) != (after[renamed(id)] < after[renamed(rival)])
+    })
+
+    expect row.has("tied, ranked by id") == has_swapped
+  }
+
+  expect other.premium == sheet.premium or before.any((_, row) => row.has("tied, ranked by id"))
+}
