@@ -3,7 +3,6 @@
 ## Open questions
 SPEC.md is a brief, so these were decided without the owner.
 - **Where does a policy minimum's shortfall go?** The coverages and fees have to sum to the premium, so it's listed as a fee, and isn't spread over the coverages. Other fees don't count toward the minimum.
-- **Who wins a tie in rank?** The id that sorts first counts as the riskier, so that the order of a household's lists can't change its price. Renaming a tied driver or car can: two cars that differ only in their BI limit come to 725.76 or 816.76 under the example manual. The tie could go to the higher premium instead.
 - **What's the factor for a key between a point and a range or a list?** It's a missing entry. The line could instead run to the range's end, or to the nearest number in the list.
 - **Should a manual declare its facts, and the values that each may have?** It doesn't, so some slips change a price and give no warning. A car whose use is "Business" escapes a surcharge for "business". A deductible that's chosen for a coverage that has none is ignored. A line is drawn past a point that's written "10,000", or whose territory is mistyped. A step with `"coverages": []` is never taken.
 - **Should a condition on a driver's age stop a quote that has a spare car?** It does if the spare car's age is a word, as in the example, unless the condition begins with `"spare_car": false`. The step could be skipped instead. A fee per car can't ask for `spare_car` at all.
@@ -16,11 +15,12 @@ SPEC.md is a brief, so these were decided without the owner.
 5. Nobody pays less than the manual's minimum, and no coverage or fee is negative.
 6. Every coverage that was chosen is charged once, and no other is.
 7. No driver goes unrated while a lower-ranked driver is rated.
+8. An id decides a rank only where the manual's scores and any tie-breaks are equal, and the worksheet says so.
 
 ## Other rules
 - A fact that the manual asks for has to be given, even if it only decides a discount. A condition is read in order, and stops at the first fact that doesn't match. Facts and choices that the manual never asks for are ignored.
 - A condition refuses a value of another kind than its pattern, such as an age of "17" in quotes, even if the pattern lists words beside its numbers. In a table, such a value just doesn't fit that row.
-- A score sees only its own driver's or car's facts, and the household's. So does a fee per driver or per car. A fee per driver is also charged for a driver who isn't rated.
+- A score or a tie-break sees only its own driver's or car's facts, and the household's. So does a fee per driver or per car. A fee per driver is also charged for a driver who isn't rated.
 - If two drivers have first call on one car, the riskier gets it, and the other is paired by rank. `principals_first` is read even for a driver who isn't rated, so a fact that it lacks stops the quote.
 - A table's gaps and overlaps stop only the quotes that meet them. A key beyond an interpolating table's points is a missing entry, even if the last point is given twice.
 - An amount may go below zero between steps. A coverage or a fee that ends below zero, or on a fraction of a cent, stops the quote.

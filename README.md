@@ -72,10 +72,20 @@ See [the example](premium/examples/manual.json). It has a `name`, the `coverages
 | Member | What it says |
 |-|-|
 | `driver_score`, `car_score` | Steps that give a score. A higher one is riskier |
-| `car_score_per_coverage` | If true, a car's score is the sum of one for each of its coverages |
+| `driver_tie_break`, `car_tie_break` | Optional steps that give a second score. Between equal scores, the higher tie-break is riskier |
+| `car_score_per_coverage` | If true, a car's score is the sum of one for each of its coverages, and so is its tie-break |
 | `direction` | `highest_to_highest` gives the riskiest driver the riskiest car, and so on down. `highest_to_lowest` starts from the least risky car |
 | `principals_first` | An optional condition. Rated drivers who meet it get their principal cars before the rest are paired. `{}` means all of them |
 | `spare_car` | The facts that stand in for a driver's, on a car that's left without one |
+
+A tie-break is checked and worked just as a score is. It's worked out for every driver or car, tied or not, and the ranking shows its total and steps under "tie-break". This one ranks a good student below another driver with the same score:
+
+    "driver_tie_break": [
+      {"name": "Level", "start": 1},
+      {"name": "Good student", "when": {"driver.good_student": true}, "discount": 10}
+    ]
+
+A name still settles a tie that the manual leaves, and so can change the price. The id that sorts first counts as the riskier, and the ranking says "tied, ranked by id" for each of those who are tied.
 
 If drivers outnumber cars, only the highest ranked are rated, as many as there are cars. The others have no first call on a car.
 
@@ -87,7 +97,8 @@ These are proved of the `Worksheet` or the `Refusal` that `quote` gives, for eve
 
 **Assignment**
 - Every car is listed with exactly one driver or as a spare. No driver is on two cars, and no car is spare while a driver is left over.
-- Each score is worked out by the manual's steps from that driver's or car's own facts, and is the exact sum of its parts. The rankings are in order of score, and a tie goes by id.
+- Each score and tie-break is worked out by the manual's steps from that driver's or car's own facts, and is the exact sum of its parts. The rankings are in order of score, then of tie-break, and only then of id.
+- A ranking marks a driver or a car as tied just when another has the same score and tie-break. Printing the mark is only tested.
 - No driver goes unrated while a lower-ranked driver is rated.
 - A car goes to the riskiest of the rated drivers who have first call on it. The other drivers and cars are paired by rank, in the manual's direction.
 

@@ -52,7 +52,7 @@ test "a car's score for a coverage reads that coverage's choices" {
   manual = Contents { name: "test", coverages: ["BI", "COLL", "PD"], assignment, steps: [] }
   members = family.replace(`{"BI": {}, "COLL": {}}`, `{"PD": {"limit": 5}, "BI": {"limit": 20}}`)
   household = parsed<Household>(members)
-  score = score_car(manual, household, household.cars[0])
+  score = score_car(manual, household, household.cars[0], assignment.car_score)
   expect score.parts.map(part => "{part.coverage else "all"} {part.calculation.amount()}")
     == ["BI 20", "PD 5"]
   expect score.total == num("25")
@@ -79,6 +79,6 @@ test "a problem says who was being ranked or assigned" {
 test "nobody is ranked above someone with a higher score" (tenths: List<i8>) {
   // Whole scores are written without a point, so that the numbers differ in their places.
   totals = tenths.map(n => num(if n % 10 == 0 { "{n / 10}" } else { "{n}e-1" }))
-  ranking = rank(totals.map(total => Score { id: "same", parts: [], total }))
+  ranking = rank(totals.map(total => Score { id: "same", parts: [], total }), [])
   expect ranking.order.map(at => tenths[at]) == tenths.sorted().reversed()
 }

@@ -15,7 +15,12 @@ pub data AssignmentRules {
   driver_score: List<Step>,
   car_score: List<Step>,
 
-  // If true, a car is scored once for each coverage that it has, and the scores are added up.
+  // Between equal scores, a higher tie-break is a higher risk.
+  driver_tie_break: List<Step>? = none,
+  car_tie_break: List<Step>? = none,
+
+  // If true, a car is scored once for each coverage that it has, and the scores are added up. That
+  // goes for its tie-break too.
   car_score_per_coverage: Bool = false,
   direction: Direction,
 
@@ -49,6 +54,10 @@ pub spec fn Contents.has_starts(self) -> Bool {
   @starts_each(@steps, true)
     and @starts_each(@assignment.driver_score, false)
     and @starts_each(@assignment.car_score, @assignment.car_score_per_coverage)
+    and (if @assignment.driver_tie_break is some(steps) { @starts_each(steps, false) })
+    and if @assignment.car_tie_break is some(steps) {
+      @starts_each(steps, @assignment.car_score_per_coverage)
+    }
 }
 
 pub spec fn Contents.starts_each(self, steps: [Step], is_per_coverage: Bool) -> Bool {
@@ -59,12 +68,18 @@ pub spec fn Contents.starts_each(self, steps: [Step], is_per_coverage: Bool) -> 
 // Nothing is passed over in silence for having a pattern that no quote can match. A table that
 // doesn't interpolate is left out, since a quote that needs such a row of it stops.
 pub spec fn Contents.can_match_all(self) -> Bool {
-  (every step in @steps { @can_meet(step.when) })
-    and (every step in @assignment.driver_score { @can_meet(step.when) })
-    and (every step in @assignment.car_score { @can_meet(step.when) })
+  @can_take(@steps)
+    and @can_take(@assignment.driver_score)
+    and @can_take(@assignment.car_score)
+    and (if @assignment.driver_tie_break is some(steps) { @can_take(steps) })
+    and (if @assignment.car_tie_break is some(steps) { @can_take(steps) })
     and (if @assignment.principals_first is some(condition) { @can_meet(condition) })
     and (every fee in @fees { @can_meet(fee.when) })
     and every _, factors in @tables { factors.interpolate is none or @can_match_rows(factors) }
+}
+
+pub spec fn Contents.can_take(self, steps: [Step]) -> Bool {
+  every step in steps { @can_meet(step.when) }
 }
 
 pub spec fn Contents.can_meet(self, condition: Condition) -> Bool {
@@ -102,6 +117,14 @@ pub fn Manual.new(take contents: Contents) -> Manual fails Mistake {
   contents.check_steps("steps", contents.steps, true)
   contents.check_steps("driver_score", rules.driver_score, false)
   contents.check_steps("car_score", rules.car_score, rules.car_score_per_coverage)
+  if rules.driver_tie_break is some(steps) {
+    contents.check_steps("driver_tie_break", steps, false)
+  }
+
+  if rules.car_tie_break is some(steps) {
+    contents.check_steps("car_tie_break", steps, rules.car_score_per_coverage)
+  }
+
   if rules.principals_first is some(condition) {
     contents.check_condition("principals_first", condition)
   }
@@ -125,9 +148,7 @@ pub fn Manual.from_json(source: [u8]) -> Manual fails json.Error | Mistake {
 
 fn Contents.check_steps(self, section: Str, steps: [Step], is_per_coverage: Bool) fails Mistake {
   claim if succeeds { @starts_each(steps, is_per_coverage) }
-  claim if succeeds {
-    every step in steps { @can_meet(step.when) }
-  }
+  claim if succeeds { @can_take(steps) }
 
   for step in steps {
     place = "{section}, step {json.quote(step.name)}"

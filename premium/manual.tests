@@ -52,6 +52,32 @@ test "a score that isn't by coverage can't have steps for some coverages" {
     == `car_score, step "same": these steps aren't by coverage`
 }
 
+const level = `{"name": "level", "start": 1}`
+
+fn tie_break_mistake(section: Str, steps: Str, is_per_coverage: Bool = false) -> Text {
+  members = "\"{section}\": [{steps}], \"car_score_per_coverage\": {is_per_coverage}, "
+  mistake(`"direction"`, members + `"direction"`)
+}
+
+test "a tie-break is checked as a score is" {
+  section = each("driver_tie_break", "car_tie_break")
+  expect tie_break_mistake(section, level) == "none"
+  expect tie_break_mistake(section, "")
+    == section + ": the first step has to be a start that always applies"
+  expect tie_break_mistake(section, "{level}, {level}")
+    == section + `: step "level" is a second start`
+  expect tie_break_mistake(section, `{"name": "x", "start": {"table": "age"}}`)
+    == section + `, step "x": there's no table "age"`
+}
+
+test "only a car's tie-break is by coverage, and only if its score is" {
+  steps = level + `, {"name": "x", "coverages": ["BI"], "add": 1}`
+  slip = `, step "x": these steps aren't by coverage`
+  expect tie_break_mistake("car_tie_break", steps, true) == "none"
+  expect tie_break_mistake("car_tie_break", steps, false) == "car_tie_break" + slip
+  expect tie_break_mistake("driver_tie_break", steps, true) == "driver_tie_break" + slip
+}
+
 test "a misspelled table is found in any step of any section, and in any fee" {
   operator = each("times", "add", "subtract", "discount", "minimum")
   (section, last_step) = each(
@@ -103,6 +129,8 @@ fn mistakes_with(fact: Str, pattern: Str) -> List<Text> {
     mistake(`"times": 2}`, `"times": 2}` + step),
     mistake(`{"table": "ages"}}`, `{"table": "ages"}}` + step),
     mistake(`"start": 1}`, `"start": 1}` + step),
+    tie_break_mistake("driver_tie_break", level + step),
+    tie_break_mistake("car_tie_break", level + step),
     mistake(`"direction"`, `"principals_first": ` + condition + `, "direction"`),
     mistake(`"steps"`, `"fees": [` + fee + `], "steps"`),
     mistake(`]]}`, `]]}, "x": {"interpolate": {"to": 1}, ` + rows + "}"),
@@ -114,6 +142,8 @@ fn in_each_place(slip: Str) -> List<Text> {
     `steps, step "x"`,
     `driver_score, step "x"`,
     `car_score, step "x"`,
+    `driver_tie_break, step "x"`,
+    `car_tie_break, step "x"`,
     "principals_first",
     `fee "x"`,
     `table "x"`,

@@ -7,7 +7,7 @@ type Worth = Int where 0 <= it <= 30
 type Dollars = Int where 0 <= it <= 900
 
 data Person { level: Level, is_student: Bool, usual_car: Level? }
-data Vehicle { worth: Worth, has_collision: Bool }
+data Vehicle { worth: Worth, has_collision: Bool, trim: Level }
 type People = List<Person> where 1 <= it.size <= 4
 type Vehicles = List<Vehicle> where 1 <= it.size <= 4
 
@@ -17,6 +17,8 @@ data Terms {
   policy_minimum: Dollars,
   is_inverted: Bool,
   students_first: Bool,
+  breaks_driver_ties: Bool,
+  breaks_car_ties: Bool,
 }
 
 const manual_outline = """
@@ -27,6 +29,7 @@ const manual_outline = """
    "assignment": \{
      "driver_score": [\{"name": "level", "start": \{"table": "levels"\}\}],
      "car_score": [\{"name": "worth", "start": \{"table": "worths"\}\}], "car_score_per_coverage": true,
+     "driver_tie_break": DRIVER_TIES, "car_tie_break": CAR_TIES,
      "direction": "DIRECTION", "principals_first": PRINCIPALS, "spare_car": \{"level": 0\}\},
    "steps": [
      \{"name": "base", "start": BASE\},
@@ -43,6 +46,11 @@ const manual_outline = """
      \{"name": "filing", "per": "driver", "when": \{"driver.level": 3\}, "amount": \{"table": "levels"\}\}]\}
   """
 
+const driver_tie_break = `[{"name": "same", "start": 1}, `
+  + `{"name": "student", "when": {"driver.student": true}, "discount": 7}]`
+
+const car_tie_break = `[{"name": "trim", "start": {"fact": "car.trim"}}]`
+
 fn manual_json(terms: Terms) -> Text {
   manual_outline
     .replace("POLICY_MINIMUM", "{terms.policy_minimum}")
@@ -51,6 +59,8 @@ fn manual_json(terms: Terms) -> Text {
       if terms.is_inverted { "highest_to_lowest" } else { "highest_to_highest" },
     )
     .replace("PRINCIPALS", if terms.students_first { `{"driver.student": true}` } else { "null" })
+    .replace("DRIVER_TIES", if terms.breaks_driver_ties { driver_tie_break } else { "null" })
+    .replace("CAR_TIES", if terms.breaks_car_ties { car_tie_break } else { "null" })
     .replace("BASE", "{terms.base}")
     .replace("FLOOR", "{terms.floor}")
 }
@@ -65,9 +75,8 @@ fn household_json(people: People, vehicles: Vehicles, is_backward: Bool) -> Text
 
   for i, vehicle in vehicles {
     chosen = if vehicle.has_collision { `{"COLL": {}, "BI": {}}` } else { `{"BI": {}}` }
-    cars.push(
-      "\{\"id\": \"c{i}\", \"facts\": \{\"worth\": {vehicle.worth}\}, \"coverages\": {chosen}\}"
-    )
+    facts = "\{\"worth\": {vehicle.worth}, \"trim\": {vehicle.trim}\}"
+    cars.push("\{\"id\": \"c{i}\", \"facts\": {facts}, \"coverages\": {chosen}\}")
   }
 
   if is_backward {
@@ -91,10 +100,15 @@ fn positions(count: Size) -> List<Int> { List.filled_by(count, i => i) }
 
 // Returns the driver of each car that has one.
 fn model_pairs(terms: Terms, people: People, vehicles: Vehicles) -> Map<Int, Int> {
-  var drivers = positions(people.size).sorted_by(i => (-level_factor(people[i].level), i))
+  var drivers = positions(people.size).sorted_by(i => {
+    (-level_factor(people[i].level), terms.breaks_driver_ties and people[i].is_student, i)
+  })
+
   drivers.truncate(vehicles.size)
   var cars = positions(vehicles.size).sorted_by(i => {
-    (-worth_factor(vehicles[i].worth) * if vehicles[i].has_collision { 2 } else { 1 }, i)
+    coverage_count = if vehicles[i].has_collision { 2 } else { 1 }
+    tie_break = if terms.breaks_car_ties { vehicles[i].trim } else { 0 }
+    (-worth_factor(vehicles[i].worth) * coverage_count, -tie_break * coverage_count, i)
   })
 
   if terms.is_inverted { cars.reverse() }

@@ -1,6 +1,6 @@
 // Writes a worksheet as text that an underwriter can check by hand.
 import unicode
-import ./assignment { Ranking }
+import ./assignment { Ranking, Score }
 import ./calculation { Action, Calculation, Operator, Source }
 import ./facts { cite }
 import ./number { Number }
@@ -32,14 +32,23 @@ fn ranking_section(title: Str, ranking: Ranking) -> Text {
   var rows = Rows()
   for rank, position in ranking.order {
     score = ranking.scores[position]
-    rows.push(["  {rank + 1}. {score.id}", "score", amount_text(score.total)])
-    for part in score.parts {
-      prefix = if part.coverage is some(name) { "    {name}: " } else { "    " }
-      rows.append(calculation_rows(prefix, part.calculation))
+    note = if ranking.is_tied[rank] { "tied, ranked by id" } else { "" }
+    rows.push(["  {rank + 1}. {score.id}", "score", amount_text(score.total), note])
+    rows.append(score_rows("    ", score))
+    if ranking.tie_breaks.get(position) is some(tie_break) {
+      rows.push(["    tie-break", "", amount_text(tie_break.total)])
+      rows.append(score_rows("      ", tie_break))
     }
   }
 
   working(title, rows)
+}
+
+fn score_rows(indent: Str, score: Score) -> Rows {
+  score.parts.flat_map(part => {
+    prefix = if part.coverage is some(name) { "{indent}{name}: " } else { Text(indent) }
+    calculation_rows(prefix, part.calculation)
+  })
 }
 
 fn assignment_section(sheet: Worksheet) -> Text {
