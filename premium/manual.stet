@@ -1,5 +1,6 @@
 // An insurer's rating manual, which is checked for slips as it's read.
 import json { Json }
+import ./allowed { Allowed }
 import ./facts { Fact }
 import ./household { Facts, are_distinct, has_no_repeats }
 import ./patterns { Condition, Pattern, can_match, quoted_among_numbers }
@@ -40,6 +41,7 @@ pub data Fee { name: Text, per: FeeBasis, amount: Operand, when: Condition = Map
 pub data Contents {
   name: Text,
   coverages: List<Text>,
+  allowed: Allowed = Map(),
   tables: Tables = Map(),
   assignment: AssignmentRules,
   steps: List<Step>,

@@ -1,5 +1,6 @@
 // Turns a manual and a household into a worksheet.
 import json
+import ./allowed { allows_all }
 import ./assignment { assign }
 import ./facts { Subject }
 import ./fees { are_charged, charge_fees, dues }
@@ -36,6 +37,9 @@ pub fn quote(rules: Manual, members: Household) -> Worksheet fails Refusal {
 
   // No coverage that was chosen is dropped for being unknown to the manual.
   claim if succeeds { offers_all(rules.contents, members) }
+
+  // No household is priced with a value that the manual doesn't allow.
+  claim if succeeds { allows_all(rules.contents.allowed, members) }
 
   // Nobody is named on two cars, and nothing that was chosen is charged twice or goes uncharged.
   claim if succeeds {
