@@ -4,7 +4,6 @@
 SPEC.md is a brief, so these were decided without the owner.
 - **Where does a policy minimum's shortfall go?** The coverages and fees have to sum to the premium, so it's listed as a fee, and isn't spread over the coverages. Other fees don't count toward the minimum.
 - **What's the factor for a key between a point and a range or a list?** It's a missing entry. The line could instead run to the range's end, or to the nearest number in the list.
-- **Should a manual declare its facts, and the values that each may have?** It doesn't, so some slips change a price and give no warning. A car whose use is "Business" escapes a surcharge for "business". A deductible that's chosen for a coverage that has none is ignored. A line is drawn past a point that's written "10,000", or whose territory is mistyped. A step with `"coverages": []` is never taken.
 - **Should a condition on a driver's age stop a quote that has a spare car?** It does if the spare car's age is a word, as in the example, unless the condition begins with `"spare_car": false`. The step could be skipped instead. A fee per car can't ask for `spare_car` at all.
 
 ## Rules that always hold
@@ -16,6 +15,7 @@ SPEC.md is a brief, so these were decided without the owner.
 6. Every coverage that was chosen is charged once, and no other is.
 7. No driver goes unrated while a lower-ranked driver is rated.
 8. An id decides a rank only where the manual's scores and any tie-breaks are equal, and the worksheet says so.
+9. No household is priced with a value that the manual doesn't allow.
 
 ## Other rules
 - A fact that the manual asks for has to be given, even if it only decides a discount. A condition is read in order, and stops at the first fact that doesn't match. Facts and choices that the manual never asks for are ignored.

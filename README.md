@@ -48,11 +48,16 @@ See [the example](premium/examples/household.json). It has `facts`, `drivers` an
 
 ## A manual
 
-See [the example](premium/examples/manual.json). It has a `name`, the `coverages` that it offers, `tables`, `steps` and an `assignment`, and may have a `minimum_premium` and `fees`.
+See [the example](premium/examples/manual.json). It has a `name`, the `coverages` that it offers, `tables`, `steps` and an `assignment`, and may have `allowed`, a `minimum_premium` and `fees`.
 
 **Facts** are named `household.NAME`, `driver.NAME`, `car.NAME` and `choice.NAME`. The library supplies `coverage`, `car_count`, `driver_count` and `spare_car`, which is true or false.
 
 **A pattern** is a value, a list of values, or a range such as `{"from": 16, "below": 21}`. `from` and `to` are inside a range, and `below` isn't. **A condition** gives a pattern for some facts, as in `{"driver.good_student": true}`, and all of them have to match.
+
+**`allowed`** gives a pattern for some facts, as in `{"car.use": ["pleasure", "business"], "driver.age": {"from": 16}}`. Its patterns are checked as a condition's are, and it can't name a fact that the library supplies.
+- Every value that a household gives for such a fact or choice has to fit, even if no step reads it or its driver isn't rated. Otherwise the quote stops before ranking, as in `car "wagon": the manual doesn't allow car.use = "Business"`.
+- A fact that's left out matters only when it's asked for. The spare-car facts needn't fit.
+- A fact outside `allowed` can still be mistyped, and so escape a charge with no warning.
 
 **A table** has `keys`, which are facts, and `rows`. A row has a pattern for each key, and then its number. Exactly one row has to fit. With `"interpolate": {"to": 0.001}`, a last key that no row fits may lie between two rows that each give a single number for it. The result is on the straight line between the nearest two, and is rounded as given. If a row with a range or a list comes between those two, there's no line, and the entry is missing.
 
@@ -95,6 +100,9 @@ If drivers outnumber cars, only the highest ranked are rated, as many as there a
 
 These are proved of the `Worksheet` or the `Refusal` that `quote` gives, for every manual and household.
 
+**Allowed values**
+- No household is priced if it gives a value that doesn't fit `allowed`, for itself, a driver, a car or a coverage. That check refuses no other household.
+
 **Assignment**
 - Every car is listed with exactly one driver or as a spare. No driver is on two cars, and no car is spare while a driver is left over.
 - Each score and tie-break is worked out by the manual's steps from that driver's or car's own facts, and is the exact sum of its parts. The rankings are in order of score, then of tie-break, and only then of id.
@@ -127,7 +135,7 @@ These are proved of the `Worksheet` or the `Refusal` that `quote` gives, for eve
 **Checked at run time.** A manual's names, starts and rows, and a household's ids, are checked as they're read or built. It's proved that none of these gets past those checks:
 - a repeated id or coverage
 - a missing or second start
-- a coverage that isn't offered, or a range with no number in it, in a condition or a table that interpolates.
+- a coverage that isn't offered, or a range with no number in it, in a condition, in `allowed` or in a table that interpolates.
 
 `from_json` and `Manual.new` fail with the reason. But a `Household`, `Car`, `Table` or `Rounding` that's built in code panics if it breaks its rules, so read what a user has typed with `from_json`.
 

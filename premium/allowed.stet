@@ -1,7 +1,9 @@
 // The values that a manual allows its facts to have.
-import ./facts { Fact }
+import json
+import ./facts { Fact, Reading }
 import ./household { Facts, Household }
 import ./patterns { Pattern, fits }
+import ./problems { Refusal }
 
 // A fact that has no pattern here may have any value.
 pub type Allowed = Map<Fact, Pattern>
@@ -25,4 +27,51 @@ pub spec fn allows_all(allowed: Allowed, household: Household) -> Bool {
 
 pub spec fn fits_if_given(facts: Facts, name: Text, pattern: Pattern) -> Bool {
   if facts.get(name) is some(value) { fits(value, pattern) } else { true }
+}
+
+// Otherwise a mistyped value would just fail to meet a condition, and escape its charge.
+pub fn check_values(allowed: Allowed, household: Household) fails Refusal {
+  claim succeeds == allows_all(allowed, household)
+  claim if fails refusal { refusal.problem is :not_allowed(_) }
+
+  if first_misfit(allowed, household.facts, name => :household(name)) is some(reading) {
+    fail Refusal { place: "household", problem: :not_allowed(reading) }
+  }
+
+  for driver in household.drivers {
+    if first_misfit(allowed, driver.facts, name => :driver(name)) is some(reading) {
+      fail Refusal { place: "driver {json.quote(driver.id)}", problem: :not_allowed(reading) }
+    }
+  }
+
+  for car in household.cars {
+    if first_misfit(allowed, car.facts, name => :car(name)) is some(reading) {
+      fail Refusal { place: "car {json.quote(car.id)}", problem: :not_allowed(reading) }
+    }
+
+    for coverage, choices in car.coverages {
+      if first_misfit(allowed, choices, name => :choice(name)) is some(reading) {
+        fail Refusal {
+          place: "car {json.quote(car.id)}, {coverage}",
+          problem: :not_allowed(reading),
+        }
+      }
+    }
+  }
+}
+
+// `fact_for` says whose facts these are.
+fn first_misfit(allowed: Allowed, facts: Facts, fact_for: pure fn(Text) -> Fact) -> Reading? {
+  claim (result is none) == every name, value in facts {
+    if allowed.get(fact_for(name)) is some(pattern) { fits(value, pattern) }
+  }
+
+  for name, value in facts {
+    fact = fact_for(name)
+    if allowed.get(fact) is some(pattern) and not pattern.matches(value) {
+      return Reading { fact, value }
+    }
+  }
+
+  none
 }

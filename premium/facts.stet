@@ -45,6 +45,14 @@ pub Fact is Shown, FromText {
   }
 }
 
+// Whether the library works the fact out, so that no household gives it.
+internal fn Fact.is_supplied(self) -> Bool {
+  match self {
+    :household(_) | :driver(_) | :car(_) | :choice(_) => false
+    :coverage | :spare_car | :car_count | :driver_count => true
+  }
+}
+
 // A fact and the value that it had, as a worksheet cites it.
 pub data Reading { fact: Fact, value: Value }
 

@@ -70,7 +70,8 @@ pub spec fn Contents.starts_each(self, steps: [Step], is_per_coverage: Bool) -> 
 // Nothing is passed over in silence for having a pattern that no quote can match. A table that
 // doesn't interpolate is left out, since a quote that needs such a row of it stops.
 pub spec fn Contents.can_match_all(self) -> Bool {
-  @can_take(@steps)
+  @can_meet(@allowed)
+    and @can_take(@steps)
     and @can_take(@assignment.driver_score)
     and @can_take(@assignment.car_score)
     and (if @assignment.driver_tie_break is some(steps) { @can_take(steps) })
@@ -115,6 +116,8 @@ pub fn Manual.new(take contents: Contents) -> Manual fails Mistake {
     fail Mistake { message: "coverages: one is listed twice" }
   }
 
+  contents.check_allowed()
+
   rules = contents.assignment
   contents.check_steps("steps", contents.steps, true)
   contents.check_steps("driver_score", rules.driver_score, false)
@@ -146,6 +149,18 @@ pub fn Manual.new(take contents: Contents) -> Manual fails Mistake {
 
 pub fn Manual.from_json(source: [u8]) -> Manual fails json.Error | Mistake {
   Manual.new(json.decode_strict<Contents>(source))
+}
+
+fn Contents.check_allowed(self) fails Mistake {
+  claim if succeeds { @can_meet(@allowed) }
+
+  for fact, pattern in @allowed {
+    if fact.is_supplied() {
+      fail Mistake { message: "allowed: {fact} is supplied by the library, and not by a household" }
+    }
+
+    @check_patterns("allowed", fact, [pattern])
+  }
 }
 
 fn Contents.check_steps(self, section: Str, steps: [Step], is_per_coverage: Bool) fails Mistake {

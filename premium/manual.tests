@@ -199,3 +199,23 @@ test "codes may be in quotes, and a word may be among numbers" {
   expect mistakes_with("car.code", each(`["01", "02"]`, `[1, "spare"]`))
     .all(found => found == "none")
 }
+
+fn allowed_mistake(fact: Str, pattern: Str) -> Text {
+  mistake(`"steps"`, "\"allowed\": \{\"car.new\": true, \"{fact}\": {pattern}\}, \"steps\"")
+}
+
+test "the patterns in allowed are checked as a condition's are" {
+  expect allowed_mistake("car.doors", `{"from": 6, "to": 3}`)
+    == `allowed: no number is in the range {"from":6,"to":3} for car.doors`
+  expect allowed_mistake("car.doors", `[2, "4"]`)
+    == `allowed: car.doors has numbers, but "4" is in quotes`
+  expect allowed_mistake("car.doors", `{"form": 2}`).contains("must be a value, a list of values")
+  expect allowed_mistake("cars.doors", "2").contains("must be a fact such as")
+}
+
+test "allowed can't name a fact that the library supplies" {
+  (fact, pattern) =
+    each(("coverage", `"BI"`), ("spare_car", "false"), ("car_count", "1"), ("driver_count", "1"))
+  expect allowed_mistake(fact, pattern)
+    == "allowed: {fact} is supplied by the library, and not by a household"
+}

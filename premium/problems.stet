@@ -7,6 +7,7 @@ import ./rounding { NotMoney }
 pub type Problem =
   | missing_fact(Fact)
   | wrong_kind(Reading)
+  | not_allowed(Reading)
   | missing_entry(table_name: Text, keys: List<Reading>)
   | two_entries(table_name: Text, keys: List<Reading>, first_row: Size, second_row: Size)
   | negative_factor(Number)
@@ -20,6 +21,7 @@ pub Problem is Shown {
     match self {
       :missing_fact(fact) => "{fact} isn't given"
       :wrong_kind(reading) => "{reading} isn't the kind of value that the manual expects"
+      :not_allowed(reading) => "the manual doesn't allow {reading}"
       :missing_entry(name, keys) => "table {json.quote(name)} has no entry for {cite(keys)}"
       :two_entries(name, keys, first, second) =>
         "rows {first + 1} and {second + 1} of table {json.quote(name)} both fit {cite(keys)}"

@@ -1,6 +1,6 @@
 // Turns a manual and a household into a worksheet.
 import json
-import ./allowed { allows_all }
+import ./allowed { allows_all, check_values }
 import ./assignment { assign }
 import ./facts { Subject }
 import ./fees { are_charged, charge_fees, dues }
@@ -77,6 +77,7 @@ pub fn quote(rules: Manual, members: Household) -> Worksheet fails Refusal {
 
   contents = rules.contents
   check_coverages(contents, members)
+  check_values(contents.allowed, members)
   assignment = assign(contents, members)
   var cars = List<RatedCar>()
   for at, car in members.cars {

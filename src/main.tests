@@ -32,6 +32,16 @@ test "a missing entry is named, and no part of a worksheet is printed" {
   })
 }
 
+test "a value that isn't allowed stops the quote, and no part of a worksheet is printed" {
+  with_example(() => {
+    allowed = `"allowed": {"driver.age": {"from": 16}}, "tables"`
+    write_file("manual", manual_file.replace(`"tables"`, allowed))
+    write_file("household", household_file.replace("17", `"spare"`))
+    expect run_command("manual household")
+      == stopped(1, `driver "Theo": the manual doesn't allow driver.age = "spare"`)
+  })
+}
+
 test "a bad file is told apart from a refused quote" {
   with_example(() => {
     write_file("typo", manual_file.replace(`"table": "limits"`, `"table": "limit"`))
