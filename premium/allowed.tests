@@ -75,3 +75,8 @@ test "values are checked before anyone is ranked" {
   expect outcome(limits, members: members)
     == `car "hatchback": the manual doesn't allow car.value = 2500`
 }
+
+test "a mistyped point refuses the manual, and no line is drawn past it" {
+  expect outcome(limits, manual_file.replace("[10000,", `["10,000",`))
+    == `table "car values": the manual doesn't allow car.value = "10,000"`
+}

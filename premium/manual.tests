@@ -1,11 +1,12 @@
 const plain = """
   \{
     "name": "plain", "coverages": ["BI", "COLL"],
+    "allowed": \{"car.body": ["van", "coupe"], "driver.years": \{"from": 1\}\},
     "tables": \{"ages": \{"keys": ["driver.age"], "rows": [[40, 1]]\}\},
     "assignment": \{
       "driver_score": [\{"name": "age", "start": \{"table": "ages"\}\}],
       "car_score": [\{"name": "same", "start": 1\}],
-      "direction": "highest_to_highest", "spare_car": \{\}
+      "direction": "highest_to_highest", "spare_car": \{"years": 0, "body": "spare"\}
     \},
     "steps": [\{"name": "base", "start": 100\}, \{"name": "load", "coverages": ["BI"], "times": 2\}]
   \}
@@ -201,7 +202,7 @@ test "codes may be in quotes, and a word may be among numbers" {
 }
 
 fn allowed_mistake(fact: Str, pattern: Str) -> Text {
-  mistake(`"steps"`, "\"allowed\": \{\"car.new\": true, \"{fact}\": {pattern}\}, \"steps\"")
+  mistake(`"driver.years"`, "\"{fact}\": {pattern}, \"driver.years\"")
 }
 
 test "the patterns in allowed are checked as a condition's are" {
@@ -218,4 +219,43 @@ test "allowed can't name a fact that the library supplies" {
     each(("coverage", `"BI"`), ("spare_car", "false"), ("car_count", "1"), ("driver_count", "1"))
   expect allowed_mistake(fact, pattern)
     == "allowed: {fact} is supplied by the library, and not by a household"
+}
+
+test "a value that isn't allowed is found in any condition, alone or in a list" {
+  expect mistakes_with("car.body", each(`"Van"`, `["coupe", "Van"]`))
+    == in_each_place(`the manual doesn't allow car.body = "Van"`)
+  expect mistakes_with("driver.years", each("0.5", "[0, 1, 0.5]"))
+    == in_each_place("the manual doesn't allow driver.years = 0.5")
+}
+
+test "a value that fits is accepted, and so are a range and the spare car's own value" {
+  (fact, pattern) = each(
+    ("car.body", `["coupe", "van"]`),
+    ("driver.years", "1.0"),
+    ("driver.years", `{"below": 1}`),
+    ("driver.years", "0.00"),
+    ("driver.years", "[0, 1]"),
+  )
+  expect mistakes_with(fact, pattern).all(found => found == "none")
+}
+
+test "the spare car's value is exempt only for that driver fact" {
+  fact = each("car.body", "driver.years")
+  expect mistakes_with(fact, `"spare"`)
+    == in_each_place("the manual doesn't allow {fact} = \"spare\"")
+}
+
+fn table_mistake(keys: Str, rows: Str, interpolates: Bool) -> Text {
+  rounding = if interpolates { `{"to": 1}` } else { "null" }
+  factors = "[{keys}], \"rows\": [{rows}], \"interpolate\": {rounding}"
+  mistake(`["driver.age"], "rows": [[40, 1]]`, factors)
+}
+
+test "a table's number is exempt only in the last key of one that interpolates" {
+  years = each("-1", "[-1, 2]")
+  slip = `table "ages": the manual doesn't allow driver.years = -1`
+  (keys, rows) = (`"driver.age", "driver.years"`, "[40, 5, 1], [40, {years}, 1]")
+  expect table_mistake(keys, rows, true) == "none"
+  expect table_mistake(keys, rows, false) == slip
+  expect table_mistake(`"driver.years", "driver.age"`, "[{years}, 40, 1]", true) == slip
 }
