@@ -2,8 +2,8 @@
 import json { Json }
 import ./allowed { Allowed }
 import ./facts { Fact }
-import ./household { Facts, are_distinct, has_no_repeats }
-import ./patterns { Condition, Pattern, can_match, quoted_among_numbers }
+import ./household { Facts, Value, are_distinct, has_no_repeats }
+import ./patterns { Condition, Pattern, can_match, fits, is_same_value, quoted_among_numbers }
 import ./rounding { Money }
 import ./steps { Operand, Step, Tables, has_one_start, starts_once }
 import ./tables { Table }
@@ -67,8 +67,8 @@ pub spec fn Contents.starts_each(self, steps: [Step], is_per_coverage: Bool) -> 
   every coverage in @coverages { starts_once(steps, coverage) }
 }
 
-// Nothing is passed over in silence for having a pattern that no quote can match. A table that
-// doesn't interpolate is left out, since a quote that needs such a row of it stops.
+// Nothing is passed over in silence for having a pattern that no quote can match. In a table that
+// doesn't interpolate, only `allowed` counts, since a quote that needs such a row of it stops.
 pub spec fn Contents.can_match_all(self) -> Bool {
   @can_meet(@allowed)
     and @can_take(@steps)
@@ -78,7 +78,8 @@ pub spec fn Contents.can_match_all(self) -> Bool {
     and (if @assignment.car_tie_break is some(steps) { @can_take(steps) })
     and (if @assignment.principals_first is some(condition) { @can_meet(condition) })
     and (every fee in @fees { @can_meet(fee.when) })
-    and every _, factors in @tables { factors.interpolate is none or @can_match_rows(factors) }
+    and (every _, factors in @tables { factors.interpolate is none or @can_match_rows(factors) })
+    and every _, factors in @tables { @allows_rows(factors) }
 }
 
 pub spec fn Contents.can_take(self, steps: [Step]) -> Bool {
@@ -86,7 +87,9 @@ pub spec fn Contents.can_take(self, steps: [Step]) -> Bool {
 }
 
 pub spec fn Contents.can_meet(self, condition: Condition) -> Bool {
-  every fact, pattern in condition { can_match(pattern, fact, @coverages) }
+  every fact, pattern in condition {
+    can_match(pattern, fact, @coverages) and @allows(pattern, fact, false)
+  }
 }
 
 pub spec fn Contents.can_match_rows(self, factors: Table) -> Bool {
@@ -95,6 +98,33 @@ pub spec fn Contents.can_match_rows(self, factors: Table) -> Bool {
       row.patterns.get(i) is some(pattern) and can_match(pattern, fact, @coverages)
     }
   }
+}
+
+pub spec fn Contents.allows_rows(self, factors: Table) -> Bool {
+  every row in factors.rows {
+    every i, fact in factors.keys {
+      is_interpolated = factors.interpolate is not none and i == factors.keys.size - 1
+      row.patterns.get(i) is some(pattern) and @allows(pattern, fact, is_interpolated)
+    }
+  }
+}
+
+// Each value that the pattern names is allowed for the fact, or is exempt.
+pub spec fn Contents.allows(self, pattern: Pattern, fact: Fact, is_interpolated: Bool) -> Bool {
+  match pattern {
+    :exactly(value) => @may_name(value, fact, is_interpolated)
+    :one_of(values) => every value in values { @may_name(value, fact, is_interpolated) }
+    :within(_) => true
+  }
+}
+
+pub spec fn Contents.may_name(self, value: Value, fact: Fact, is_interpolated: Bool) -> Bool {
+  pattern = @allowed.get(fact) else return true
+  fits(value, pattern)
+    or (is_interpolated and value is :number(_))
+    or (fact is :driver(name)
+      and @assignment.spare_car.get(name) is some(own)
+      and is_same_value(value, own))
 }
 
 // Only `new` makes one, so its contents have been checked.
