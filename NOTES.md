@@ -26,5 +26,5 @@ SPEC.md is a brief, so these were decided without the owner.
 - An amount may go below zero between steps. A coverage or a fee that ends below zero, or on a fraction of a cent, stops the quote.
 - A household needs a driver and a car, and each car needs a coverage. Drivers' ids have to differ, and so do cars'.
 - A name that the file formats don't have is refused, since it's probably a misspelling.
-- A manual is refused if a condition, or a table that interpolates, names a coverage that it doesn't offer, has a range with no number in it, or has a number in quotes among a fact's other numbers. In any other table, such a row stops only the quotes that need it.
+- A manual is refused if a condition, or a table that interpolates, names a coverage that it doesn't offer, has a range with no number in it, or has a number in quotes among a fact's other numbers. In any other table, such a row stops only the quotes that need it, unless `allowed` rules out its value.
 - A number in a file may have up to 5,000 digits. Money is limited to 2^63 - 1 cents.

@@ -57,7 +57,8 @@ See [the example](premium/examples/manual.json). It has a `name`, the `coverages
 **`allowed`** gives a pattern for some facts, as in `{"car.use": ["pleasure", "business"], "driver.age": {"from": 16}}`. Its patterns are checked as a condition's are, and it can't name a fact that the library supplies.
 - Every value that a household gives for such a fact or choice has to fit, even if no step reads it or its driver isn't rated. Otherwise the quote stops before ranking, as in `car "wagon": the manual doesn't allow car.use = "Business"`.
 - A fact that's left out matters only when it's asked for. The spare-car facts needn't fit.
-- A fact outside `allowed` can still be mistyped, and so escape a charge with no warning.
+- The manual is refused if a condition or a table's row names a value that doesn't fit, alone or in a list. Three things are exempt: a range, the spare car's own value for that driver fact, and a number in an interpolating table's last key.
+- A fact outside `allowed` can still be mistyped, in either file, and change a price with no warning.
 
 **A table** has `keys`, which are facts, and `rows`. A row has a pattern for each key, and then its number. Exactly one row has to fit. With `"interpolate": {"to": 0.001}`, a last key that no row fits may lie between two rows that each give a single number for it. The result is on the straight line between the nearest two, and is rounded as given. If a row with a range or a list comes between those two, there's no line, and the entry is missing.
 
@@ -135,7 +136,8 @@ These are proved of the `Worksheet` or the `Refusal` that `quote` gives, for eve
 **Checked at run time.** A manual's names, starts and rows, and a household's ids, are checked as they're read or built. It's proved that none of these gets past those checks:
 - a repeated id or coverage
 - a missing or second start
-- a coverage that isn't offered, or a range with no number in it, in a condition, in `allowed` or in a table that interpolates.
+- a coverage that isn't offered, or a range with no number in it, in a condition, in `allowed` or in a table that interpolates
+- a value in a condition or a table's row that doesn't fit `allowed`, and isn't exempt.
 
 `from_json` and `Manual.new` fail with the reason. But a `Household`, `Car`, `Table` or `Rounding` that's built in code panics if it breaks its rules, so read what a user has typed with `from_json`.
 

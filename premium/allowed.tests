@@ -49,8 +49,8 @@ test "a value has to fit even if its driver isn't rated" {
   teenager = `"facts": {"age": 18, "points": 0, "good_student": false}}, `
   others = `{"id": "Al", ` + teenager + `{"id": "Bo", ` + teenager
   members = household_file.replace(`{"id": "Theo"`, others + `{"id": "Theo"`)
-  expect outcome(`{"driver.points": 0}`, members: members)
-    == `driver "Maria": the manual doesn't allow driver.points = 1`
+  expect outcome(limits, members: members.replace("47", `47, "license": "ful"`))
+    == `driver "Maria": the manual doesn't allow driver.license = "ful"`
 }
 
 test "the household's own facts and its choices have to fit too" {

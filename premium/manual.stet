@@ -3,7 +3,9 @@ import json { Json }
 import ./allowed { Allowed }
 import ./facts { Fact }
 import ./household { Facts, Value, are_distinct, has_no_repeats }
-import ./patterns { Condition, Pattern, can_match, fits, is_same_value, quoted_among_numbers }
+import ./patterns {
+  Condition, Pattern, are_equal, can_match, fits, is_same_value, quoted_among_numbers,
+}
 import ./rounding { Money }
 import ./steps { Operand, Step, Tables, has_one_start, starts_once }
 import ./tables { Table }
@@ -171,7 +173,9 @@ pub fn Manual.new(take contents: Contents) -> Manual fails Mistake {
   }
 
   for name, factors in contents.tables {
-    if factors.interpolate is not none { contents.check_rows("table {json.quote(name)}", factors) }
+    place = "table {json.quote(name)}"
+    if factors.interpolate is not none { contents.check_rows(place, factors) }
+    contents.check_row_values(place, factors)
   }
 
   Manual { contents }
@@ -228,7 +232,10 @@ fn Contents.check_operand(self, place: Str, operand: Operand) fails Mistake {
 fn Contents.check_condition(self, place: Str, condition: Condition) fails Mistake {
   claim if succeeds { @can_meet(condition) }
 
-  for fact, pattern in condition { @check_patterns(place, fact, [pattern]) }
+  for fact, pattern in condition {
+    @check_patterns(place, fact, [pattern])
+    @check_named_values(place, fact, [pattern], false)
+  }
 }
 
 // A line would be drawn past a row that nothing matches, as if it weren't there.
@@ -258,6 +265,44 @@ fn Contents.check_patterns(self, place: Str, fact: Fact, patterns: [Pattern]) fa
   if quoted_among_numbers(patterns) is some(quoted) {
     fail Mistake { message: "{place}: {fact} has numbers, but {quoted} is in quotes" }
   }
+}
+
+fn Contents.check_row_values(self, place: Str, factors: Table) fails Mistake {
+  claim succeeds == @allows_rows(factors)
+
+  for i, fact in factors.keys {
+    if not @allowed.has(fact) { continue }
+    is_interpolated = factors.interpolate is not none and i == factors.keys.size - 1
+    @check_named_values(place, fact, factors.rows.map(row => row.patterns[i]), is_interpolated)
+  }
+}
+
+// Any number may be interpolated on, since a line can run to a point that no household may give.
+fn Contents.check_named_values(
+  self,
+  place: Str,
+  fact: Fact,
+  patterns: [Pattern],
+  is_interpolated: Bool,
+) fails Mistake {
+  claim succeeds == every pattern in patterns { @allows(pattern, fact, is_interpolated) }
+
+  allowed = @allowed.get(fact) else return
+
+  // This saves searching a long list, such as of every ZIP code, for each row of a table.
+  listed = Set.of(allowed.listed())
+  for pattern in patterns {
+    for value in pattern.listed() {
+      is_exempt = (is_interpolated and value is :number(_)) or @is_spare_value(value, fact)
+      if not (is_exempt or listed.has(value) or allowed.matches(value)) {
+        fail Mistake { message: "{place}: the manual doesn't allow {fact} = {value}" }
+      }
+    }
+  }
+}
+
+fn Contents.is_spare_value(self, value: Value, fact: Fact) -> Bool {
+  fact is :driver(name) and @assignment.spare_car.get(name) is some(own) and are_equal(value, own)
 }
 
 // A second start would throw away all that came before it.

@@ -57,7 +57,7 @@ internal fn Pattern.matches(self, value: Value) -> Bool {
   }
 }
 
-fn are_equal(a: Value, b: Value) -> Bool {
+pub fn are_equal(a: Value, b: Value) -> Bool {
   claim result == is_same_value(a, b)
 
   if a is :number(x) and b is :number(y) { x.compare(y) == 0 } else { a == b }
@@ -169,7 +169,7 @@ fn Pattern.has_numbers(self) -> Bool {
   self is :within(_) or @listed().any(value => value is :number(_))
 }
 
-fn Pattern.listed(self) -> List<Value> {
+internal fn Pattern.listed(self) -> List<Value> {
   match self {
     :exactly(value) => [value]
     :one_of(values) => values
