@@ -98,6 +98,16 @@ test "a misspelled coverage is found anywhere in a step's list" {
   expect mistake(`["BI"]`, `["BI", "Coll"]`) == `steps, step "load": there's no coverage "Coll"`
 }
 
+test "an empty list of coverages is found in a score or a tie-break too" {
+  step = `, {"name": "x", "coverages": [], "add": 1}`
+  slip = `, step "x": its list of coverages is empty`
+  expect mistake(`"start": 1}]`, `"start": 1}` + step + `], "car_score_per_coverage": true`)
+    == "car_score" + slip
+  expect tie_break_mistake("car_tie_break", level + step, true) == "car_tie_break" + slip
+  expect tie_break_mistake("driver_tie_break", level + step)
+    == `driver_tie_break, step "x": these steps aren't by coverage`
+}
+
 // Each of these is optional, so skipping it would change premiums and say nothing.
 test "a misspelled member is refused" {
   (before, member) = each(

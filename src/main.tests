@@ -56,6 +56,15 @@ test "a bad file is told apart from a refused quote" {
   })
 }
 
+test "a step that's for no coverage refuses the manual, and isn't dropped" {
+  with_example(() => {
+    age = `"Age", "coverages": `
+    write_file("manual", manual_file.replace(age + `["BI", "PD", "COLL"]`, age + "[]"))
+    expect run_command("manual household")
+      == stopped(2, `in the manual: steps, step "Age": its list of coverages is empty`)
+  })
+}
+
 test "lost output is reported" {
   with_example(() => {
     process = start_command("manual household")
