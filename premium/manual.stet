@@ -84,8 +84,14 @@ pub spec fn Contents.can_match_all(self) -> Bool {
     and every _, factors in @tables { @allows_rows(factors) }
 }
 
+// Each step's condition can be met, and any list of coverages has one that's offered.
 pub spec fn Contents.can_take(self, steps: [Step]) -> Bool {
-  every step in steps { @can_meet(step.when) }
+  every step in steps {
+    @can_meet(step.when)
+      and if step.coverages is some(names) {
+        any name in names { @coverages.has(name) }
+      }
+  }
 }
 
 pub spec fn Contents.can_meet(self, condition: Condition) -> Bool {
