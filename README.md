@@ -62,7 +62,7 @@ See [the example](premium/examples/manual.json). It has a `name`, the `coverages
 
 **A table** has `keys`, which are facts, and `rows`. A row has a pattern for each key, and then its number. Exactly one row has to fit. With `"interpolate": {"to": 0.001}`, a last key that no row fits may lie between two rows that each give a single number for it. The result is on the straight line between the nearest two, and is rounded as given. If a row with a range or a list comes between those two, there's no line, and the entry is missing.
 
-**Steps** are taken in order. Each has a `name` and one instruction. It's for every coverage unless it lists `coverages`, and it's skipped if it has a `when` condition that doesn't hold. A figure is a number, `{"table": "ages"}` or `{"fact": "car.value"}`.
+**Steps** are taken in order. Each has a `name` and one instruction. It's for every coverage unless it lists `coverages`, and an empty list refuses the manual. It's skipped if it has a `when` condition that doesn't hold. A figure is a number, `{"table": "ages"}` or `{"fact": "car.value"}`.
 
 | Instruction | What it does |
 |-|-|
@@ -136,6 +136,7 @@ These are proved of the `Worksheet` or the `Refusal` that `quote` gives, for eve
 **Checked at run time.** A manual's names, starts and rows, and a household's ids, are checked as they're read or built. It's proved that none of these gets past those checks:
 - a repeated id or coverage
 - a missing or second start
+- a step whose `coverages` is empty
 - a coverage that isn't offered, or a range with no number in it, in a condition, in `allowed` or in a table that interpolates
 - a value in a condition or a table's row that doesn't fit `allowed`, and isn't exempt.
 

@@ -218,6 +218,10 @@ fn Contents.check_steps(self, section: Str, steps: [Step], is_per_coverage: Bool
       fail Mistake { message: "{place}: these steps aren't by coverage" }
     }
 
+    if names.is_empty() {
+      fail Mistake { message: "{place}: its list of coverages is empty" }
+    }
+
     if names.first_where(name => not @coverages.has(name)) is some(unknown) {
       fail Mistake { message: "{place}: there's no coverage {json.quote(unknown)}" }
     }
