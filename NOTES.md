@@ -1,10 +1,7 @@
 # Notes
 
 ## Open questions
-SPEC.md is a brief, so these were decided without the owner.
-- **Where does a policy minimum's shortfall go?** The coverages and fees have to sum to the premium, so it's listed as a fee, and isn't spread over the coverages. Other fees don't count toward the minimum.
-- **What's the factor for a key between a point and a range or a list?** It's a missing entry. The line could instead run to the range's end, or to the nearest number in the list.
-- **Should a condition on a driver's age stop a quote that has a spare car?** It does if the spare car's age is a word, as in the example, unless the condition begins with `"spare_car": false`. The step could be skipped instead. A fee per car can't ask for `spare_car` at all.
+- **Should an empty list be refused in a table's row, as it is for a step's coverages?** It isn't. Nothing fits such a row, so a table that interpolates draws its line as if the row weren't there.
 
 ## Rules that always hold
 1. Every car gets exactly one rated driver or the manual's spare-car rating. No driver is rated on two cars, and no car is spare while a driver is left over.
@@ -18,11 +15,14 @@ SPEC.md is a brief, so these were decided without the owner.
 9. No household is priced with a value that the manual doesn't allow.
 
 ## Other rules
-- A fact that the manual asks for has to be given, even if it only decides a discount. A condition is read in order, and stops at the first fact that doesn't match. Facts and choices that the manual never asks for are ignored.
+- A fact that the manual asks for has to be given, even if it only decides a discount. A condition is read in order, and stops at the first fact that doesn't match. Facts and choices that the manual never names are ignored.
 - A condition refuses a value of another kind than its pattern, such as an age of "17" in quotes, even if the pattern lists words beside its numbers. In a table, such a value just doesn't fit that row.
-- A score or a tie-break sees only its own driver's or car's facts, and the household's. So does a fee per driver or per car. A fee per driver is also charged for a driver who isn't rated.
+- A numeric condition stops a quote whose spare car has a word for that fact, unless an earlier part of the condition, such as `"spare_car": false`, doesn't match.
+- A score or a tie-break sees only its own driver's or car's facts, and the household's. So does a fee per driver or per car, so a fee per car can't ask for `spare_car`.
+- Drivers beyond the cars aren't rated, and the worksheet names them. A fee per driver is also charged for a driver who isn't rated.
 - If two drivers have first call on one car, the riskier gets it, and the other is paired by rank. `principals_first` is read even for a driver who isn't rated, so a fact that it lacks stops the quote.
-- A table's gaps and overlaps stop only the quotes that meet them. A key beyond an interpolating table's points is a missing entry, even if the last point is given twice.
+- A table's gaps and overlaps stop only the quotes that meet them. A key beyond an interpolating table's points is a missing entry, even if the last point is given twice. So is a key between a point and a range or a list.
+- A shortfall from the minimum premium is listed as a fee, and other fees don't count toward the minimum.
 - An amount may go below zero between steps. A coverage or a fee that ends below zero, or on a fraction of a cent, stops the quote.
 - A household needs a driver and a car, and each car needs a coverage. Drivers' ids have to differ, and so do cars'.
 - A name that the file formats don't have is refused, since it's probably a misspelling.
