@@ -21,12 +21,14 @@ def zip_of(car):
 manual = {
     "name": "Large",
     "coverages": COVERAGES,
+    "allowed": {"car.zip": [f"{z:05}" for z in range(ZIP_CODES)], "driver.risk": {"from": 2}},
     "tables": {
         "zips": {"keys": ["car.zip"], "rows": [[f"{z:05}", base_rate(z)] for z in range(ZIP_CODES)]}
     },
     "assignment": {
         "driver_score": [{"name": "Risk", "start": {"fact": "driver.risk"}}],
         "car_score": [{"name": "Size", "start": {"fact": "car.size"}}],
+        "car_tie_break": [{"name": "Base", "start": {"table": "zips"}}],
         "direction": "highest_to_highest",
         "spare_car": {"risk": 1},
     },
