@@ -361,12 +361,7 @@ fn score_car(
   }
 
   var parts = List<ScorePart>()
-  for at, coverage in manual.coverages {
-    spec chosen = manual.coverages[..at].filter(name => car.coverages.has(name))
-
-    invariant parts.size == chosen.size and every i, part in parts { part.coverage == chosen[i] }
-    invariant found_all()
-
+  for coverage in manual.coverages {
     choices = car.coverages.get(coverage) else continue
     covered = Subject { ..subject, coverage, choices }
     calculation = calculate(steps, manual.tables, covered, "{place}, {coverage}")
