@@ -102,7 +102,7 @@ If drivers outnumber cars, only the highest ranked are rated, as many as there a
 These are proved of the `Worksheet` or the `Refusal` that `quote` gives, for every manual and household.
 
 **Allowed values**
-- No household is priced if it gives a value that doesn't fit `allowed`, for itself, a driver, a car or a coverage. That check refuses no other household.
+- No household is priced if it gives a value that doesn't fit `allowed`, for itself, a driver, a car or a coverage. That check refuses no other household. Naming the right fact, value and owner is only tested.
 
 **Assignment**
 - Every car is listed with exactly one driver or as a spare. No driver is on two cars, and no car is spare while a driver is left over.
@@ -126,8 +126,8 @@ These are proved of the `Worksheet` or the `Refusal` that `quote` gives, for eve
 - The coverages and fees sum exactly to the premium. None is negative, and the premium is at least the minimum.
 
 **Where the proofs stop.** They begin with a `Manual` and a `Household`, and end before anything is printed. They don't rule out a panic, and they rely on the claims of Stet's library of big integers. These are only tested, by examples and against plain models:
-- reading the files, which includes refusing a misspelled member or table, a misspelled coverage in a step's `coverages`, and a number in quotes among other numbers
-- that a sound quote isn't refused. That's proved only of a single lookup and of a step's arithmetic
+- reading the files, which includes refusing a misspelled member or table, a misspelled coverage in a step's `coverages`, a fact in `allowed` that the library supplies, and a number in quotes among other numbers
+- that a sound quote isn't refused. That's proved only of a single lookup, a step's arithmetic and the check against `allowed`
 - that a condition is read in order, and refuses a value of the wrong kind
 - the place that a refusal gives, its wording, and a shortfall's two lines of working, though its amount is proved
 - that the order of a household's lists doesn't change its premium
