@@ -1,7 +1,8 @@
 # Notes
 
 ## Open questions
-- **Should an empty list be refused in a table's row, as it is for a step's coverages?** It isn't. Nothing fits such a row, so a table that interpolates draws its line as if the row weren't there.
+- **Should an unrated driver's points go to a car whose coverages never ask for them?** They go to the highest-ranked car, whatever it carries. If that car has only COMP, and the manual surcharges only other coverages, the points are in its `car_points` and cost nothing.
+- **Should an incident that's dated before its driver was born be refused?** It isn't. A mistyped year, such as 1025, is shown as too old, and costs nothing.
 
 ## Rules that always hold
 1. Every car gets exactly one rated driver or the manual's spare-car rating. No driver is rated on two cars, and no car is spare while a driver is left over.
@@ -12,7 +13,9 @@
 6. Every coverage that was chosen is charged once, and no other is.
 7. No driver goes unrated while a lower-ranked driver is rated.
 8. An id decides a rank only where the manual's scores and any tie-breaks are equal, and the worksheet says so.
-9. No household is priced with a value that the manual doesn't allow.
+9. No household is priced with a value that the manual doesn't allow. That includes an incident's facts, and an age or points that the library works out.
+10. Every incident is on the worksheet once, and a driver's points are exactly the sum of those marked "counted".
+11. Every counted point is in exactly one car's `car_points`.
 
 ## Other rules
 - A fact that the manual asks for has to be given, even if it only decides a discount. A condition is read in order, and stops at the first fact that doesn't match. Facts and choices that the manual never names are ignored.
@@ -27,4 +30,10 @@
 - A household needs a driver and a car, and each car needs a coverage. Drivers' ids have to differ, and so do cars'.
 - A name that the file formats don't have is refused, since it's probably a misspelling.
 - A manual is refused if a condition, or a table that interpolates, names a coverage that it doesn't offer, has a range with no number in it, or has a number in quotes among a fact's other numbers. In any other table, such a row stops only the quotes that need it, unless `allowed` rules out its value.
+- An empty list as a pattern refuses the manual, in any table, in any condition and in `allowed`.
+- `"incidents": []` gives no date, and so needs no `effective_date`. `null` for `incidents`, `born` or `effective_date` is the same as leaving it out.
+- A value is checked against `allowed` before any incident can read it: first all that the household gives, and then each driver's age.
+- `months` is compared as it stands, so it may be a fraction, and 0 or less makes an incident too old.
+- An incident of 0 points is counted, and is a prior incident. One that ends below zero stops the quote, even if another on that day has more.
+- Under a manual with `record`, the assignment shows every car's `car_points`, even if no step asks for them.
 - A number in a file may have up to 5,000 digits. Money is limited to 2^63 - 1 cents.
