@@ -84,6 +84,13 @@ pub spec fn Contents.can_match_all(self) -> Bool {
     and every _, factors in @tables { @allows_rows(factors) }
 }
 
+// Even a table that doesn't interpolate has no empty list for a pattern.
+pub spec fn has_no_empty_list(factors: Table) -> Bool {
+  every row in factors.rows {
+    every pattern in row.patterns { not (pattern is :one_of(values) and values.size == 0) }
+  }
+}
+
 // Each step's condition can be met, and any list of coverages has one that's offered.
 pub spec fn Contents.can_take(self, steps: [Step]) -> Bool {
   every step in steps {
@@ -139,6 +146,7 @@ pub spec fn Contents.may_name(self, value: Value, fact: Fact, is_interpolated: B
 pub type Manual { pub readonly contents: Contents }
   claim has_no_repeats(@contents.coverages) and @contents.has_starts()
   claim @contents.can_match_all()
+  claim every _, factors in @contents.tables { has_no_empty_list(factors) }
 
 pub data Mistake { message: Text }
 
@@ -180,6 +188,7 @@ pub fn Manual.new(take contents: Contents) -> Manual fails Mistake {
 
   for name, factors in contents.tables {
     place = "table {json.quote(name)}"
+    check_lists(place, factors)
     if factors.interpolate is not none { contents.check_rows(place, factors) }
     contents.check_row_values(place, factors)
   }
@@ -245,6 +254,20 @@ fn Contents.check_condition(self, place: Str, condition: Condition) fails Mistak
   for fact, pattern in condition {
     @check_patterns(place, fact, [pattern])
     @check_named_values(place, fact, [pattern], false)
+  }
+}
+
+fn check_lists(place: Str, factors: Table) fails Mistake {
+  claim succeeds == has_no_empty_list(factors)
+
+  for at, row in factors.rows {
+    for i, pattern in row.patterns {
+      if pattern is :one_of(values) and values.is_empty() {
+        fail Mistake {
+          message: "{place}, row {at + 1}: the list of values for {factors.keys[i]} is empty",
+        }
+      }
+    }
   }
 }
 

@@ -269,3 +269,16 @@ test "a table's number is exempt only in the last key of one that interpolates" 
   expect table_mistake(keys, rows, false) == slip
   expect table_mistake(`"driver.years", "driver.age"`, "[{years}, 40, 1]", true) == slip
 }
+
+test "an empty list is found in any condition, and in allowed" {
+  slip = "the list of values for car.use is empty"
+  expect mistakes_with("car.use", "[]")
+    == in_each_place(slip).map(message => message.replace(`table "x"`, `table "x", row 1`))
+  expect allowed_mistake("car.use", "[]") == "allowed: {slip}"
+}
+
+test "an empty list is found under any key of any table" {
+  (row, fact) = each(("[[], 5, 1]", "driver.age"), ("[40, [], 1]", "car.value"))
+  expect table_mistake(`"driver.age", "car.value"`, "[40, 1, 1], {row}", each(false, true))
+    == `table "ages", row 2: ` + "the list of values for {fact} is empty"
+}

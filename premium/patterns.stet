@@ -70,12 +70,12 @@ fn Range.has(self, number: Number) -> Bool {
   true
 }
 
-// A quote can match each part of the pattern: it names only coverages that are offered, and a range
-// that has a start has that number in it.
+// A quote can match each part of the pattern: it names only coverages that are offered, a list
+// isn't empty, and a range that has a start has that number in it.
 pub spec fn can_match(pattern: Pattern, fact: Fact, coverages: [Text]) -> Bool {
   match pattern {
     :exactly(value) => can_be(value, fact, coverages)
-    :one_of(values) => every value in values { can_be(value, fact, coverages) }
+    :one_of(values) => values.size > 0 and every value in values { can_be(value, fact, coverages) }
     :within(range) => fact is not :coverage
       and if range.from is some(start) { fits(:number(start), pattern) }
   }
@@ -91,6 +91,7 @@ internal fn Pattern.flaw(self, fact: Fact, coverages: [Text]) -> Text? {
 
   match self {
     :exactly(value) => unknown_coverage([value], fact, coverages)
+    :one_of(values) if values.is_empty() => "the list of values for {fact} is empty"
     :one_of(values) => unknown_coverage(values, fact, coverages)
     :within(_) if fact is :coverage => "a range can't match a coverage"
     :within(range) if range.from is some(start) and not range.has(start) =>

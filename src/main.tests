@@ -65,6 +65,16 @@ test "a step that's for no coverage refuses the manual, and isn't dropped" {
   })
 }
 
+test "an empty list in a table refuses the manual, and no line is drawn past it" {
+  with_example(() => {
+    write_file("manual", manual_file.replace("[10000,", "[[],"))
+    expect run_command("manual household") == stopped(
+      2,
+      `in the manual: table "car values", row 2: the list of values for car.value is empty`,
+    )
+  })
+}
+
 test "lost output is reported" {
   with_example(() => {
     process = start_command("manual household")
