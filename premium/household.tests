@@ -45,3 +45,59 @@ test "a fact is one plain value, and is written as it was read" {
   expect json.try_decode<Value>(written).map(value => json.encode(value)) == written
   expect json.try_decode<Value>(each("null", "[1]", `{"to": 1}`)) is none
 }
+
+// Returns why a household is refused, if its second driver has these members.
+fn dated_refusal(members: Str, effective_date: Str = `"2027-03-01"`) -> Text {
+  drivers = "[{ann}, \{\"id\": \"bo\", {members}\}]"
+  source = "\{\"effective_date\": {effective_date}, \"drivers\": {drivers}, \"cars\": [{van}]\}"
+  _ = Household.from_json(source) catch e { return e.public_message() }
+  "accepted"
+}
+
+fn second_incident_on(date: Str) -> Text {
+  `"incidents": [{"date": "2020-01-01"}, {"date": ` + date + "}]"
+}
+
+test "a date is a real day, written YYYY-MM-DD" {
+  date = each(
+    `"2026-02-29"`,
+    `"2026-2-9"`,
+    `"20260209"`,
+    `"+026-02-09"`,
+    `"2026-02-09T00:00:00Z"`,
+    `""`,
+    "20000",
+  )
+  expect dated_refusal(`"born": ` + date).starts_with(`"drivers[1].born": `)
+  expect dated_refusal(second_incident_on(date)).starts_with(`"drivers[1].incidents[1].date": `)
+  expect dated_refusal(`"incidents": []`, date).starts_with(`"effective_date": `)
+}
+
+test "a date may be the effective date, but no later" {
+  expect dated_refusal(`"born": "2027-03-01", ` + second_incident_on(`"2027-03-01"`)) == "accepted"
+  expect dated_refusal(`"born": "2027-03-02"`) == `"drivers[1].born": is after the effective_date`
+  expect dated_refusal(second_incident_on(`"2027-03-02"`))
+    == `"drivers[1].incidents[1].date": is after the effective_date`
+}
+
+test "a date needs an effective date, and a clean record doesn't" {
+  slip = "is given without an effective_date"
+  expect dated_refusal(`"born": "2000-01-01"`, "null") == `"drivers[1].born": ` + slip
+  expect dated_refusal(second_incident_on(`"2021-01-01"`), "null")
+    == `"drivers[1].incidents[0].date": ` + slip
+  expect dated_refusal(`"incidents": []`, "null") == "accepted"
+}
+
+test "a misspelled effective_date is named, and isn't taken for a missing one" {
+  expect dated_refusal(`"born": "2000-01-01"`, `null, "efective_date": "2027-03-01"`)
+    .starts_with(`"efective_date": `)
+}
+
+test "a driver can't give both a fact and what it's worked out from" {
+  expect dated_refusal(`"born": "2000-01-01", "facts": {"age": 27}`)
+    == `"drivers[1]": gives both born and the fact age`
+  expect dated_refusal(`"incidents": [], "facts": {"points": 0}`)
+    == `"drivers[1]": gives both incidents and the fact points`
+  expect dated_refusal(`"born": "2000-01-01", "facts": {"points": 0}`) == "accepted"
+  expect dated_refusal(`"incidents": [], "facts": {"age": 27}`) == "accepted"
+}

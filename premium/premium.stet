@@ -31,6 +31,7 @@ pub type Money = rounding.Money
 // A household, which is read from JSON or built from its parts.
 pub type Household = household.Household
 pub type Driver = household.Driver
+pub type Incident = household.Incident
 pub type Car = household.Car
 pub type Facts = household.Facts
 pub type Value = household.Value
