@@ -1,7 +1,8 @@
 // The values that a manual allows its facts to have.
 import json
 import ./facts { Fact, Reading }
-import ./household { Facts, Household }
+import ./household { Driver, Facts, Household }
+import ./number { Number }
 import ./patterns { Pattern, fits }
 import ./problems { Refusal }
 
@@ -57,6 +58,15 @@ pub fn check_values(allowed: Allowed, household: Household) fails Refusal {
         }
       }
     }
+  }
+}
+
+// Checks a driver's age or points, if the library has worked them out.
+pub fn check_worked_out(allowed: Allowed, driver: Driver, name: Str, number: Number?)
+    fails Refusal {
+  reading = Reading { fact: :driver(name), value: :number(number else return) }
+  if allowed.get(reading.fact) is some(pattern) and not pattern.matches(reading.value) {
+    fail Refusal { place: "driver {json.quote(driver.id)}", problem: :not_allowed(reading) }
   }
 }
 

@@ -61,6 +61,11 @@ pub fn Household.from_json(source: [u8]) -> Household fails json.Error {
   }
 }
 
+// Returns the whole months to the effective date from one of this household's dates.
+internal fn Household.months_since(self, date: Date) -> Int {
+  date.months_until(@effective_date else panic("a household with a date has an effective date"))
+}
+
 data Dates is Json { drivers: List<Driver>, effective_date: Date? = none }
 
 // A `where` can't say which date broke it, so this reads the dates again without that rule.

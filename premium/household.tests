@@ -1,4 +1,4 @@
-import ./helpers { num }
+import ./helpers { household_with, num }
 
 const ann = `{"id": "ann"}`
 const van = `{"id": "van", "coverages": {"BI": {}}}`
@@ -100,4 +100,20 @@ test "a driver can't give both a fact and what it's worked out from" {
     == `"drivers[1]": gives both incidents and the fact points`
   expect dated_refusal(`"born": "2000-01-01", "facts": {"points": 0}`) == "accepted"
   expect dated_refusal(`"incidents": [], "facts": {"age": 27}`) == "accepted"
+}
+
+type DayOffset = Int where 0 <= it <= 1500
+
+// A month is complete on the original day, or on the first of the next if the month lacks that day.
+test "months are counted as they are by walking through a calendar" (offset: DayOffset) {
+  start = Date { year: 2023, month: 12, day: 28 }.plus_days(offset + each(0..5))
+    else panic("that's a date")
+  plain = household_with("\{\}")
+  var months = 0, yesterday = start
+  for _ in 0..500 {
+    today = yesterday.plus_days(1) else panic("that's a date")
+    if today.day == start.day or (today.day == 1 and yesterday.day < start.day) { months += 1 }
+    expect Household { ..plain, effective_date: today }.months_since(start) == months
+    yesterday = today
+  }
 }

@@ -18,6 +18,7 @@ import ./patterns
 import ./printing
 import ./problems
 import ./rating
+import ./records
 import ./rounding
 import ./steps
 import ./tables
@@ -57,6 +58,7 @@ pub type Fact = facts.Fact
 
 // A finished quote.
 pub type Worksheet = worksheet.Worksheet
+pub type DrivingRecord = records.DrivingRecord
 pub type RatedCar = worksheet.RatedCar
 pub type Charge = worksheet.Charge
 pub type Assignment = assignment.Assignment

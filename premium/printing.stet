@@ -4,6 +4,7 @@ import ./assignment { Ranking, Score }
 import ./calculation { Action, Calculation, Operator, Source }
 import ./facts { cite }
 import ./number { Number }
+import ./records { DrivingRecord }
 import ./tables { Point }
 import ./worksheet { Charge, Worksheet }
 
@@ -11,12 +12,11 @@ type Rows = List<List<Text>>
 
 pub fn worksheet_text(sheet: Worksheet) -> Text {
   assignment = sheet.assignment
-  var sections: List<Text> = [
-    heading(sheet.manual_name),
-    ranking_section("Drivers, riskiest first", assignment.drivers),
-    ranking_section("Cars, riskiest first", assignment.cars),
-    assignment_section(sheet),
-  ]
+  var sections: List<Text> = [heading(sheet.manual_name)]
+  if records_section(sheet) is some(section) { sections.push(section) }
+  sections.push(ranking_section("Drivers, riskiest first", assignment.drivers))
+  sections.push(ranking_section("Cars, riskiest first", assignment.cars))
+  sections.push(assignment_section(sheet))
 
   for car in sheet.cars {
     rating = if car.driver is some(id) { "rated with {id}" } else { "rated as a spare car" }
@@ -26,6 +26,23 @@ pub fn worksheet_text(sheet: Worksheet) -> Text {
   if not sheet.fees.is_empty() { sections.push(charges_section("Fees", sheet.fees)) }
   sections.push(summary_section(sheet))
   sections.join("\n")
+}
+
+fn records_section(sheet: Worksheet) -> Text? {
+  var rows = sheet.records.flat_map(record => record_rows(record))
+  if rows.is_empty() { return none }
+  if sheet.effective_date is some(date) { rows.insert(0, ["  Effective date", "{date}"]) }
+  working("Driving records", rows)
+}
+
+fn record_rows(record: DrivingRecord) -> Rows {
+  var rows = Rows()
+  if record.born is some(born) and record.age is some(age) {
+    rows.push(["    born", "{born}", "", "age {age}"])
+  }
+
+  if not rows.is_empty() { rows.insert(0, ["  {record.id}"]) }
+  rows
 }
 
 fn ranking_section(title: Str, ranking: Ranking) -> Text {

@@ -8,6 +8,7 @@ import ./household { Car, Household, has_no_repeats }
 import ./manual { Contents, Manual }
 import ./pairing { nobody_has_two_cars }
 import ./problems { Refusal }
+import ./records { with_records, work_record }
 import ./steps { calculate, found_all, is_cause, is_worked }
 import ./worksheet { Charge, RatedCar, Worksheet, cents, cents_for_cars, is_shortfall }
 
@@ -22,13 +23,15 @@ pub fn quote(rules: Manual, members: Household) -> Worksheet fails Refusal {
           car,
           result.assignment.pairing.driver_of[i],
           rules.contents,
-          members,
+          with_records(members, result.records),
         )
       }
   }
 
   // That pairing is the one that the manual directs.
-  claim if succeeds { result.assignment.follows(rules.contents, members) }
+  claim if succeeds {
+    result.assignment.follows(rules.contents, with_records(members, result.records))
+  }
 
   // No driver goes unrated while a lower-ranked driver is rated.
   claim if succeeds {
@@ -59,14 +62,16 @@ pub fn quote(rules: Manual, members: Household) -> Worksheet fails Refusal {
   }
 
   // The fees are the ones that are due, after any shortfall of the coverages from the minimum.
-  claim if succeeds { has_fees(result, rules.contents, members) }
+  claim if succeeds {
+    has_fees(result, rules.contents, with_records(members, result.records))
+  }
 
   // Nobody pays less than the manual's minimum.
   claim if succeeds { result.premium >= rules.contents.minimum_premium }
 
   // The manual's fees never count toward that minimum.
   claim if succeeds {
-    count = dues(rules.contents.fees, members).size
+    count = dues(rules.contents.fees, with_records(members, result.records)).size
     count <= result.fees.size
       and result.premium.units - cents(result.fees[result.fees.size - count..])
         >= rules.contents.minimum_premium.units
@@ -78,10 +83,12 @@ pub fn quote(rules: Manual, members: Household) -> Worksheet fails Refusal {
   contents = rules.contents
   check_coverages(contents, members)
   check_values(contents.allowed, members)
-  assignment = assign(contents, members)
+  records = members.drivers.map(driver => work_record(contents, members, driver))
+  household = with_records(members, records)
+  assignment = assign(contents, household)
   var cars = List<RatedCar>()
   for at, car in members.cars {
-    cars.push(rate_car(contents, members, car, assignment.pairing.driver_of[at]))
+    cars.push(rate_car(contents, household, car, assignment.pairing.driver_of[at]))
   }
 
   proof {
@@ -93,8 +100,11 @@ pub fn quote(rules: Manual, members: Household) -> Worksheet fails Refusal {
     }
   }
 
-  fees = charge_fees(contents, members)
-  Worksheet.new(contents.name, assignment, cars, contents.minimum_premium, fees) catch problem {
+  fees = charge_fees(contents, household)
+  Worksheet.new(
+    contents.name, members.effective_date, records, assignment, cars, contents.minimum_premium,
+    fees,
+  ) catch problem {
     fail Refusal { place: "policy", problem }
   }
 }

@@ -1,7 +1,9 @@
 // A finished quote, with all of its working.
+import time { Date }
 import ./assignment { Assignment }
 import ./calculation { Calculation, Figure }
 import ./problems { Problem }
+import ./records { DrivingRecord }
 import ./rounding { Money, from_money, is_worth, to_money }
 
 // A calculation, and the money that it comes to.
@@ -30,6 +32,8 @@ pub data RatedCar { id: Text, driver: Text?, coverages: List<Charge> }
 
 pub type Worksheet {
   pub readonly manual_name: Text,
+  pub readonly effective_date: Date?,
+  pub readonly records: List<DrivingRecord>,  // one for each driver, in the household's order
   pub readonly assignment: Assignment,
   pub readonly cars: List<RatedCar>,  // in the household's order
   pub readonly fees: List<Charge>,
@@ -48,6 +52,8 @@ pub spec fn is_shortfall(charge: Charge, cents_short: Int) -> Bool {
 // If the coverages come to less than `minimum`, the shortfall is listed first among the fees.
 internal fn Worksheet.new(
   manual_name: Str,
+  effective_date: Date?,
+  take records: List<DrivingRecord>,
   take assignment: Assignment,
   take cars: List<RatedCar>,
   minimum: Money,
@@ -79,6 +85,8 @@ internal fn Worksheet.new(
   all_fees = if coverages < minimum { [shortfall(coverages, minimum)] + fees } else { copy fees }
   Worksheet {
     manual_name,
+    effective_date,
+    records,
     assignment,
     cars,
     fees: all_fees,
