@@ -1,10 +1,10 @@
 // The values that a manual allows its facts to have.
 import json
 import ./facts { Fact, Reading }
-import ./household { Driver, Facts, Household }
+import ./household { Driver, Facts, Household, Incident }
 import ./number { Number }
 import ./patterns { Pattern, fits }
-import ./problems { Refusal }
+import ./problems { Refusal, incident_place }
 
 // A fact that has no pattern here may have any value.
 pub type Allowed = Map<Fact, Pattern>
@@ -21,7 +21,14 @@ pub spec fn allows_all(allowed: Allowed, household: Household) -> Bool {
       :choice(name) => every car in household.cars {
         every _, choices in car.coverages { fits_if_given(choices, name, pattern) }
       }
-      :coverage | :spare_car | :car_count | :driver_count => true  // A household gives none.
+      :incident(name) => every driver in household.drivers {
+        if driver.incidents is some(incidents) {
+          every incident in incidents { fits_if_given(incident.facts, name, pattern) }
+        }
+      }
+
+      // A household gives none of these.
+      :coverage | :spare_car | :car_count | :driver_count | :months_ago | :prior_incidents => true
     }
   }
 }
@@ -42,6 +49,13 @@ pub fn check_values(allowed: Allowed, household: Household) fails Refusal {
   for driver in household.drivers {
     if first_misfit(allowed, driver.facts, name => :driver(name)) is some(reading) {
       fail Refusal { place: "driver {json.quote(driver.id)}", problem: :not_allowed(reading) }
+    }
+
+    incidents = driver.incidents else continue
+    for incident in incidents {
+      if first_misfit(allowed, incident.facts, name => :incident(name)) is some(reading) {
+        fail Refusal { place: incident_place(driver, incident), problem: :not_allowed(reading) }
+      }
     }
   }
 

@@ -80,3 +80,12 @@ test "a mistyped point refuses the manual, and no line is drawn past it" {
   expect outcome(limits, manual_file.replace("[10000,", `["10,000",`))
     == `table "car values": the manual doesn't allow car.value = "10,000"`
 }
+
+test "an incident's facts have to fit, however old it is" {
+  incidents = `"incidents": [{"date": "1999-04-04", "facts": {"kind": "racing"}}], `
+  members = household_file
+    .replace(`"facts": {"age": 47, "points": 1,`, incidents + `"facts": {"age": 47,`)
+    .replace(`"drivers"`, `"effective_date": "2027-03-01", "drivers"`)
+  expect outcome(`{"incident.kind": ["speeding", "dui"]}`, members: members)
+    == `driver "Maria", incident on 1999-04-04: the manual doesn't allow incident.kind = "racing"`
+}

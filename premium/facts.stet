@@ -9,10 +9,13 @@ pub type Fact =
   | driver(Text)
   | car(Text)
   | choice(Text)  // what was chosen for this coverage, such as its limit
-  | coverage      // this coverage's name
-  | spare_car     // whether this car has the spare-car rating in place of a driver
+  | incident(Text)
+  | coverage   // this coverage's name
+  | spare_car  // whether this car has the spare-car rating in place of a driver
   | car_count
   | driver_count
+  | months_ago       // the whole months from this incident to the effective date
+  | prior_incidents  // on how many earlier dates its driver has an incident that isn't too old
 
 pub Fact is Shown, FromText {
   misfit = "must be a fact such as driver.age, car.symbol, choice.limit, household.zip or coverage"
@@ -23,10 +26,13 @@ pub Fact is Shown, FromText {
       :driver(name) => "driver.{name}"
       :car(name) => "car.{name}"
       :choice(name) => "choice.{name}"
+      :incident(name) => "incident.{name}"
       :coverage => "coverage"
       :spare_car => "spare_car"
       :car_count => "car_count"
       :driver_count => "driver_count"
+      :months_ago => "months_ago"
+      :prior_incidents => "prior_incidents"
     }
   }
 
@@ -36,10 +42,13 @@ pub Fact is Shown, FromText {
       ("driver", some(name)) => :driver(name)
       ("car", some(name)) => :car(name)
       ("choice", some(name)) => :choice(name)
+      ("incident", some(name)) => :incident(name)
       ("coverage", none) => :coverage
       ("spare_car", none) => :spare_car
       ("car_count", none) => :car_count
       ("driver_count", none) => :driver_count
+      ("months_ago", none) => :months_ago
+      ("prior_incidents", none) => :prior_incidents
       else => none
     }
   }
@@ -48,8 +57,8 @@ pub Fact is Shown, FromText {
 // Whether the library works the fact out, so that no household gives it.
 internal fn Fact.is_supplied(self) -> Bool {
   match self {
-    :household(_) | :driver(_) | :car(_) | :choice(_) => false
-    :coverage | :spare_car | :car_count | :driver_count => true
+    :household(_) | :driver(_) | :car(_) | :choice(_) | :incident(_) => false
+    :coverage | :spare_car | :car_count | :driver_count | :months_ago | :prior_incidents => true
   }
 }
 
@@ -71,6 +80,9 @@ pub data Subject {
   coverage: Str? = none,
   choices: read Facts? = none,
   is_spare_car: Bool? = none,
+  incident: read Facts? = none,
+  months_ago: Int? = none,
+  prior_incidents: Int? = none,
 }
 
 // The value that the subject gives for a fact, or none if it gives none.
@@ -80,10 +92,17 @@ pub spec fn Subject.given(self, fact: Fact) -> Value? {
     :driver(name) => if @driver is some(facts) { facts.get(name) } else { none }
     :car(name) => if @car is some(facts) { facts.get(name) } else { none }
     :choice(name) => if @choices is some(facts) { facts.get(name) } else { none }
+    :incident(name) => if @incident is some(facts) { facts.get(name) } else { none }
     :coverage => if @coverage is some(name) { :text(name) } else { none }
     :spare_car => if @is_spare_car is some(flag) { :flag(flag) } else { none }
     :car_count => :number(Number.whole(@household.cars.size))
     :driver_count => :number(Number.whole(@household.drivers.size))
+    :months_ago => if @months_ago is some(count) { :number(Number.whole(count)) } else { none }
+    :prior_incidents => if @prior_incidents is some(count) {
+      :number(Number.whole(count))
+    } else {
+      none
+    }
   }
 }
 
@@ -100,9 +119,12 @@ fn Subject.value_of(self, fact: Fact) -> Value? {
     :driver(name) => (try @driver).get(name)
     :car(name) => (try @car).get(name)
     :choice(name) => (try @choices).get(name)
+    :incident(name) => (try @incident).get(name)
     :coverage => :text(try @coverage)
     :spare_car => :flag(try @is_spare_car)
     :car_count => :number(Number.whole(@household.cars.size))
     :driver_count => :number(Number.whole(@household.drivers.size))
+    :months_ago => :number(Number.whole(try @months_ago))
+    :prior_incidents => :number(Number.whole(try @prior_incidents))
   }
 }

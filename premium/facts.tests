@@ -17,9 +17,26 @@ test "each fact comes from its own part of the subject" {
     == `household.x = 1, driver.x = 2, car.x = 3, choice.x = 4, coverage = "BI", spare_car = false`
 }
 
+test "an incident's facts come from their own parts too" {
+  (household, incident) = (household_with(`{"x": 1}`), parsed<Facts>(`{"x": 2}`))
+  subject = Subject { household, incident, months_ago: 3, prior_incidents: 4 }
+  expect cite([Fact.incident("x"), :months_ago, :prior_incidents].map(fact => subject.read(fact)))
+    == "incident.x = 2, months_ago = 3, prior_incidents = 4"
+}
+
 test "a fact that isn't given is named" {
   household = household_with(`{"x": 1}`)
-  fact = each(Fact.household("y"), :driver("x"), :car("x"), :choice("x"), :coverage, :spare_car)
+  fact = each(
+    Fact.household("y"),
+    :driver("x"),
+    :car("x"),
+    :choice("x"),
+    :coverage,
+    :spare_car,
+    :incident("x"),
+    :months_ago,
+    :prior_incidents,
+  )
   expect Subject { household }.read(fact) fails :missing_fact(named) and named == fact
 }
 

@@ -36,6 +36,12 @@ pub data AssignmentRules {
 
 pub AssignmentRules is Json
 
+// Both are worked for each incident.
+pub data RecordRules {
+  months: Operand,  // An incident that's this many months ago, or more, is too old.
+  points: List<Step>,
+}
+
 pub type FeeBasis = policy | car | driver
 
 pub data Fee { name: Text, per: FeeBasis, amount: Operand, when: Condition = Map() }
@@ -45,6 +51,7 @@ pub data Contents {
   coverages: List<Text>,
   allowed: Allowed = Map(),
   tables: Tables = Map(),
+  record: RecordRules? = none,
   assignment: AssignmentRules,
   steps: List<Step>,
   minimum_premium: Money = 0,  // for all of the coverages together, before fees
@@ -56,6 +63,7 @@ pub Contents is Json
 // Every calculation that a quote can ask for starts once.
 pub spec fn Contents.has_starts(self) -> Bool {
   @starts_each(@steps, true)
+    and (if @record is some(rules) { @starts_each(rules.points, false) })
     and @starts_each(@assignment.driver_score, false)
     and @starts_each(@assignment.car_score, @assignment.car_score_per_coverage)
     and (if @assignment.driver_tie_break is some(steps) { @starts_each(steps, false) })
@@ -74,6 +82,7 @@ pub spec fn Contents.starts_each(self, steps: [Step], is_per_coverage: Bool) -> 
 pub spec fn Contents.can_match_all(self) -> Bool {
   @can_meet(@allowed)
     and @can_take(@steps)
+    and (if @record is some(rules) { @can_take(rules.points) })
     and @can_take(@assignment.driver_score)
     and @can_take(@assignment.car_score)
     and (if @assignment.driver_tie_break is some(steps) { @can_take(steps) })
@@ -163,6 +172,10 @@ pub fn Manual.new(take contents: Contents) -> Manual fails Mistake {
   }
 
   contents.check_allowed()
+  if contents.record is some(record) {
+    contents.check_operand("record.months", record.months)
+    contents.check_steps("record.points", record.points, false)
+  }
 
   rules = contents.assignment
   contents.check_steps("steps", contents.steps, true)

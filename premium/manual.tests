@@ -79,6 +79,21 @@ test "only a car's tie-break is by coverage, and only if its score is" {
   expect tie_break_mistake("driver_tie_break", steps, true) == "driver_tie_break" + slip
 }
 
+fn record_mistake(steps: Str, months: Str = "36") -> Text {
+  mistake(`"steps"`, "\"record\": \{\"months\": {months}, \"points\": [{steps}]\}, \"steps\"")
+}
+
+test "a record's steps are checked as a driver's score is, and so is its table of months" {
+  expect record_mistake(level) == "none"
+  expect record_mistake("") == "record.points: the first step has to be a start that always applies"
+  expect record_mistake("{level}, {level}") == `record.points: step "level" is a second start`
+  expect record_mistake(level + `, {"name": "x", "coverages": ["BI"], "add": 1}`)
+    == `record.points, step "x": these steps aren't by coverage`
+  expect record_mistake(`{"name": "x", "start": {"table": "age"}}`)
+    == `record.points, step "x": there's no table "age"`
+  expect record_mistake(level, `{"table": "age"}`) == `record.months: there's no table "age"`
+}
+
 test "a misspelled table is found in any step of any section, and in any fee" {
   operator = each("times", "add", "subtract", "discount", "minimum")
   (section, last_step) = each(
@@ -142,6 +157,7 @@ fn mistakes_with(fact: Str, pattern: Str) -> List<Text> {
     mistake(`"start": 1}`, `"start": 1}` + step),
     tie_break_mistake("driver_tie_break", level + step),
     tie_break_mistake("car_tie_break", level + step),
+    record_mistake(level + step),
     mistake(`"direction"`, `"principals_first": ` + condition + `, "direction"`),
     mistake(`"steps"`, `"fees": [` + fee + `], "steps"`),
     mistake(`]]}`, `]]}, "x": {"interpolate": {"to": 1}, ` + rows + "}"),
@@ -155,6 +171,7 @@ fn in_each_place(slip: Str) -> List<Text> {
     `car_score, step "x"`,
     `driver_tie_break, step "x"`,
     `car_tie_break, step "x"`,
+    `record.points, step "x"`,
     "principals_first",
     `fee "x"`,
     `table "x"`,
@@ -225,8 +242,14 @@ test "the patterns in allowed are checked as a condition's are" {
 }
 
 test "allowed can't name a fact that the library supplies" {
-  (fact, pattern) =
-    each(("coverage", `"BI"`), ("spare_car", "false"), ("car_count", "1"), ("driver_count", "1"))
+  (fact, pattern) = each(
+    ("coverage", `"BI"`),
+    ("spare_car", "false"),
+    ("car_count", "1"),
+    ("driver_count", "1"),
+    ("months_ago", "1"),
+    ("prior_incidents", "1"),
+  )
   expect allowed_mistake(fact, pattern)
     == "allowed: {fact} is supplied by the library, and not by a household"
 }

@@ -40,6 +40,7 @@ pub type Value = household.Value
 // A manual, which is read from JSON or made from its Contents by `Manual.new`.
 pub type Manual = manual.Manual
 pub type Contents = manual.Contents
+pub type RecordRules = manual.RecordRules
 pub type AssignmentRules = manual.AssignmentRules
 pub type Direction = manual.Direction
 pub type Fee = manual.Fee

@@ -1,6 +1,7 @@
 // What can stop a quote.
 import json
 import ./facts { Fact, Reading, cite }
+import ./household { Driver, Incident }
 import ./number { Number }
 import ./rounding { NotMoney }
 
@@ -39,4 +40,8 @@ pub data Refusal { place: Text, problem: Problem }
 
 pub Refusal is Shown {
   fn text(self) -> Text { "{@place}: {@problem}" }
+}
+
+pub fn incident_place(driver: Driver, incident: Incident) -> Text {
+  "driver {json.quote(driver.id)}, incident on {incident.date}"
 }
