@@ -4,7 +4,7 @@ import ./facts { Fact, Reading }
 import ./household { Driver, Facts, Household, Incident }
 import ./number { Number }
 import ./patterns { Pattern, fits }
-import ./problems { Refusal, incident_place }
+import ./problems { Refusal, driver_place, incident_place }
 
 // A fact that has no pattern here may have any value.
 pub type Allowed = Map<Fact, Pattern>
@@ -48,7 +48,7 @@ pub fn check_values(allowed: Allowed, household: Household) fails Refusal {
 
   for driver in household.drivers {
     if first_misfit(allowed, driver.facts, name => :driver(name)) is some(reading) {
-      fail Refusal { place: "driver {json.quote(driver.id)}", problem: :not_allowed(reading) }
+      fail Refusal { place: driver_place(driver), problem: :not_allowed(reading) }
     }
 
     incidents = driver.incidents else continue
@@ -80,7 +80,7 @@ pub fn check_worked_out(allowed: Allowed, driver: Driver, name: Str, number: Num
     fails Refusal {
   reading = Reading { fact: :driver(name), value: :number(number else return) }
   if allowed.get(reading.fact) is some(pattern) and not pattern.matches(reading.value) {
-    fail Refusal { place: "driver {json.quote(driver.id)}", problem: :not_allowed(reading) }
+    fail Refusal { place: driver_place(driver), problem: :not_allowed(reading) }
   }
 }
 

@@ -75,6 +75,12 @@ pub fn Number.plus(self, other: Number) -> Number {
   Number { units: @units_at(places).add(other.units_at(places)), places }
 }
 
+pub fn total_of(numbers: [Number]) -> Number {
+  var total = Number.whole(0)
+  for number in numbers { total = total.plus(number) }
+  total
+}
+
 pub fn Number.minus(self, other: Number) -> Number {
   claim is_sum(self, result, other)
 

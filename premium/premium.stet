@@ -11,6 +11,7 @@ import ./assignment
 import ./calculation
 import ./facts
 import ./household
+import ./incidents
 import ./manual
 import ./number
 import ./pairing
@@ -60,6 +61,8 @@ pub type Fact = facts.Fact
 // A finished quote.
 pub type Worksheet = worksheet.Worksheet
 pub type DrivingRecord = records.DrivingRecord
+pub type RatedIncident = incidents.RatedIncident
+pub type Outcome = incidents.Outcome
 pub type RatedCar = worksheet.RatedCar
 pub type Charge = worksheet.Charge
 pub type Assignment = assignment.Assignment

@@ -14,6 +14,9 @@ pub type Problem =
   | negative_factor(Number)
   | bad_discount(percent: Number)
   | unknown_coverage(Text)
+  | missing_incidents
+  | unexpected_incidents
+  | negative_points(Number)
   | not_money(Number, NotMoney)
   | total_too_large
 
@@ -29,6 +32,9 @@ pub Problem is Shown {
       :negative_factor(factor) => "the factor {factor} is negative"
       :bad_discount(percent) => "a discount has to be from 0% to 100%, not {percent}%"
       :unknown_coverage(name) => "the manual has no coverage {json.quote(name)}"
+      :missing_incidents => "the manual has a record, so incidents has to be given, even if empty"
+      :unexpected_incidents => "incidents is given, but the manual has no record to count it by"
+      :negative_points(points) => "its points come to {points}, which is below zero"
       :not_money(amount, why) => "the amount {amount} {why.reason}"
       :total_too_large => "the total is too large"
     }
@@ -42,6 +48,8 @@ pub Refusal is Shown {
   fn text(self) -> Text { "{@place}: {@problem}" }
 }
 
+pub fn driver_place(driver: Driver) -> Text { "driver {json.quote(driver.id)}" }
+
 pub fn incident_place(driver: Driver, incident: Incident) -> Text {
-  "driver {json.quote(driver.id)}, incident on {incident.date}"
+  "{driver_place(driver)}, incident on {incident.date}"
 }

@@ -1,0 +1,138 @@
+// The second example, with other incidents for Maria.
+import premium {
+  Household, Manual, Worksheet, manual_file, records_household_file, records_manual_file,
+}
+import ./helpers { num }
+
+// Each incident is a kind and a date, as in "dui 2024-03-01".
+fn with_incidents(incidents: [Str]) -> List<u8> {
+  written = incidents.map(incident => {
+    (kind, some(date)) = incident.cut(' ') else panic("a test's incident is mistyped")
+    "\{\"date\": \"{date}\", \"facts\": \{\"kind\": \"{kind}\"\}\}"
+  })
+
+  records_household_file.replace(
+    `{"date": "2025-08-10", "facts": {"kind": "speeding"}}`,
+    written.join(", "),
+  )
+}
+
+fn quoted(members: [u8], rules: [u8] = records_manual_file) -> Worksheet {
+  premium.quote(Manual.from_json(rules), Household.from_json(members))
+}
+
+fn refusal(members: [u8], rules: [u8] = records_manual_file) -> Text {
+  _ = quoted(members, rules) catch e { return "{e}" }
+  "quoted"
+}
+
+fn alone(incident: Str) -> Text {
+  sheet = quoted(with_incidents([incident]))
+  [only] = sheet.records[0].incidents else panic("Maria has one incident")
+  points = sheet.records[0].points else panic("the manual has a record")
+  "{only.months_ago} months, {only.outcome.name}, {points}, {sheet.premium}"
+}
+
+test alone {
+  "speeding 2025-08-10" => "18 months, counted, 1, 1954.64"
+  "speeding 2024-03-02" => "35 months, counted, 1, 1954.64"
+  "speeding 2024-03-01" => "36 months, too_old, 0, 1901.64"
+  "dui 2024-03-01"      => "36 months, counted, 2.00, 2025.64"
+  "dui 2022-03-01"      => "60 months, too_old, 0, 1901.64"
+  "speeding 2027-03-01" => "0 months, counted, 1, 1954.64"
+}
+
+test "incidents come oldest first, and only the worst of a day counts" {
+  sheet = quoted(with_incidents([
+    "speeding 2026-05-20",
+    "speeding 2025-08-10",
+    "accident 2023-01-05",
+    "accident 2025-08-10",
+  ]))
+  incidents = sheet.records[0].incidents
+  expect incidents.map(rated => rated.position) == [2, 1, 3, 0]
+  expect incidents.map(rated => rated.outcome) == [Outcome.too_old, :same_day, :counted, :counted]
+  expect incidents.map(rated => rated.prior_incidents) == [0, 0, 0, 1]
+  expect incidents.filter_map(rated => rated.points()) == [num("1"), num("2"), num("2")]
+  expect sheet.records[0].points == num("4")
+  expect sheet.fees.last()?.name == "State filing (Maria)" and sheet.premium == 2209.64
+}
+
+test "the first listed of equals counts, and their date is one prior incident" {
+  sheet =
+    quoted(with_incidents(["speeding 2025-08-10", "speeding 2026-01-01", "speeding 2025-08-10"]))
+  expect sheet.records[0].incidents.map(
+    rated => "{rated.position} {rated.outcome.name} {rated.prior_incidents}"
+  ) == ["0 counted 0", "2 same_day 0", "1 counted 1"]
+}
+
+test "an incident that's too old isn't worked, and doesn't displace another on its day" {
+  rules = records_manual_file.replace(`["accident", 2], `, each("", `["accident", 9], `))
+  record = quoted(with_incidents(["accident 2023-01-05", "dui 2023-01-05"]), rules).records[0]
+  expect record.incidents.map(rated => rated.outcome) == [Outcome.too_old, :counted]
+}
+
+test "a stop within an incident names its driver and date" {
+  expect refusal(with_incidents(["racing 2019-04-04"]))
+    == `driver "Maria", incident on 2019-04-04, months: table "periods" has no entry for incident.kind = "racing"`
+  expect refusal(records_household_file, records_manual_file.replace(`["speeding", 1], `, ""))
+    == `driver "Maria", incident on 2025-08-10, step "Kind": table "incidents" has no entry for incident.kind = "speeding"`
+}
+
+test "points below zero stop the quote, even if another incident that day has more" {
+  rules = records_manual_file.replace(`["speeding", 1]`, `["speeding", -0.5]`)
+  expect refusal(with_incidents(["dui 2025-08-10", "speeding 2025-08-10"]), rules)
+    == `driver "Maria", incident on 2025-08-10: its points come to -0.5, which is below zero`
+}
+
+test "an incident's facts are checked before its months, and the points have to be allowed too" {
+  allowed = `"allowed": {"incident.kind": ["speeding", "accident", "dui"], "driver.age": {"from": 16}, "driver.points": {"to": 3}}, `
+  rules = records_manual_file.replace(`"tables"`, allowed + `"tables"`)
+  expect refusal(with_incidents(["racing 2019-04-04"]), rules)
+    == `driver "Maria", incident on 2019-04-04: the manual doesn't allow incident.kind = "racing"`
+  expect refusal(with_incidents(["dui 2026-04-04"]), rules)
+    == `driver "Maria": the manual doesn't allow driver.points = 4`
+  expect refusal(records_household_file.replace("2009-11-02", "2011-03-02"), rules)
+    == `driver "Theo": the manual doesn't allow driver.age = 15`
+}
+
+test "every driver gives incidents under a manual with a record, and none under any other" {
+  expect refusal(records_household_file.replace(`}, "incidents": []`, each("}", `, "points": 0}`)))
+    == `driver "Theo": the manual has a record, so incidents has to be given, even if empty`
+
+  members = each(with_incidents(["speeding 2025-08-10"]), with_incidents([])).replace(
+    `"born": "2009-11-02", "facts": {"good_student": true}, "incidents": []`,
+    `"facts": {"age": 17, "points": 0, "good_student": true}`,
+  )
+  expect refusal(members, manual_file)
+    == `driver "Maria": incidents is given, but the manual has no record to count it by`
+}
+
+// Returns the figure that Maria's incident gets, if a fact replaces one of the record's tables.
+fn seen(table_name: Str, fact: Str) -> Text {
+  rules = records_manual_file
+    .replace("\"table\": \"{table_name}\"", "\"fact\": \"{fact}\"")
+    .replace(`, "to": 6`, "")
+  members = records_household_file
+    .replace(`"01"`, `"01", "zone": 7`)
+    .replace(`"speeding"`, `"speeding", "mph": 82`)
+  sheet = quoted(members, rules) catch Refusal(stop) { return "{stop.problem}" }
+  rated = sheet.records[0].incidents[0]
+  if table_name == "periods" { "{rated.months.value}" } else { "{counted_points([rated])}" }
+}
+
+test seen {
+  "periods", "driver.age"        => "47"
+  "periods", "months_ago"        => "18"
+  "periods", "prior_incidents"   => "prior_incidents isn't given"
+  "periods", "driver.points"     => "driver.points isn't given"
+  "incidents", "household.zone"  => "7"
+  "incidents", "car_count"       => "3"
+  "incidents", "driver_count"    => "2"
+  "incidents", "driver.age"      => "47"
+  "incidents", "incident.mph"    => "82"
+  "incidents", "months_ago"      => "18"
+  "incidents", "prior_incidents" => "0"
+  "incidents", "driver.points"   => "driver.points isn't given"
+  "incidents", "spare_car"       => "spare_car isn't given"
+}
