@@ -136,3 +136,49 @@ test seen {
   "incidents", "driver.points"   => "driver.points isn't given"
   "incidents", "spare_car"       => "spare_car isn't given"
 }
+
+test "the worksheet shows each incident with its working" {
+  sheet = quoted(with_incidents([
+    "speeding 2026-05-20",
+    "speeding 2025-08-10",
+    "accident 2023-01-05",
+    "accident 2025-08-10",
+  ]))
+  text = premium.worksheet_text(sheet)
+  expect text.split_text("\n\n").get(1) == """
+    Driving records
+      Effective date  2027-03-01
+      Maria
+        born          1979-06-15        age 47
+        2023-01-05    too old           49 months ago
+          months      36                periods, row 1: incident.kind = "accident"
+        2025-08-10    same day          18 months ago, prior_incidents = 0
+          months      36                periods, row 1: incident.kind = "speeding"
+          Kind        start 1     1.00  incidents, row 1: incident.kind = "speeding"
+          Repeat      skip        1.00  doesn't apply: prior_incidents = 0
+          Aged        skip        1.00  doesn't apply: months_ago = 18
+        2025-08-10    counted           18 months ago, prior_incidents = 0
+          months      36                periods, row 1: incident.kind = "accident"
+          Kind        start 2     2.00  incidents, row 2: incident.kind = "accident"
+          Repeat      skip        2.00  doesn't apply: prior_incidents = 0
+          Aged        skip        2.00  doesn't apply: months_ago = 18
+        2026-05-20    counted           9 months ago, prior_incidents = 1
+          months      36                periods, row 1: incident.kind = "speeding"
+          Kind        start 1     1.00  incidents, row 1: incident.kind = "speeding"
+          Repeat      + 1         2.00
+          Aged        skip        2.00  doesn't apply: months_ago = 9
+        total points              4.00
+      Theo
+        born          2009-11-02        age 17
+        total points              0.00
+    """
+}
+
+test "clean records are shown without an effective date" {
+  members = premium.household_file
+    .replace(`"facts": {"age": 47, "points": 1`, `"incidents": [], "facts": {"age": 47`)
+    .replace(`"facts": {"age": 17, "points": 0`, `"incidents": [], "facts": {"age": 17`)
+  expect premium.worksheet_text(quoted(members)).contains(
+    "Driving records\n  Maria\n    total points    0.00\n  Theo\n    total points    0.00\n\n"
+  )
+}

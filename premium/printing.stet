@@ -3,6 +3,7 @@ import unicode
 import ./assignment { Ranking, Score }
 import ./calculation { Action, Calculation, Operator, Source }
 import ./facts { cite }
+import ./incidents { RatedIncident }
 import ./number { Number }
 import ./records { DrivingRecord }
 import ./tables { Point }
@@ -41,7 +42,29 @@ fn record_rows(record: DrivingRecord) -> Rows {
     rows.push(["    born", "{born}", "", "age {age}"])
   }
 
+  for incident in record.incidents { rows.append(incident_rows(incident)) }
+  if record.points is some(points) { rows.push(["    total points", "", amount_text(points)]) }
   if not rows.is_empty() { rows.insert(0, ["  {record.id}"]) }
+  rows
+}
+
+fn incident_rows(incident: RatedIncident) -> Rows {
+  outcome = match incident.outcome {
+    :counted => "counted"
+    :too_old => "too old"
+    :same_day => "same day"
+  }
+
+  // A step that applies doesn't cite its condition, so this is where a reader finds these facts.
+  var note = "{incident.months_ago.with_noun("month", "months")} ago"
+  if incident.calculation is not none { note += ", prior_incidents = {incident.prior_incidents}" }
+
+  var rows: Rows = [
+    ["    {incident.date}", outcome, "", note],
+    ["      months", "{incident.months.value}", "", source_text(incident.months.source)],
+  ]
+
+  if incident.calculation is some(steps) { rows.append(calculation_rows("      ", steps)) }
   rows
 }
 

@@ -35,3 +35,9 @@ test "an age from a birth date has to be allowed" {
     with_theo_born("2011-03-02", "2027-03-01"),
   ) fails refusal and "{refusal}" == `driver "Theo": the manual doesn't allow driver.age = 15`
 }
+
+test "an effective date alone doesn't change the worksheet" {
+  members = household_file.replace(`"drivers"`, `"effective_date": "2027-03-01", "drivers"`)
+  sheet = premium.quote(Manual.from_json(manual_file), Household.from_json(members))
+  expect premium.worksheet_text(sheet).bytes == premium.worksheet_file
+}
