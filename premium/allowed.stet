@@ -28,7 +28,8 @@ pub spec fn allows_all(allowed: Allowed, household: Household) -> Bool {
       }
 
       // A household gives none of these.
-      :coverage | :spare_car | :car_count | :driver_count | :months_ago | :prior_incidents => true
+      :coverage | :spare_car | :car_count | :driver_count | :months_ago | :prior_incidents
+        | :car_points => true
     }
   }
 }

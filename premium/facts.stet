@@ -16,6 +16,7 @@ pub type Fact =
   | driver_count
   | months_ago       // the whole months from this incident to the effective date
   | prior_incidents  // on how many earlier dates its driver has an incident that isn't too old
+  | car_points       // the points of the drivers that this car carries
 
 pub Fact is Shown, FromText {
   misfit = "must be a fact such as driver.age, car.symbol, choice.limit, household.zip or coverage"
@@ -33,6 +34,7 @@ pub Fact is Shown, FromText {
       :driver_count => "driver_count"
       :months_ago => "months_ago"
       :prior_incidents => "prior_incidents"
+      :car_points => "car_points"
     }
   }
 
@@ -49,6 +51,7 @@ pub Fact is Shown, FromText {
       ("driver_count", none) => :driver_count
       ("months_ago", none) => :months_ago
       ("prior_incidents", none) => :prior_incidents
+      ("car_points", none) => :car_points
       else => none
     }
   }
@@ -58,7 +61,8 @@ pub Fact is Shown, FromText {
 internal fn Fact.is_supplied(self) -> Bool {
   match self {
     :household(_) | :driver(_) | :car(_) | :choice(_) | :incident(_) => false
-    :coverage | :spare_car | :car_count | :driver_count | :months_ago | :prior_incidents => true
+    :coverage | :spare_car | :car_count | :driver_count | :months_ago | :prior_incidents
+      | :car_points => true
   }
 }
 
@@ -83,6 +87,7 @@ pub data Subject {
   incident: read Facts? = none,
   months_ago: Int? = none,
   prior_incidents: Int? = none,
+  car_points: read Number? = none,
 }
 
 // The value that the subject gives for a fact, or none if it gives none.
@@ -103,6 +108,7 @@ pub spec fn Subject.given(self, fact: Fact) -> Value? {
     } else {
       none
     }
+    :car_points => if @car_points is some(points) { :number(points) } else { none }
   }
 }
 
@@ -126,5 +132,6 @@ fn Subject.value_of(self, fact: Fact) -> Value? {
     :driver_count => :number(Number.whole(@household.drivers.size))
     :months_ago => :number(Number.whole(try @months_ago))
     :prior_incidents => :number(Number.whole(try @prior_incidents))
+    :car_points => :number(try @car_points)
   }
 }

@@ -249,6 +249,7 @@ test "allowed can't name a fact that the library supplies" {
     ("driver_count", "1"),
     ("months_ago", "1"),
     ("prior_incidents", "1"),
+    ("car_points", "1"),
   )
   expect allowed_mistake(fact, pattern)
     == "allowed: {fact} is supplied by the library, and not by a household"

@@ -9,6 +9,7 @@ pub module
 
 import ./assignment
 import ./calculation
+import ./car_points
 import ./facts
 import ./household
 import ./incidents
@@ -64,6 +65,8 @@ pub type DrivingRecord = records.DrivingRecord
 pub type RatedIncident = incidents.RatedIncident
 pub type Outcome = incidents.Outcome
 pub type RatedCar = worksheet.RatedCar
+pub type CarPoints = car_points.CarPoints
+pub type Share = car_points.Share
 pub type Charge = worksheet.Charge
 pub type Assignment = assignment.Assignment
 pub type Ranking = assignment.Ranking

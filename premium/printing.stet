@@ -2,6 +2,7 @@
 import unicode
 import ./assignment { Ranking, Score }
 import ./calculation { Action, Calculation, Operator, Source }
+import ./car_points { CarPoints }
 import ./facts { cite }
 import ./incidents { RatedIncident }
 import ./number { Number }
@@ -96,6 +97,7 @@ fn assignment_section(sheet: Worksheet) -> Text {
   var rows = Rows()
   for position in assignment.cars.order {
     car = "  {sheet.cars[position].id}"
+    points = sheet.cars[position].points.map(carried => points_text(carried, sheet.records)) else ""
     if assignment.pairing.driver_of[position] is some(driver) {
       basis = if assignment.principal_cars[driver] == position {
         "principal driver"
@@ -103,9 +105,9 @@ fn assignment_section(sheet: Worksheet) -> Text {
         "by rank"
       }
 
-      rows.push([car, assignment.drivers.scores[driver].id, basis])
+      rows.push([car, assignment.drivers.scores[driver].id, basis, points])
     } else {
-      rows.push([car, "(spare car)"])
+      rows.push([car, "(spare car)", "", points])
     }
   }
 
@@ -114,6 +116,12 @@ fn assignment_section(sheet: Worksheet) -> Text {
   }
 
   heading("Assignment") + unicode.format_table(rows, [])
+}
+
+fn points_text(points: CarPoints, records: [DrivingRecord]) -> Text {
+  total = "car_points = {points.total}"
+  shares = points.shares.map(share => "{records[share.driver].id} {share.points}")
+  if shares.is_empty() { total } else { "{total} ({shares.join(" + ")})" }
 }
 
 fn charges_section(title: Str, charges: [Charge]) -> Text {

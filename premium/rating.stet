@@ -2,6 +2,7 @@
 import json
 import ./allowed { allows_all, check_values }
 import ./assignment { assign }
+import ./car_points { CarPoints, points_on }
 import ./facts { Subject }
 import ./fees { are_charged, charge_fees, dues }
 import ./household { Car, Household, has_no_repeats }
@@ -88,7 +89,8 @@ pub fn quote(rules: Manual, members: Household) -> Worksheet fails Refusal {
   assignment = assign(contents, household)
   var cars = List<RatedCar>()
   for at, car in members.cars {
-    cars.push(rate_car(contents, household, car, assignment.pairing.driver_of[at]))
+    points = contents.record.map(_ => points_on(at, assignment, records))
+    cars.push(rate_car(contents, household, car, assignment.pairing.driver_of[at], points))
   }
 
   proof {
@@ -126,13 +128,16 @@ pub spec fn is_rated(
     })
     and rated.coverages.map(charge => charge.name)
       == manual.coverages.filter(name => car.coverages.has(name))
-    and every charge in rated.coverages { is_priced(charge, car, driver, manual, household) }
+    and every charge in rated.coverages {
+      is_priced(charge, car, driver, rated.points, manual, household)
+    }
 }
 
 pub spec fn is_priced(
   charge: Charge,
   car: Car,
   driver: Size?,
+  points: CarPoints?,
   manual: Contents,
   household: Household,
 ) -> Bool {
@@ -151,6 +156,7 @@ pub spec fn is_priced(
     coverage: charge.name,
     choices,
     is_spare_car: driver is none,
+    car_points: points?.total,
   })
 }
 
@@ -186,8 +192,13 @@ fn check_coverages(manual: Contents, household: Household) fails Refusal {
   }
 }
 
-fn rate_car(manual: Contents, household: Household, car: Car, driver_at: Size?) -> RatedCar
-    fails Refusal {
+fn rate_car(
+  manual: Contents,
+  household: Household,
+  car: Car,
+  driver_at: Size?,
+  points: CarPoints?,
+) -> RatedCar fails Refusal {
   proved require manual.has_starts()
   claim if succeeds { is_rated(result, car, driver_at, manual, household) }
   claim if fails refusal { is_cause(refusal.problem, manual.tables) } else { found_all() }
@@ -199,6 +210,7 @@ fn rate_car(manual: Contents, household: Household, car: Car, driver_at: Size?) 
     driver: driver_facts,
     car: car.facts,
     is_spare_car: driver is none,
+    car_points: points?.total,
   }
 
   rated_as = if driver is some(rated) { "driver {json.quote(rated.id)}" } else { "spare" }
@@ -216,7 +228,7 @@ fn rate_car(manual: Contents, household: Household, car: Car, driver_at: Size?) 
     })
   }
 
-  RatedCar { id: car.id, driver: driver?.id, coverages }
+  RatedCar { id: car.id, driver: driver?.id, coverages, points }
 }
 
 proof fn charged_once(charges: [Charge], car: Car, offered: [Text]) {

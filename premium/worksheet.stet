@@ -2,6 +2,7 @@
 import time { Date }
 import ./assignment { Assignment }
 import ./calculation { Calculation, Figure }
+import ./car_points { CarPoints }
 import ./problems { Problem }
 import ./records { DrivingRecord }
 import ./rounding { Money, from_money, is_worth, to_money }
@@ -28,7 +29,8 @@ internal fn Charge.new(name: Str, take calculation: Calculation) -> Charge fails
 }
 
 // `driver` is the id of the car's rated driver, or none if it has the spare-car rating.
-pub data RatedCar { id: Text, driver: Text?, coverages: List<Charge> }
+// `points` is none unless the manual has a record.
+pub data RatedCar { id: Text, driver: Text?, coverages: List<Charge>, points: CarPoints? = none }
 
 pub type Worksheet {
   pub readonly manual_name: Text,

@@ -32,6 +32,10 @@
       "keys": ["incident.kind"],
       "rows": [["speeding", 1], ["accident", 2], ["dui", 4]]
     },
+    "surcharges": {
+      "keys": ["car_points"],
+      "rows": [[0, 1.00], [1, 1.15], [2, 1.35], [{"from": 3, "to": 6}, 1.80]]
+    },
     "limits": {
       "keys": ["coverage", "choice.limit"],
       "rows": [
@@ -80,7 +84,7 @@
     {"name": "Deductible", "coverages": ["COLL", "COMP"], "times": {"table": "deductibles"}},
     {"name": "Cents", "round": {"to": 0.01}},
     {"name": "Age", "coverages": ["BI", "PD", "COLL"], "times": {"table": "ages"}},
-    {"name": "Points", "coverages": ["BI", "PD", "COLL"], "times": {"table": "points"}},
+    {"name": "Points", "coverages": ["BI", "PD", "COLL"], "times": {"table": "surcharges"}},
     {"name": "Good student", "coverages": ["BI", "PD", "COLL"], "when": {"driver.good_student": true}, "discount": 10},
     {"name": "Multi-car", "when": {"car_count": {"from": 2}}, "discount": 15},
     {"name": "Dollars", "round": {"to": 1}},
