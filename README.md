@@ -41,21 +41,26 @@ To use it in another project, copy in premium/ and add the line `folder premium 
 
 ## A household
 
-See [the example](premium/examples/household.json). It has `facts`, `drivers` and `cars`.
-- A driver has an `id`, `facts`, and perhaps a `principal_car`, which is a car's id.
+See [the example](premium/examples/household.json). It has `facts`, `drivers` and `cars`, and may have an `effective_date`.
+- A driver has an `id` and `facts`. They may have a `principal_car`, which is a car's id, `born`, and `incidents`, a list in which each has a `date` and `facts`.
 - A car has an `id`, `facts`, and `coverages`, each with its choices, such as a limit.
 - A fact or a choice is text, a number, true or false. The manual decides which are needed. `500` equals `500.00`, but not `"500"`.
 
+**Dates** are real days, written YYYY-MM-DD. A household is refused if a date is bad, is after the effective date, or is given without one. So is a driver who gives both `born` and the fact `age`, or both `incidents` and the fact `points`.
+
+Time is counted in whole months to the effective date. A month is complete on the original day of the month, or on the first of the next if it lacks that day. `born` gives `driver.age`, in whole years, under any manual. So someone born on 2008-02-29 turns 21 on 2029-03-01.
+
 ## A manual
 
-See [the example](premium/examples/manual.json). It has a `name`, the `coverages` that it offers, `tables`, `steps` and an `assignment`, and may have `allowed`, a `minimum_premium` and `fees`.
+See [the example](premium/examples/manual.json). It has a `name`, the `coverages` that it offers, `tables`, `steps` and an `assignment`, and may have `allowed`, a [`record`](#driving-records), a `minimum_premium` and `fees`.
 
-**Facts** are named `household.NAME`, `driver.NAME`, `car.NAME` and `choice.NAME`. The library supplies `coverage`, `car_count`, `driver_count` and `spare_car`, which is true or false.
+**Facts** are named `household.NAME`, `driver.NAME`, `car.NAME` and `choice.NAME`. The library supplies `coverage`, `car_count`, `driver_count` and `spare_car`, which is true or false. A `record` adds `incident.NAME`, and the library then also supplies `months_ago`, `prior_incidents` and `car_points`.
 
-**A pattern** is a value, a list of values, or a range such as `{"from": 16, "below": 21}`. `from` and `to` are inside a range, and `below` isn't. **A condition** gives a pattern for some facts, as in `{"driver.good_student": true}`, and all of them have to match.
+**A pattern** is a value, a list of values, or a range such as `{"from": 16, "below": 21}`. `from` and `to` are inside a range, and `below` isn't. An empty list refuses the manual. **A condition** gives a pattern for some facts, as in `{"driver.good_student": true}`, and all of them have to match.
 
 **`allowed`** gives a pattern for some facts, as in `{"car.use": ["pleasure", "business"], "driver.age": {"from": 16}}`. Its patterns are checked as a condition's are, and it can't name a fact that the library supplies.
 - Every value that a household gives for such a fact or choice has to fit, even if no step reads it or its driver isn't rated. Otherwise the quote stops before ranking, as in `car "wagon": the manual doesn't allow car.use = "Business"`.
+- So do every incident's facts, however old it is, and an age or points that the library works out.
 - A fact that's left out matters only when it's asked for. The spare-car facts needn't fit.
 - The manual is refused if a condition or a table's row names a value that doesn't fit, alone or in a list. Three things are exempt: a range, the spare car's own value for that driver fact, and a number in an interpolating table's last key.
 - A fact outside `allowed` can still be mistyped, in either file, and change a price with no warning.
@@ -96,6 +101,51 @@ A name still settles a tie that the manual leaves, and so can change the price. 
 If drivers outnumber cars, only the highest ranked are rated, as many as there are cars. The others have no first call on a car.
 
 **A fee** has a `name`, an `amount`, which is a figure, and perhaps a `when`. It's charged `per` `policy`, `car` or `driver`. **The minimum premium** is for all of the coverages together, before fees.
+
+## Driving records
+
+The second example has the same family, but gives dates in place of their ages and points.
+
+    tmp/main premium/examples/records/manual.json premium/examples/records/household.json
+
+[Its manual](premium/examples/records/manual.json) has a `record`. `months` is a figure, and `points` is steps that are checked and worked as `driver_score` is.
+
+    "record": {
+      "months": {"table": "periods"},
+      "points": [
+        {"name": "Kind", "start": {"table": "incidents"}},
+        {"name": "Repeat", "when": {"prior_incidents": {"from": 1}}, "add": 1},
+        {"name": "Aged", "when": {"months_ago": {"from": 36}}, "discount": 50}
+      ]
+    }
+
+Both are worked for each incident. They see the household's facts, `car_count`, `driver_count`, the driver's facts (with any age, but not `points`), `incident.NAME` and `months_ago`.
+- An incident is **too old** if `months_ago` is `months` or more. Its steps aren't worked.
+- The steps also see `prior_incidents`: on how many earlier dates that driver has an incident that isn't too old. If they end below zero, the quote stops.
+- Of a driver's other incidents on one date, the one with the most points is **counted**, or the first listed of equals. The rest are marked **same day**.
+- `driver.points` is the exact sum of those that are counted. Like an age, it then serves everywhere as if the driver had given it. A spare car keeps its own facts.
+- Under a manual with a `record`, every driver has to give `incidents`, even if empty. Under any other, none may.
+
+A coverage's steps may then ask for **`car_points`**, which is the points of the car's rated driver, or 0 for a spare car. The highest-ranked car also carries the points of every driver who isn't rated, whatever the direction or their principal cars. Anywhere else, `car_points`, `months_ago`, `prior_incidents` and `incident.NAME` are missing facts.
+
+[The household](premium/examples/records/household.json) takes effect on 2027-03-01, when Maria is 47 and Theo is 17. Her speeding was 18 months before, inside the 36 that "periods" gives it, so it's counted for 1 point. [The worksheet](premium/examples/records/worksheet.txt) shows that under "Driving records":
+
+      Maria
+        born          1979-06-15        age 47
+        2025-08-10    counted           18 months ago, prior_incidents = 0
+          months      36                periods, row 1: incident.kind = "speeding"
+          Kind        start 1     1.00  incidents, row 1: incident.kind = "speeding"
+          Repeat      skip        1.00  doesn't apply: prior_incidents = 0
+          Aged        skip        1.00  doesn't apply: months_ago = 18
+        total points              1.00
+
+The assignment shows each car's points, and whose they are. The step "Points" looks them up in "surcharges", and the premium is 1954.64, as in the first example.
+
+      wagon      Theo         by rank  car_points = 0 (Theo 0)
+      hatchback  Maria        by rank  car_points = 1 (Maria 1)
+      pickup     (spare car)           car_points = 0
+
+A library caller finds all this in a `Worksheet`'s `effective_date` and `records`, and in each of its cars' `points`.
 
 ## What's proved, and what's tested
 

@@ -6,3 +6,4 @@ pub const worksheet_file: [u8] = embed "examples/worksheet.txt"
 // The second example, which has driving records.
 pub const records_manual_file: [u8] = embed "examples/records/manual.json"
 pub const records_household_file: [u8] = embed "examples/records/household.json"
+pub const records_worksheet_file: [u8] = embed "examples/records/worksheet.txt"

@@ -1,5 +1,8 @@
 // These tests run the real main on a simulated machine.
-import premium { household_file, manual_file, worksheet_file }
+import premium {
+  household_file, manual_file, records_household_file, records_manual_file, records_worksheet_file,
+  worksheet_file,
+}
 import server/scenarios { CommandResult, run_command, start_command, write_file }
 
 with scenarios
@@ -80,5 +83,46 @@ test "lost output is reported" {
     process = start_command("manual household")
     process.close_output()
     expect process.wait_for_exit(1m) == 3
+  })
+}
+
+test "it prints the worksheet of the example that has driving records" {
+  with_example(() => {
+    write_file("manual", records_manual_file)
+    write_file("household", records_household_file)
+    expect run_command("manual household")
+      == CommandResult { stdout: records_worksheet_file.utf8_lossy() }
+  })
+}
+
+test "a record that can't be read is told apart from one that can't be rated" {
+  date = `in the household: "drivers[0].incidents[0].date": `
+  (text, slip, exit_code, message) = each(
+    ("2025-08-10", "2027-03-02", 2, date + "is after the effective_date"),
+    ("2025-08-10", "2026-02-29", 2, date + "must be a date, such as 2026-01-02"),
+    ("2025-08-10", "2026-2-9", 2, date + "must be a date, such as 2026-01-02"),
+    (
+      `"effective_date": "2027-03-01",`,
+      "",
+      2,
+      Text(`in the household: "drivers[0].born": is given without an effective_date`),
+    ),
+    (
+      "true",
+      `true, "age": 17`,
+      2,
+      Text(`in the household: "drivers[1]": gives both born and the fact age`),
+    ),
+    (
+      `, "incidents": []`,
+      "",
+      1,
+      Text(`driver "Theo": the manual has a record, so incidents has to be given, even if empty`),
+    ),
+  )
+  with_example(() => {
+    write_file("manual", records_manual_file)
+    write_file("household", records_household_file.replace(text, slip))
+    expect run_command("manual household") == stopped(u8(exit_code), message)
   })
 }

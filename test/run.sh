@@ -1,7 +1,9 @@
 #!/bin/sh
-# Runs the built program, $PROGRAM, on the example in README.md.
+# Runs the built program, $PROGRAM, on the examples in README.md.
 set -eu
 
 examples=$(dirname "$0")/../premium/examples
-"$PROGRAM" "$examples/manual.json" "$examples/household.json" > worksheet.txt
-diff "$examples/worksheet.txt" worksheet.txt
+for example in "$examples" "$examples/records"; do
+  "$PROGRAM" "$example/manual.json" "$example/household.json" > worksheet.txt
+  diff "$example/worksheet.txt" worksheet.txt
+done
