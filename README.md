@@ -152,7 +152,16 @@ A library caller finds all this in a `Worksheet`'s `effective_date` and `records
 These are proved of the `Worksheet` or the `Refusal` that `quote` gives, for every manual and household.
 
 **Allowed values**
-- No household is priced if it gives a value that doesn't fit `allowed`, for itself, a driver, a car or a coverage. That check refuses no other household. Naming the right fact, value and owner is only tested.
+- No household is priced if it gives a value that doesn't fit `allowed`, for itself, a driver, an incident, a car or a coverage, or if an age or points that were worked out don't fit. That check refuses no other household. Naming the right fact, value and owner is only tested.
+
+**Driving records**
+- Every incident is on the worksheet once, oldest first and then as listed. A driver's points are exactly the sum of those marked counted.
+- An incident is too old just when its `months_ago` reaches the manual's `months` for it. Any other is worked by the record's steps, from its own facts, its driver's and its count of earlier dates, and doesn't end below zero.
+- Of a driver's incidents on one date that aren't too old, just one is counted: the one with the most points, or the first listed of equals.
+- An age and `months_ago` come from the months that Stet's library of dates counts to the effective date. That it counts them as described above is only tested.
+- Scores, first calls, coverages and fees all see that age and those points as the driver's own facts.
+- No household is priced if a driver leaves out `incidents` under a manual with a `record`, or gives them under any other.
+- Every driver's points are in exactly one car's `car_points`: the car that they're rated on, or else the highest ranked. A car's are the exact sum of those, and are what its coverages see. Whether they cost anything is up to the manual's steps.
 
 **Assignment**
 - Every car is listed with exactly one driver or as a spare. No driver is on two cars, and no car is spare while a driver is left over.
@@ -175,8 +184,9 @@ These are proved of the `Worksheet` or the `Refusal` that `quote` gives, for eve
 - The fees are just those whose conditions hold, for the policy or for each car or driver, with the amounts that their own facts give. They come after any shortfall of the coverages from the manual's minimum, and never count toward that minimum.
 - The coverages and fees sum exactly to the premium. None is negative, and the premium is at least the minimum.
 
-**Where the proofs stop.** They begin with a `Manual` and a `Household`, and end before anything is printed. They don't rule out a panic, and they rely on the claims of Stet's library of big integers. These are only tested, by examples and against plain models:
+**Where the proofs stop.** They begin with a `Manual` and a `Household`, and end before anything is printed. They don't rule out a panic, and they rely on the claims of Stet's libraries of big integers and dates. These are only tested, by examples and against plain models:
 - reading the files, which includes refusing a misspelled member or table, a misspelled coverage in a step's `coverages`, a fact in `allowed` that the library supplies, and a number in quotes among other numbers
+- refusing a date that's bad, is after the effective date or lacks one, and a driver who gives both a fact and what it's worked out from
 - that a sound quote isn't refused. That's proved only of a single lookup, a step's arithmetic and the check against `allowed`
 - that a condition is read in order, and refuses a value of the wrong kind
 - the place that a refusal gives, its wording, and a shortfall's two lines of working, though its amount is proved
@@ -187,9 +197,10 @@ These are proved of the `Worksheet` or the `Refusal` that `quote` gives, for eve
 - a repeated id or coverage
 - a missing or second start
 - a step whose `coverages` is empty
+- an empty list as a pattern, anywhere
 - a coverage that isn't offered, or a range with no number in it, in a condition, in `allowed` or in a table that interpolates
 - a value in a condition or a table's row that doesn't fit `allowed`, and isn't exempt.
 
-`from_json` and `Manual.new` fail with the reason. But a `Household`, `Car`, `Table` or `Rounding` that's built in code panics if it breaks its rules, so read what a user has typed with `from_json`.
+`from_json` and `Manual.new` fail with the reason. But a `Household`, `Driver`, `Car`, `Table` or `Rounding` that's built in code panics if it breaks its rules, so read what a user has typed with `from_json`.
 
-A quote of 200 cars through 63 steps and a table of 42,000 rows takes about half a second.
+A quote of 200 cars through 63 steps and a table of 42,000 rows takes about half a second. One of 20,000 cars, 25,000 drivers and 100,000 incidents takes about two seconds.

@@ -21,17 +21,18 @@ pub spec fn allows_all(allowed: Allowed, household: Household) -> Bool {
       :choice(name) => every car in household.cars {
         every _, choices in car.coverages { fits_if_given(choices, name, pattern) }
       }
-      :incident(name) => every driver in household.drivers {
-        if driver.incidents is some(incidents) {
-          every incident in incidents { fits_if_given(incident.facts, name, pattern) }
-        }
-      }
+      :incident(name) => every driver in household.drivers { incidents_fit(driver, name, pattern) }
 
       // A household gives none of these.
       :coverage | :spare_car | :car_count | :driver_count | :months_ago | :prior_incidents
         | :car_points => true
     }
   }
+}
+
+pub spec fn incidents_fit(driver: Driver, name: Text, pattern: Pattern) -> Bool {
+  incidents = driver.incidents else return true
+  every incident in incidents { fits_if_given(incident.facts, name, pattern) }
 }
 
 pub spec fn fits_if_given(facts: Facts, name: Text, pattern: Pattern) -> Bool {
@@ -52,12 +53,7 @@ pub fn check_values(allowed: Allowed, household: Household) fails Refusal {
       fail Refusal { place: driver_place(driver), problem: :not_allowed(reading) }
     }
 
-    incidents = driver.incidents else continue
-    for incident in incidents {
-      if first_misfit(allowed, incident.facts, name => :incident(name)) is some(reading) {
-        fail Refusal { place: incident_place(driver, incident), problem: :not_allowed(reading) }
-      }
-    }
+    check_incidents(allowed, driver)
   }
 
   for car in household.cars {
@@ -76,9 +72,35 @@ pub fn check_values(allowed: Allowed, household: Household) fails Refusal {
   }
 }
 
+fn check_incidents(allowed: Allowed, driver: Driver) fails Refusal {
+  claim succeeds == every fact, pattern in allowed {
+    if fact is :incident(name) { incidents_fit(driver, name, pattern) }
+  }
+
+  claim if fails refusal { refusal.problem is :not_allowed(_) }
+
+  incidents = driver.incidents else return
+  for incident in incidents {
+    if first_misfit(allowed, incident.facts, name => :incident(name)) is some(reading) {
+      fail Refusal { place: incident_place(driver, incident), problem: :not_allowed(reading) }
+    }
+  }
+}
+
+pub spec fn allows_worked_out(allowed: Allowed, name: Str, number: Number?) -> Bool {
+  if number is some(value) and allowed.get(:driver(name)) is some(pattern) {
+    fits(:number(value), pattern)
+  } else {
+    true
+  }
+}
+
 // Checks a driver's age or points, if the library has worked them out.
 pub fn check_worked_out(allowed: Allowed, driver: Driver, name: Str, number: Number?)
     fails Refusal {
+  claim succeeds == allows_worked_out(allowed, name, number)
+  claim if fails refusal { refusal.problem is :not_allowed(_) }
+
   reading = Reading { fact: :driver(name), value: :number(number else return) }
   if allowed.get(reading.fact) is some(pattern) and not pattern.matches(reading.value) {
     fail Refusal { place: driver_place(driver), problem: :not_allowed(reading) }

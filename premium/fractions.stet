@@ -29,6 +29,15 @@ pub spec fn are_same(a: Fraction, b: Fraction) -> Bool {
   a.bottom > 0 and b.bottom > 0 and a.top * b.bottom == b.top * a.bottom
 }
 
+pub spec fn exact_total(numbers: [Number]) -> Fraction {
+  last = numbers.last() else return Fraction { top: 0, bottom: 1 }
+  exact_total(numbers[..numbers.size - 1]).plus(fraction(last))
+}
+
+pub spec fn is_total(total: Number, numbers: [Number]) -> Bool {
+  are_same(fraction(total), exact_total(numbers))
+}
+
 // These lemmas carry a fraction that equals a Number through that Number's arithmetic.
 
 pub proof fn same_sum(sum: Number, a: Number, b: Number, x: Fraction, y: Fraction) {

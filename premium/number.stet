@@ -3,6 +3,7 @@
 import big { Integer, is_rounded_quotient, power }
 import decimal
 import json
+import ./fractions { exact_total, fraction, is_total }
 
 // The value is `units / 10^places`. So 1.5 and 1.50 aren't `==`, and each prints as it was
 // written. Use `compare` to compare their values.
@@ -76,8 +77,17 @@ pub fn Number.plus(self, other: Number) -> Number {
 }
 
 pub fn total_of(numbers: [Number]) -> Number {
+  claim is_total(result, numbers)
+
   var total = Number.whole(0)
-  for number in numbers { total = total.plus(number) }
+  for at, number in numbers {
+    invariant is_total(total, numbers[..at])
+
+    sum = total.plus(number)
+    proof fractions.same_sum(sum, total, number, exact_total(numbers[..at]), fraction(number))
+    total = sum
+  }
+
   total
 }
 

@@ -23,7 +23,7 @@ pub spec fn Pairing.is_complete(self, driver_count: Int, car_count: Int) -> Bool
     and (@left_over.size == 0 or every rated in @driver_of { rated is not none })
 }
 
-spec fn appearances(driver_of: [Size?], waiting: [Size], driver: Int) -> Int {
+pub spec fn appearances(driver_of: [Size?], waiting: [Size], driver: Int) -> Int {
   driver_of.count(rated => rated is some(other) and other == driver)
     + waiting.count(other => other == driver)
 }

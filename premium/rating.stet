@@ -1,19 +1,40 @@
 // Turns a manual and a household into a worksheet.
 import json
-import ./allowed { allows_all, check_values }
-import ./assignment { assign }
-import ./car_points { CarPoints, points_on }
+import ./allowed { allows_all, allows_worked_out, check_values }
+import ./assignment { Assignment, assign }
+import ./car_points { CarPoints, points_on, shares_of }
 import ./facts { Subject }
 import ./fees { are_charged, charge_fees, dues }
 import ./household { Car, Household, has_no_repeats }
 import ./manual { Contents, Manual }
-import ./pairing { nobody_has_two_cars }
+import ./pairing { appearances, nobody_has_two_cars }
 import ./problems { Refusal }
-import ./records { with_records, work_record }
+import ./records { DrivingRecord, with_records, work_record }
 import ./steps { calculate, found_all, is_cause, is_worked }
 import ./worksheet { Charge, RatedCar, Worksheet, cents, cents_for_cars, is_shortfall }
 
 pub fn quote(rules: Manual, members: Household) -> Worksheet fails Refusal {
+  // Every incident is on the worksheet once, and a driver's points are the sum of those counted.
+  claim if succeeds {
+    result.effective_date == members.effective_date
+      and result.records.size == members.drivers.size
+      and every i, driver in members.drivers {
+        result.records[i].is_for(driver, rules.contents, members)
+      }
+  }
+
+  // Each car has the points that the manual directs, and every point is on exactly one car.
+  claim if succeeds {
+    if rules.contents.record is none {
+      every car in result.cars { car.points is none }
+    } else {
+      have_points(result.cars, result.assignment, result.records)
+        and every driver in 0..members.drivers.size {
+          result.cars.sum(car => shares_of(driver, car.points)) == 1
+        }
+    }
+  }
+
   // Every car is on the worksheet, with the driver that the pairing gave it.
   claim if succeeds {
     result.assignment.pairing.is_complete(members.drivers.size, members.cars.size)
@@ -44,6 +65,12 @@ pub fn quote(rules: Manual, members: Household) -> Worksheet fails Refusal {
 
   // No household is priced with a value that the manual doesn't allow.
   claim if succeeds { allows_all(rules.contents.allowed, members) }
+  claim if succeeds {
+    every record in result.records {
+      allows_worked_out(rules.contents.allowed, "age", record.age)
+        and allows_worked_out(rules.contents.allowed, "points", record.points)
+    }
+  }
 
   // Nobody is named on two cars, and nothing that was chosen is charged twice or goes uncharged.
   claim if succeeds {
@@ -94,6 +121,14 @@ pub fn quote(rules: Manual, members: Household) -> Worksheet fails Refusal {
   }
 
   proof {
+    if contents.record is not none {
+      prove every driver in 0..members.drivers.size {
+        cars.sum(car => shares_of(driver, car.points)) == 1
+      } by {
+        carried_once(driver, cars, assignment, records)
+      }
+    }
+
     nobody_has_two_cars(assignment.pairing, members.drivers.size, members.cars.size)
     prove every i, car in members.cars {
       every name, _ in car.coverages { cars[i].coverages.count(charge => charge.name == name) == 1 }
@@ -160,6 +195,16 @@ pub spec fn is_priced(
   })
 }
 
+pub spec fn have_points(
+  cars: [RatedCar],
+  assignment: Assignment,
+  records: [DrivingRecord],
+) -> Bool {
+  every i, car in cars {
+    car.points is some(points) and points.are_for(i, assignment, records)
+  }
+}
+
 pub spec fn has_fees(sheet: Worksheet, manual: Contents, household: Household) -> Bool {
   due = dues(manual.fees, household)
   short = manual.minimum_premium.units - cents_for_cars(sheet.cars)
@@ -201,6 +246,7 @@ fn rate_car(
 ) -> RatedCar fails Refusal {
   proved require manual.has_starts()
   claim if succeeds { is_rated(result, car, driver_at, manual, household) }
+  claim if succeeds { identical(result.points, points) }
   claim if fails refusal { is_cause(refusal.problem, manual.tables) } else { found_all() }
 
   driver = driver_at.map(at => household.drivers[at])
@@ -235,4 +281,48 @@ proof fn charged_once(charges: [Charge], car: Car, offered: [Text]) {
   require has_no_repeats(offered), every name, _ in car.coverages { offered.has(name) }
   require charges.map(charge => charge.name) == offered.filter(name => car.coverages.has(name))
   claim every name, _ in car.coverages { charges.count(charge => charge.name == name) == 1 }
+}
+
+proof fn carried_once(
+  driver: Int,
+  cars: [RatedCar],
+  assignment: Assignment,
+  records: [DrivingRecord],
+) {
+  require 0 <= driver < records.size, assignment.pairing.is_complete(records.size, cars.size)
+  require assignment.cars.order.size > 0, assignment.cars.order[0] < cars.size
+  require have_points(cars, assignment, records)
+  claim cars.sum(car => shares_of(driver, car.points)) == 1
+
+  shares_follow_pairing(driver, cars, assignment, records)
+}
+
+// `cars` may be just the first few.
+proof fn shares_follow_pairing(
+  driver: Int,
+  cars: [RatedCar],
+  assignment: Assignment,
+  records: [DrivingRecord],
+) {
+  require cars.size <= assignment.pairing.driver_of.size, assignment.cars.order.size > 0
+  require have_points(cars, assignment, records)
+  claim cars.sum(car => shares_of(driver, car.points)) == appearances(
+    assignment.pairing.driver_of[..cars.size],
+    if assignment.cars.order[0] < cars.size { assignment.pairing.left_over } else { [] },
+    driver,
+  )
+
+  if cars.last() is some(car) and car.points is some(points) {
+    at = cars.size - 1
+    shares_follow_pairing(driver, cars[..at], assignment, records)
+    prove shares_of(driver, car.points)
+      == points.shares.map(share => share.driver).count(other => other == driver)
+    prove shares_of(driver, car.points) == appearances(
+      [assignment.pairing.driver_of[at]],
+      if assignment.cars.order[0] == at { assignment.pairing.left_over } else { [] },
+      driver,
+    )
+    prove cars.sum(other => shares_of(driver, other.points))
+      == cars[..at].sum(other => shares_of(driver, other.points)) + shares_of(driver, car.points)
+  }
 }

@@ -62,6 +62,10 @@ internal fn Worksheet.new(
   fees: [Charge],
 ) -> Worksheet fails Problem {
   claim if succeeds {
+    result.effective_date == effective_date and identical(result.records, old records)
+  }
+
+  claim if succeeds {
     identical(result.assignment, old assignment) and identical(result.cars, old cars)
   }
 
