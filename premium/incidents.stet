@@ -261,7 +261,6 @@ fn mark_same_day(edit incidents: List<RatedIncident>) {
 
   best_on = best_of_each_date(incidents)
   for at in 0..incidents.size {
-    invariant incidents.size == old incidents.size
     invariant every i, rated in old incidents {
       is_marked = i < at and rated.outcome is :counted and best_on.get(rated.date) != i
       identical(

@@ -81,6 +81,7 @@ pub fn total_of(numbers: [Number]) -> Number {
 
   var total = Number.whole(0)
   for at, number in numbers {
+    // The total so far is exact.
     invariant is_total(total, numbers[..at])
 
     sum = total.plus(number)

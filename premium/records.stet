@@ -1,5 +1,4 @@
 // Works out each driver's age and points from their dates, for the rest of a quote to use.
-import json
 import time { Date }
 import ./allowed { allows_worked_out, check_worked_out }
 import ./facts { Subject }
