@@ -46,7 +46,7 @@ See [the example](premium/examples/household.json). It has `facts`, `drivers` an
 - A car has an `id`, `facts`, and `coverages`, each with its choices, such as a limit.
 - A fact or a choice is text, a number, true or false. The manual decides which are needed. `500` equals `500.00`, but not `"500"`.
 
-**Dates** are real days, written YYYY-MM-DD. A household is refused if a date is bad, is after the effective date, or is given without one. So is a driver who gives both `born` and the fact `age`, or both `incidents` and the fact `points`.
+**Dates** are real days, written YYYY-MM-DD. A household is refused if a date is bad, is after the effective date, or is given without one, or if an incident is dated before its driver's `born`. So is a driver who gives both `born` and the fact `age`, or both `incidents` and the fact `points`.
 
 Time is counted in whole months to the effective date. A month is complete on the original day of the month, or on the first of the next if it lacks that day. `born` gives `driver.age`, in whole years, under any manual. So someone born on 2008-02-29 turns 21 on 2029-03-01.
 

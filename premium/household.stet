@@ -50,7 +50,9 @@ pub data Household {
     are_distinct(drivers.map(driver => driver.id)), "has two drivers with the same id",
     are_distinct(cars.map(car => car.id)), "has two cars with the same id",
     has_principal_cars(drivers, cars), "has a principal_car that isn't one of its cars",
-    first_misdated(drivers, effective_date) is none, "needs an effective_date that no date is after"
+    first_misdated(drivers, effective_date) is none,
+    "needs an effective_date that no date is after",
+    first_before_birth(drivers) is none, "has an incident from before its driver was born"
 
 pub Household is Json
 
@@ -68,10 +70,14 @@ internal fn Household.months_since(self, date: Date) -> Int {
 
 data Dates is Json { drivers: List<Driver>, effective_date: Date? = none }
 
-// A `where` can't say which date broke it, so this reads the dates again without that rule.
+// A `where` can't say which date broke it, so this reads the dates again without those rules.
 fn date_error(source: [u8]) -> json.Error? {
   dates = json.decode<Dates>(source) catch _ { return none }
-  path = try first_misdated(dates.drivers, dates.effective_date)
+  path = first_misdated(dates.drivers, dates.effective_date) else {
+    incident = try first_before_birth(dates.drivers)
+    return json.Error { path: incident, reason: "is before its driver was born" }
+  }
+
   if dates.effective_date is none {
     json.Error { path, reason: "is given without an effective_date" }
   } else {
@@ -89,6 +95,25 @@ fn first_misdated(drivers: [Driver], effective_date: Date?) -> Text? {
     incidents = driver.incidents else continue
     if incidents.find_where(incident => not is_on_or_before(incident.date, effective_date))
         is some(i) {
+      return "drivers[{at}].incidents[{i}].date"
+    }
+  }
+
+  none
+}
+
+// Returns the path of the first incident's date that's before its driver was born.
+fn first_before_birth(drivers: [Driver]) -> Text? {
+  claim (result is none) == every driver in drivers {
+    if driver.born is some(born) and driver.incidents is some(incidents) {
+      every incident in incidents { born <= incident.date }
+    }
+  }
+
+  for at, driver in drivers {
+    born = driver.born else continue
+    incidents = driver.incidents else continue
+    if incidents.find_where(incident => incident.date < born) is some(i) {
       return "drivers[{at}].incidents[{i}].date"
     }
   }

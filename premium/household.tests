@@ -74,10 +74,24 @@ test "a date is a real day, written YYYY-MM-DD" {
 }
 
 test "a date may be the effective date, but no later" {
-  expect dated_refusal(`"born": "2027-03-01", ` + second_incident_on(`"2027-03-01"`)) == "accepted"
+  expect dated_refusal(`"born": "2027-03-01", "incidents": [{"date": "2027-03-01"}]`) == "accepted"
+  expect dated_refusal(second_incident_on(`"2027-03-01"`)) == "accepted"
   expect dated_refusal(`"born": "2027-03-02"`) == `"drivers[1].born": is after the effective_date`
   expect dated_refusal(second_incident_on(`"2027-03-02"`))
     == `"drivers[1].incidents[1].date": is after the effective_date`
+}
+
+test "an incident may be on the day that its driver was born, but no earlier" {
+  born = `"born": "2000-01-01", `
+  expect dated_refusal(born + second_incident_on(`"2000-01-01"`)) == "accepted"
+  expect dated_refusal(born + second_incident_on(each(`"1999-12-31"`, `"1025-08-10"`)))
+    == `"drivers[1].incidents[1].date": is before its driver was born`
+  expect dated_refusal(second_incident_on(`"1025-08-10"`)) == "accepted"
+}
+
+test "a birth date that's too late is blamed, and not the incidents before it" {
+  expect dated_refusal(`"born": "2079-06-15", ` + second_incident_on(`"2025-08-10"`))
+    == `"drivers[1].born": is after the effective_date`
 }
 
 test "a date needs an effective date, and a clean record doesn't" {

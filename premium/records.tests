@@ -41,3 +41,9 @@ test "an effective date alone doesn't change the worksheet" {
   sheet = premium.quote(Manual.from_json(manual_file), Household.from_json(members))
   expect premium.worksheet_text(sheet).bytes == premium.worksheet_file
 }
+
+test "an incident on the day that its driver was born is rated, as too old" {
+  members = premium.records_household_file.replace("2025-08-10", "1979-06-15")
+  sheet = premium.quote(Manual.from_json(premium.records_manual_file), Household.from_json(members))
+  expect sheet.records[0].incidents[0].outcome is :too_old and sheet.premium == 1901.64
+}

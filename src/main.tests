@@ -99,6 +99,7 @@ test "a record that can't be read is told apart from one that can't be rated" {
   date = `in the household: "drivers[0].incidents[0].date": `
   (text, slip, exit_code, message) = each(
     ("2025-08-10", "2027-03-02", 2, date + "is after the effective_date"),
+    ("2025-08-10", "1979-06-14", 2, date + "is before its driver was born"),
     ("2025-08-10", "2026-02-29", 2, date + "must be a date, such as 2026-01-02"),
     ("2025-08-10", "2026-2-9", 2, date + "must be a date, such as 2026-01-02"),
     (
