@@ -27,6 +27,7 @@ pub data Ranking {
 pub data Assignment {
   drivers: Ranking,
   cars: Ranking,
+  is_stored: List<Bool>,  // for each car, in the household's order
   principal_cars: List<Size?>,
   pairing: Pairing,
 }
@@ -41,6 +42,8 @@ pub spec fn Assignment.follows(self, manual: Contents, household: Household) -> 
 
   @drivers.ranks_drivers(manual, household)
     and @cars.ranks_cars(manual, household)
+    and @is_stored.size == household.cars.size
+    and (every i, car in household.cars { @is_stored[i] == meets_stored(car, manual, household) })
     and @principal_cars.size == household.drivers.size
     and (every i, driver in household.drivers {
       is_first_call(@principal_cars[i], driver, manual, household)
@@ -181,6 +184,11 @@ pub spec fn sum_of(parts: [ScorePart]) -> Fraction {
   sum_of(parts[..parts.size - 1]).plus(fraction(lines[lines.size - 1].amount))
 }
 
+pub spec fn meets_stored(car: Car, manual: Contents, household: Household) -> Bool {
+  manual.assignment.stored is some(condition)
+    and holds(condition, Subject { household, car: car.facts })
+}
+
 // A driver who is rated has first call on a car if it's their principal car, and they meet the
 // manual's condition.
 pub spec fn is_first_call(
@@ -210,6 +218,7 @@ pub fn assign(manual: Contents, household: Household) -> Assignment fails Refusa
 
   drivers = rank_drivers(manual, household)
   cars = rank_cars(manual, household)
+  is_stored = household.cars.map(car => is_car_stored(manual, household, car))
   principal_cars = household.drivers.map(driver => principal_car(manual, household, driver))
   car_order = match manual.assignment.direction {
     :highest_to_highest => cars.order
@@ -217,7 +226,7 @@ pub fn assign(manual: Contents, household: Household) -> Assignment fails Refusa
   }
 
   pairing = pair(drivers.order, car_order, principal_cars)
-  Assignment { drivers, cars, principal_cars, pairing }
+  Assignment { drivers, cars, is_stored, principal_cars, pairing }
 }
 
 fn rank_drivers(manual: Contents, household: Household) -> Ranking fails Refusal {
@@ -386,6 +395,18 @@ fn add_up(id: Str, take parts: List<ScorePart>) -> Score {
   }
 
   Score { id, parts, total }
+}
+
+fn is_car_stored(manual: Contents, household: Household, car: Car) -> Bool fails Refusal {
+  claim if succeeds { result == meets_stored(car, manual, household) }
+  claim if fails refusal { is_cause(refusal.problem, manual.tables) } else { found_all() }
+
+  condition = manual.assignment.stored else return false
+  unmet = first_unmet(condition, Subject { household, car: car.facts }) catch problem {
+    fail Refusal { place: "deciding whether car {json.quote(car.id)} is stored", problem }
+  }
+
+  unmet is none
 }
 
 // Returns the position of the driver's principal car, if they meet the condition for first call.

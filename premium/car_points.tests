@@ -3,6 +3,7 @@ import premium {
   Driver, Household, Manual, Worksheet, household_file, manual_file, records_household_file,
   records_manual_file,
 }
+import ./helpers { assignment_lines }
 
 const sam = `{"id": "Sam", "born": "1981-01-20", "facts": {"good_student": false}, `
   + `"incidents": [{"date": "2026-10-03", "facts": {"kind": "accident"}}]}`
@@ -16,13 +17,6 @@ fn keeping(car_ids: [Str], members: [u8]) -> Household {
 
 fn quoted(household: Household, rules: [u8] = records_manual_file) -> Worksheet {
   premium.quote(Manual.from_json(rules), household)
-}
-
-// Returns the lines of the printed assignment, without their padding.
-fn assignment_lines(sheet: Worksheet) -> List<Text> {
-  text = premium.worksheet_text(sheet)
-  (_, some(rest)) = text.cut_text("\nAssignment\n") else panic("there's an assignment")
-  rest.cut_text("\n\n").0.lines().map(line => line.words().list().join(" "))
 }
 
 test "a car has its driver's points, and a spare car has 0 whatever its own facts say" {

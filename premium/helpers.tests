@@ -2,6 +2,8 @@
 import json { Json }
 import ./household { Facts, Household }
 import ./number { Number }
+import ./printing { worksheet_text }
+import ./worksheet { Worksheet }
 
 pub fn num(text: Str) -> Number { Number.read(text) else panic("a test's number is mistyped") }
 
@@ -15,4 +17,11 @@ pub fn household_with(facts: Str) -> Household {
     `{"drivers": [{"id": "ann"}], "cars": [{"id": "van", "coverages": {"BI": {}}}]}`
   )
   Household { ..plain, facts: parsed<Facts>(facts) }
+}
+
+// Returns the lines of the printed assignment, without their padding.
+pub fn assignment_lines(sheet: Worksheet) -> List<Text> {
+  text = worksheet_text(sheet)
+  (_, some(rest)) = text.cut_text("\nAssignment\n") else panic("there's an assignment")
+  rest.cut_text("\n\n").0.lines().map(line => line.words().list().join(" "))
 }

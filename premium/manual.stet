@@ -30,6 +30,9 @@ pub data AssignmentRules {
   // The drivers who meet this condition get their principal cars before the rest are paired.
   principals_first: Condition? = none,
 
+  // The cars that meet this condition are stored, and the others are in use.
+  stored: Condition? = none,
+
   // These stand in for a driver's facts on a car that has no driver.
   spare_car: Facts,
 }
@@ -88,6 +91,7 @@ pub spec fn Contents.can_match_all(self) -> Bool {
     and (if @assignment.driver_tie_break is some(steps) { @can_take(steps) })
     and (if @assignment.car_tie_break is some(steps) { @can_take(steps) })
     and (if @assignment.principals_first is some(condition) { @can_meet(condition) })
+    and (if @assignment.stored is some(condition) { @can_meet(condition) })
     and (every fee in @fees { @can_meet(fee.when) })
     and (every _, factors in @tables { factors.interpolate is none or @can_match_rows(factors) })
     and every _, factors in @tables { @allows_rows(factors) }
@@ -192,6 +196,8 @@ pub fn Manual.new(take contents: Contents) -> Manual fails Mistake {
   if rules.principals_first is some(condition) {
     contents.check_condition("principals_first", condition)
   }
+
+  if rules.stored is some(condition) { contents.check_condition("stored", condition) }
 
   for fee in contents.fees {
     place = "fee {json.quote(fee.name)}"

@@ -159,6 +159,7 @@ fn mistakes_with(fact: Str, pattern: Str) -> List<Text> {
     tie_break_mistake("car_tie_break", level + step),
     record_mistake(level + step),
     mistake(`"direction"`, `"principals_first": ` + condition + `, "direction"`),
+    mistake(`"direction"`, `"stored": ` + condition + `, "direction"`),
     mistake(`"steps"`, `"fees": [` + fee + `], "steps"`),
     mistake(`]]}`, `]]}, "x": {"interpolate": {"to": 1}, ` + rows + "}"),
   ]
@@ -173,6 +174,7 @@ fn in_each_place(slip: Str) -> List<Text> {
     `car_tie_break, step "x"`,
     `record.points, step "x"`,
     "principals_first",
+    "stored",
     `fee "x"`,
     `table "x"`,
   ]

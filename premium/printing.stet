@@ -98,6 +98,7 @@ fn assignment_section(sheet: Worksheet) -> Text {
   for position in assignment.cars.order {
     car = "  {sheet.cars[position].id}"
     points = sheet.cars[position].points.map(carried => points_text(carried, sheet.records)) else ""
+    is_stored = assignment.is_stored[position]
     if assignment.pairing.driver_of[position] is some(driver) {
       basis = if assignment.principal_cars[driver] == position {
         "principal driver"
@@ -105,9 +106,10 @@ fn assignment_section(sheet: Worksheet) -> Text {
         "by rank"
       }
 
-      rows.push([car, assignment.drivers.scores[driver].id, basis, points])
+      mark = if is_stored { ", stored" } else { "" }
+      rows.push([car, assignment.drivers.scores[driver].id, "{basis}{mark}", points])
     } else {
-      rows.push([car, "(spare car)", "", points])
+      rows.push([car, "(spare car)", if is_stored { "stored" } else { "" }, points])
     }
   }
 

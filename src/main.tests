@@ -127,3 +127,32 @@ test "a record that can't be read is told apart from one that can't be rated" {
     expect run_command("manual household") == stopped(u8(exit_code), message)
   })
 }
+
+fn manual_storing(pattern: Str) -> List<u8> {
+  records_manual_file.replace(`"direction"`, `"stored": {"car.use": ` + pattern + `}, "direction"`)
+}
+
+test "a fact that stored lacks stops the quote, and is named with its car" {
+  with_example(() => {
+    write_file("manual", manual_storing(`"stored"`))
+    in_use = `, "use": "pleasure"`
+    write_file(
+      "household",
+      records_household_file.replace("3500", "3500{in_use}").replace("8000", "8000{in_use}"),
+    )
+    expect run_command("manual household")
+      == stopped(1, `deciding whether car "wagon" is stored: car.use isn't given`)
+  })
+}
+
+test "a slip in stored refuses the manual" {
+  with_example(() => {
+    allowed = `"allowed": {"car.use": ["pleasure", "stored"]}, "tables"`
+    write_file("empty", manual_storing("[]"))
+    write_file("typo", manual_storing(`"Stored"`).replace(`"tables"`, allowed))
+    expect run_command("empty household")
+      == stopped(2, "in the manual: stored: the list of values for car.use is empty")
+    expect run_command("typo household")
+      == stopped(2, `in the manual: stored: the manual doesn't allow car.use = "Stored"`)
+  })
+}
