@@ -23,11 +23,13 @@ pub data Ranking {
   is_tied: List<Bool>,      // for each item of `order`, whether it took an id to rank it
 }
 
-// `principal_cars` has the car, if any, that each driver has first call on if they're rated.
+// `principal_cars` has the car, if any, that each driver has first call on if they're rated on a
+// car in use.
 pub data Assignment {
   drivers: Ranking,
   cars: Ranking,
   is_stored: List<Bool>,  // for each car, in the household's order
+  in_use: List<Size>,     // the positions of the cars that aren't stored, with the riskiest first
   principal_cars: List<Size?>,
   pairing: Pairing,
 }
@@ -40,16 +42,21 @@ pub spec fn Assignment.follows(self, manual: Contents, household: Household) -> 
     @cars.order.reversed()
   }
 
+  in_use = car_order.filter(car => not @stores(car))
+  stored = car_order.filter(car => @stores(car))
   @drivers.ranks_drivers(manual, household)
     and @cars.ranks_cars(manual, household)
     and @is_stored.size == household.cars.size
     and (every i, car in household.cars { @is_stored[i] == meets_stored(car, manual, household) })
+    and @in_use == @cars.order.filter(car => not @stores(car))
     and @principal_cars.size == household.drivers.size
     and (every i, driver in household.drivers {
       is_first_call(@principal_cars[i], driver, manual, household)
     })
-    and @pairing.is_in_order(@drivers.order, car_order, @principal_cars)
+    and @pairing.is_in_order(@drivers.order, in_use, stored, @principal_cars)
 }
+
+pub spec fn Assignment.stores(self, car: Int) -> Bool { @is_stored.get(car) == true }
 
 pub spec fn Ranking.ranks_drivers(self, manual: Contents, household: Household) -> Bool {
   @is_riskiest_first()
@@ -189,8 +196,8 @@ pub spec fn meets_stored(car: Car, manual: Contents, household: Household) -> Bo
     and holds(condition, Subject { household, car: car.facts })
 }
 
-// A driver who is rated has first call on a car if it's their principal car, and they meet the
-// manual's condition.
+// A driver who is rated on a car in use has first call on their principal car, if it isn't stored
+// and they meet the manual's condition.
 pub spec fn is_first_call(
   call: Size?,
   driver: Driver,
@@ -199,7 +206,10 @@ pub spec fn is_first_call(
 ) -> Bool {
   if manual.assignment.principals_first is some(condition)
       and driver.principal_car is some(id)
-      and holds(condition, Subject { household, driver: driver.facts }) {
+      and holds(condition, Subject { household, driver: driver.facts })
+      and not (any car in household.cars {
+        car.id == id and meets_stored(car, manual, household)
+      }) {
     call is some(at) and at < household.cars.size and household.cars[at].id == id
   } else {
     call is none
@@ -219,14 +229,21 @@ pub fn assign(manual: Contents, household: Household) -> Assignment fails Refusa
   drivers = rank_drivers(manual, household)
   cars = rank_cars(manual, household)
   is_stored = household.cars.map(car => is_car_stored(manual, household, car))
-  principal_cars = household.drivers.map(driver => principal_car(manual, household, driver))
+  principal_cars =
+    household.drivers.map(driver => principal_car(manual, household, driver, is_stored))
   car_order = match manual.assignment.direction {
     :highest_to_highest => cars.order
     :highest_to_lowest => cars.order.reversed()
   }
 
-  pairing = pair(drivers.order, car_order, principal_cars)
-  Assignment { drivers, cars, is_stored, principal_cars, pairing }
+  pairing = pair(
+    drivers.order,
+    car_order.filter(car => not is_stored[car]),
+    car_order.filter(car => is_stored[car]),
+    principal_cars,
+  )
+  in_use = cars.order.filter(car => not is_stored[car])
+  Assignment { drivers, cars, is_stored, in_use, principal_cars, pairing }
 }
 
 fn rank_drivers(manual: Contents, household: Household) -> Ranking fails Refusal {
@@ -409,8 +426,12 @@ fn is_car_stored(manual: Contents, household: Household, car: Car) -> Bool fails
   unmet is none
 }
 
-// Returns the position of the driver's principal car, if they meet the condition for first call.
-fn principal_car(manual: Contents, household: Household, driver: Driver) -> Size? fails Refusal {
+// Returns the position of the driver's principal car, if it's in use and they meet the condition
+// for first call.
+fn principal_car(manual: Contents, household: Household, driver: Driver, is_stored: [Bool]) -> Size?
+    fails Refusal {
+  proved require is_stored.size == household.cars.size
+    and every i, car in household.cars { is_stored[i] == meets_stored(car, manual, household) }
   claim if succeeds { is_first_call(result, driver, manual, household) }
   claim if fails refusal { is_cause(refusal.problem, manual.tables) } else { found_all() }
 
@@ -421,6 +442,7 @@ fn principal_car(manual: Contents, household: Household, driver: Driver) -> Size
   }
 
   if unmet is not none { return none }
-  household.cars.find_where(car => car.id == car_id)
+  at = household.cars.find_where(car => car.id == car_id)
     else panic("a principal car is in the household")
+  if is_stored[at] { none } else { at }
 }

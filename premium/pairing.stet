@@ -14,13 +14,17 @@ pub spec fn is_order(order: [Size]) -> Bool {
 
 // Every driver is on one car or is left over, and nobody is left over while a car is spare.
 pub spec fn Pairing.is_complete(self, driver_count: Int, car_count: Int) -> Bool {
+  @places_everyone(driver_count, car_count)
+    and (@left_over.size == 0 or every rated in @driver_of { rated is not none })
+}
+
+pub spec fn Pairing.places_everyone(self, driver_count: Int, car_count: Int) -> Bool {
   @driver_of.size == car_count
     and (every rated in @driver_of {
       if rated is some(driver) { driver < driver_count }
     })
     and (every driver in @left_over { driver < driver_count })
     and (every driver in 0..driver_count { appearances(@driver_of, @left_over, driver) == 1 })
-    and (@left_over.size == 0 or every rated in @driver_of { rated is not none })
 }
 
 pub spec fn appearances(driver_of: [Size?], waiting: [Size], driver: Int) -> Int {
@@ -39,23 +43,26 @@ pub spec fn Pairing.skips_nobody(self, drivers: [Size]) -> Bool {
   }
 }
 
-// Only the first drivers have first call, as many as there are cars, and a car goes to the first of
-// them who calls it. The other cars go in order to the other drivers in order, and whoever remains
-// is left over.
+// `cars` are those in use. Only the first drivers have first call, as many as there are of those,
+// and a car goes to the first of them who calls it. The other cars in use go in order to the other
+// drivers in order. Whoever remains gets the next stored car, or else is left over.
 pub spec fn Pairing.is_in_order(
   self,
   drivers: [Size],
   cars: [Size],
+  stored: [Size],
   principal_cars: [Size?],
 ) -> Bool {
   callers = drivers[..min(drivers.size, cars.size)]
   waiting = drivers.filter(driver => not keeps_car(driver, callers, principal_cars))
   free = cars.filter(car => first_caller(car, callers, principal_cars) is none)
+  rest = waiting[min(free.size, waiting.size)..]
   (every car, rated in @driver_of {
     if first_caller(car, callers, principal_cars) is some(driver) { rated == driver }
   })
     and (every k, car in free { car < @driver_of.size and @driver_of[car] == waiting.get(k) })
-    and @left_over == waiting[min(free.size, waiting.size)..]
+    and (every k, car in stored { car < @driver_of.size and @driver_of[car] == rest.get(k) })
+    and @left_over == rest[min(stored.size, rest.size)..]
 }
 
 pub spec fn first_caller(car: Int, drivers: [Size], principal_cars: [Size?]) -> Size? {
@@ -74,16 +81,44 @@ pub spec fn keeps_car(driver: Size, drivers: [Size], principal_cars: [Size?]) ->
     and first_caller(car, drivers, principal_cars) == driver
 }
 
-// `drivers` and `cars` are in the order in which they're paired. Only the first drivers are rated,
-// as many as there are cars. Each of those who has an item in `principal_cars` gets that car,
-// unless an earlier driver already has it.
-pub fn pair(drivers: [Size], cars: [Size], principal_cars: [Size?]) -> Pairing {
-  proved require is_order(drivers) and is_order(cars)
+// `drivers`, `in_use` and `stored` are each in the order in which they're paired. The cars in use
+// are paired as if there were no others, and the stored cars get the drivers who remain.
+pub fn pair(drivers: [Size], in_use: [Size], stored: [Size], principal_cars: [Size?]) -> Pairing {
+  proved require is_order(drivers) and is_order(in_use + stored)
+  proved require every call in principal_cars {
+    if call is some(car) { in_use.has(car) }
+  }
+
   require principal_cars.size == drivers.size
-  claim result.is_complete(drivers.size, cars.size)
-  claim result.is_in_order(drivers, cars, principal_cars)
-  claim result.left_over == drivers[min(drivers.size, cars.size)..]
+  claim result.is_complete(drivers.size, in_use.size + stored.size)
+  claim result.is_in_order(drivers, in_use, stored, principal_cars)
+  claim result.left_over == drivers[min(drivers.size, in_use.size + stored.size)..]
   claim result.skips_nobody(drivers)
+
+  first = pair_among(drivers, in_use, in_use.size + stored.size, principal_cars)
+  rest = first.left_over
+  var driver_of = first.driver_of
+  for at, car in stored { driver_of[car] = rest.get(at) }
+  Pairing { driver_of, left_over: rest[min(stored.size, rest.size)..] }
+}
+
+// `cars` are some of a household's `car_count`, and the others get no driver. Only the first
+// drivers get a car, as many as there are in `cars`. Each of those who has an item in
+// `principal_cars` gets that car, unless an earlier driver already has it.
+fn pair_among(drivers: [Size], cars: [Size], car_count: Size, principal_cars: [Size?]) -> Pairing {
+  proved require is_order(drivers)
+  proved require every j, car in cars {
+    car < car_count and every i in 0..j { cars[i] != car }
+  }
+
+  proved require every call in principal_cars {
+    if call is some(car) { cars.has(car) }
+  }
+
+  require principal_cars.size == drivers.size
+  claim result.places_everyone(drivers.size, car_count)
+  claim result.is_in_order(drivers, cars, [], principal_cars)
+  claim result.left_over == drivers[min(drivers.size, cars.size)..]
 
   // Without principal drivers, the first driver gets the first car, and so on down.
   spec has_no_principals = every car in principal_cars { car is none }
@@ -93,7 +128,7 @@ pub fn pair(drivers: [Size], cars: [Size], principal_cars: [Size?]) -> Pairing {
 
   rated_count = min(drivers.size, cars.size)
   spec callers = drivers[..rated_count]
-  var driver_of = List<Size?>.filled(cars.size, none), waiting = List<Size>()
+  var driver_of = List<Size?>.filled(car_count, none), waiting = List<Size>()
   for at, driver in drivers {
     invariant every other in waiting { other < drivers.size }
     invariant every other in 0..drivers.size {
@@ -138,7 +173,7 @@ pub fn pair(drivers: [Size], cars: [Size], principal_cars: [Size?]) -> Pairing {
     invariant taken_count(driver_of) == taken_count(seated) + next
 
     invariant every k in at..cars.size { driver_of[cars[k]] == seated[cars[k]] }
-    invariant every k, other in free { other < cars.size and driver_of[other] == waiting.get(k) }
+    invariant every k, other in free { other < car_count and driver_of[other] == waiting.get(k) }
     invariant if has_no_principals {
       next == min(at, waiting.size)
         and (every k in 0..next { driver_of[cars[k]] == drivers[k] })

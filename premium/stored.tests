@@ -4,6 +4,8 @@ import ./helpers { assignment_lines }
 
 const stored = `"stored": {"car.use": "stored"}`
 const down = `"direction": "highest_to_highest"`
+const up = `"direction": "highest_to_lowest"`
+const principals = `"principals_first": {}`
 
 const roadster = `{"id": "roadster", "facts": {"value": 80000, "use": "stored"}, `
   + `"coverages": {"COMP": {"deductible": 500}}}`
@@ -12,10 +14,9 @@ const usual_cars: [Str; 3] = ["pickup", "wagon", "hatchback"]
 const all_cars: [Str; 4] = ["pickup", "wagon", "hatchback", "roadster"]
 
 fn owning(car_ids: [Str], members: [u8] = records_household_file) -> Household {
-  family = Household.from_json(members.replace(`"value"`, `"use": "pleasure", "value"`))
-  garage = Household.from_json(`{"drivers": [{"id": "Al"}], "cars": [` + roadster + "]}")
-  cars = family.cars + garage.cars
-  Household { ..family, cars: cars.filter(car => car_ids.has(car.id)) }
+  with_uses = members.replace(`"value"`, `"use": "pleasure", "value"`)
+  family = Household.from_json(concat([with_uses.cut_last(']').0, ", {roadster}]\}"]))
+  Household { ..family, cars: family.cars.filter(car => car_ids.has(car.id)) }
 }
 
 // `rules` are members of the assignment, and take the place of its direction.
@@ -47,4 +48,55 @@ test "the condition sees the facts that a fee per car sees" {
   fact = each("driver.age", "spare_car", "car_points", "choice.deductible")
   expect quoted(owning(all_cars), "{down}, \"stored\": \{\"{fact}\": 1\}") fails refusal
     and "{refusal}" == `deciding whether car "pickup" is stored: ` + "{fact} isn't given"
+}
+
+test "a stored car doesn't take the only driver, though it's first in the manual's direction" {
+  family = owning(["hatchback", "roadster"])
+  theo = Household { ..family, drivers: [family.drivers[1]] }
+  sheet = quoted(theo, "{up}, {stored}")
+  expect sheet.cars[1].coverages[0].amount == 145.00 and sheet.premium == 945.76
+  expect assignment_lines(sheet) == [
+    "hatchback Theo by rank car_points = 0 (Theo 0)",
+    "roadster (spare car) stored car_points = 0",
+  ]
+
+  without = quoted(theo, up)
+  expect without.cars[1].driver == "Theo" and without.premium == 449.76
+}
+
+test "a stored car in the middle of the ranking is passed over" {
+  family =
+    owning(["pickup", "hatchback", "roadster"], records_household_file.replace(`"01"`, `"02"`))
+  sheet = quoted(family, "{down}, {stored}")
+  expect sheet.premium == 888.64 and quoted(family, down).premium == 841.64
+  expect assignment_lines(sheet) == [
+    "hatchback Theo by rank car_points = 0 (Theo 0)",
+    "roadster (spare car) stored car_points = 0",
+    "pickup Maria by rank car_points = 1 (Maria 1)",
+  ]
+}
+
+fn with_principal_cars() -> List<u8> {
+  records_household_file
+    .replace(`"Theo"`, `"Theo", "principal_car": "roadster"`)
+    .replace(`"Maria"`, `"Maria", "principal_car": "wagon"`)
+}
+
+test "a driver whose principal car is stored is paired by rank" {
+  family = owning(all_cars, with_principal_cars())
+  sheet = quoted(family, "{down}, {principals}, {stored}")
+  expect sheet.premium == 1844.52 and quoted(family, "{down}, {principals}").premium == 1348.52
+  expect assignment_lines(sheet) == [
+    "wagon Maria principal driver car_points = 1 (Maria 1)",
+    "hatchback Theo by rank car_points = 0 (Theo 0)",
+    "pickup (spare car) car_points = 0",
+    "roadster (spare car) stored car_points = 0",
+  ]
+}
+
+test "principals_first is still read for a driver whose principal car is stored" {
+  members = records_household_file.replace(`"Theo"`, `"Theo", "principal_car": "roadster"`)
+  rules = `"principals_first": {"driver.new": true}, ` + "{down}, {stored}"
+  expect quoted(owning(all_cars, members), rules) fails refusal
+    and "{refusal}" == `assigning driver "Theo": driver.new isn't given`
 }
