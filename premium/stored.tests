@@ -100,3 +100,41 @@ test "principals_first is still read for a driver whose principal car is stored"
   expect quoted(owning(all_cars, members), rules) fails refusal
     and "{refusal}" == `assigning driver "Theo": driver.new isn't given`
 }
+
+fn with_sam(members: [u8] = records_household_file) -> List<u8> {
+  sam = `{"id": "Sam", "born": "1981-01-20", "facts": {"good_student": false}, `
+    + `"incidents": [{"date": "2026-10-03", "facts": {"kind": "accident"}}]}`
+  members.replace("[]}", "[]}, " + sam)
+}
+
+test "a stored car gets a driver who remains, and a car in use gets their points" {
+  family = owning(["wagon", "roadster"], with_principal_cars())
+  expect assignment_lines(quoted(family, "{each(down, up)}, {principals}, {stored}")) == [
+    "wagon Theo by rank car_points = 1 (Theo 0 + Maria 1)",
+    "roadster Maria by rank, stored car_points = 0",
+  ]
+}
+
+test "a stored car that ranks highest doesn't carry the points of a driver who isn't rated" {
+  family = owning(["pickup", "roadster"], with_sam().replace(`"01"`, `"02"`))
+  sheet = quoted(family, "{each(down, up)}, {stored}")
+  expect assignment_lines(sheet) == [
+    "roadster Sam by rank, stored car_points = 0",
+    "pickup Theo by rank car_points = 3 (Theo 0 + Sam 2 + Maria 1)",
+    "(no car) Maria not rated",
+  ]
+
+  // The pickup's BI is 131 x 1.22 x 2.45 x 1.80 x 0.90 x 0.85.
+  expect sheet.cars[0].coverages[0].amount == 539.00
+}
+
+test "if every car is stored, no point is dropped" {
+  family = owning(["wagon", "roadster"], with_sam())
+  sheet = quoted(family, up + `, "stored": {}`)
+  expect sheet.premium == quoted(family, up).premium
+  expect assignment_lines(sheet) == [
+    "wagon Sam by rank, stored car_points = 3 (Sam 2 + Maria 1)",
+    "roadster Theo by rank, stored car_points = 0 (Theo 0)",
+    "(no car) Maria not rated",
+  ]
+}
