@@ -1,5 +1,5 @@
 // Compares whole quotes with a slow, plain model that counts in Ints and shares no code with them.
-import premium { Household, Manual, Worksheet }
+import premium { Driver, Household, Manual, Worksheet }
 
 // The ranges are small, so that ties and contested cars are common.
 type Level = Int where 0 <= it <= 3
@@ -7,7 +7,7 @@ type Worth = Int where 0 <= it <= 30
 type Dollars = Int where 0 <= it <= 900
 
 data Person { level: Level, is_student: Bool, usual_car: Level? }
-data Vehicle { worth: Worth, has_collision: Bool, trim: Level }
+data Vehicle { worth: Worth, has_collision: Bool, trim: Level, is_laid_up: Bool }
 type People = List<Person> where 1 <= it.size <= 4
 type Vehicles = List<Vehicle> where 1 <= it.size <= 4
 
@@ -19,6 +19,7 @@ data Terms {
   students_first: Bool,
   breaks_driver_ties: Bool,
   breaks_car_ties: Bool,
+  stores_cars: Bool,
 }
 
 const manual_outline = """
@@ -29,7 +30,7 @@ const manual_outline = """
    "assignment": \{
      "driver_score": [\{"name": "level", "start": \{"table": "levels"\}\}],
      "car_score": [\{"name": "worth", "start": \{"table": "worths"\}\}], "car_score_per_coverage": true,
-     "driver_tie_break": DRIVER_TIES, "car_tie_break": CAR_TIES,
+     "driver_tie_break": DRIVER_TIES, "car_tie_break": CAR_TIES, "stored": STORED,
      "direction": "DIRECTION", "principals_first": PRINCIPALS, "spare_car": \{"level": 0\}\},
    "steps": [
      \{"name": "base", "start": BASE\},
@@ -61,6 +62,7 @@ fn manual_json(terms: Terms) -> Text {
     .replace("PRINCIPALS", if terms.students_first { `{"driver.student": true}` } else { "null" })
     .replace("DRIVER_TIES", if terms.breaks_driver_ties { driver_tie_break } else { "null" })
     .replace("CAR_TIES", if terms.breaks_car_ties { car_tie_break } else { "null" })
+    .replace("STORED", if terms.stores_cars { `{"car.laid_up": true}` } else { "null" })
     .replace("BASE", "{terms.base}")
     .replace("FLOOR", "{terms.floor}")
 }
@@ -75,7 +77,8 @@ fn household_json(people: People, vehicles: Vehicles, is_backward: Bool) -> Text
 
   for i, vehicle in vehicles {
     chosen = if vehicle.has_collision { `{"COLL": {}, "BI": {}}` } else { `{"BI": {}}` }
-    facts = "\{\"worth\": {vehicle.worth}, \"trim\": {vehicle.trim}\}"
+    facts =
+      "\{\"worth\": {vehicle.worth}, \"trim\": {vehicle.trim}, \"laid_up\": {vehicle.is_laid_up}\}"
     cars.push("\{\"id\": \"c{i}\", \"facts\": {facts}, \"coverages\": {chosen}\}")
   }
 
@@ -100,11 +103,10 @@ fn positions(count: Size) -> List<Int> { List.filled_by(count, i => i) }
 
 // Returns the driver of each car that has one.
 fn model_pairs(terms: Terms, people: People, vehicles: Vehicles) -> Map<Int, Int> {
-  var drivers = positions(people.size).sorted_by(i => {
+  drivers = positions(people.size).sorted_by(i => {
     (-level_factor(people[i].level), terms.breaks_driver_ties and people[i].is_student, i)
   })
 
-  drivers.truncate(vehicles.size)
   var cars = positions(vehicles.size).sorted_by(i => {
     coverage_count = if vehicles[i].has_collision { 2 } else { 1 }
     tie_break = if terms.breaks_car_ties { vehicles[i].trim } else { 0 }
@@ -113,16 +115,22 @@ fn model_pairs(terms: Terms, people: People, vehicles: Vehicles) -> Map<Int, Int
 
   if terms.is_inverted { cars.reverse() }
 
+  stored = cars.filter(car => terms.stores_cars and vehicles[car].is_laid_up)
+  in_use = cars.filter(car => not stored.has(car))
+
   var pairs = Map<Int, Int>()
-  for driver in drivers {
+  for driver in drivers.first_items(in_use.size) {
     if terms.students_first and people[driver].is_student and people[driver].usual_car is some(n) {
-      if not pairs.has(n % vehicles.size) { pairs[n % vehicles.size] = driver }
+      car = n % vehicles.size
+      if in_use.has(car) and not pairs.has(car) { pairs[car] = driver }
     }
   }
 
   for driver in drivers {
     if pairs.values().has(driver) { continue }
-    if cars.first_where(car => not pairs.has(car)) is some(free) { pairs[free] = driver }
+    if (in_use + stored).first_where(car => not pairs.has(car)) is some(free) {
+      pairs[free] = driver
+    }
   }
 
   pairs
@@ -169,6 +177,27 @@ test "a quote agrees with the model, in whichever order the household is listed"
   tags = if people.size >= 2 { 125 * vehicles.size } else { 0 }
   filings = 205 * people.count(person => person.level == 3)
   expect sheet.premium.units == max(coverages, terms.policy_minimum * 100) + tags + filings
+}
+
+test "the cars in use have the drivers that they'd have if the stored cars were sold" (
+  terms: Terms,
+  people: People,
+  vehicles: Vehicles,
+) {
+  manual = Manual.from_json(manual_json(Terms { ..terms, stores_cars: true }))
+  household = Household.from_json(household_json(people, vehicles, false))
+  kept = positions(vehicles.size).filter(i => not vehicles[i].is_laid_up)
+  if kept.is_empty() { return }
+
+  cars = kept.map(i => household.cars[i])
+  drivers = household.drivers.map(driver => Driver {
+    ..driver,
+    principal_car: cars.first_where(car => driver.principal_car == car.id)?.id,
+  })
+
+  sheet = premium.quote(manual, household)
+  sold = premium.quote(manual, Household { ..household, drivers, cars })
+  expect kept.map(i => sheet.cars[i].driver) == sold.cars.map(car => car.driver)
 }
 
 type Amount = Decimal(8)

@@ -6,6 +6,7 @@ import premium { Household, Manual }
 type Day = Int where 0 <= it <= 5
 type Level = Int where 0 <= it <= 3
 type CarCount = Int where 1 <= it <= 4
+type LaidUp = [Bool; 4]
 
 data Event { day: Day, half_points: Level, is_serious: Bool }
 type History = List<Event> where it.size <= 8
@@ -26,12 +27,12 @@ const manual_outline = """
    "assignment": \{
      "driver_score": [\{"name": "points", "start": \{"fact": "driver.points"\}\}],
      "car_score": [\{"name": "size", "start": \{"fact": "car.size"\}\}],
-     "direction": "DIRECTION", "spare_car": \{"points": 9\}\},
+     "direction": "DIRECTION", "stored": STORED, "spare_car": \{"points": 9\}\},
    "steps": [\{"name": "points", "start": \{"fact": "car_points"\}\}]\}
   """
 
 // The last car is the riskiest.
-fn household_json(histories: Histories, car_count: CarCount) -> Text {
+fn household_json(histories: Histories, car_count: CarCount, laid_up: LaidUp) -> Text {
   drivers = List<Text>.filled_by(histories.size, i => {
     incidents = histories[i].map(event => {
       facts = "\{\"period\": {period(event)}, \"halves\": {event.half_points}\}"
@@ -42,7 +43,8 @@ fn household_json(histories: Histories, car_count: CarCount) -> Text {
   })
 
   cars = List<Text>.filled_by(car_count, i => {
-    "\{\"id\": \"c{i}\", \"facts\": \{\"size\": {i}\}, \"coverages\": \{\"BI\": \{\}\}\}"
+    facts = "\{\"size\": {i}, \"laid_up\": {laid_up[i]}\}"
+    "\{\"id\": \"c{i}\", \"facts\": {facts}, \"coverages\": \{\"BI\": \{\}\}\}"
   })
 
   `{"effective_date": "2027-02-28", `
@@ -94,6 +96,8 @@ test "each incident is printed once, and each counted point is charged to one ca
   histories: Histories,
   car_count: CarCount,
   is_inverted: Bool,
+  stores_cars: Bool,
+  laid_up: LaidUp,
 ) {
   var expected = List<Text>(), totals = List<Int>()
   for history in histories {
@@ -111,23 +115,27 @@ test "each incident is printed once, and each counted point is charged to one ca
     totals.push(total)
   }
 
+  ranked = List<Int>.filled_by(car_count, rank => car_count - 1 - rank)
+  in_use = ranked.filter(car => not (stores_cars and laid_up[car]))
+  carriers = if in_use.is_empty() { ranked } else { in_use }
   var on_car = List<Int>.filled(car_count, 0)
   for rank, total in totals.sorted().reversed() {
-    car = if rank >= car_count {
-      car_count - 1
+    car = if rank >= carriers.size {
+      carriers[0]
     } else if is_inverted {
-      rank
+      carriers[carriers.size - 1 - rank]
     } else {
-      car_count - 1 - rank
+      carriers[rank]
     }
 
     on_car[car] += total
   }
 
   direction = if is_inverted { "highest_to_lowest" } else { "highest_to_highest" }
+  stored = if stores_cars { `{"car.laid_up": true}` } else { "null" }
   sheet = premium.quote(
-    Manual.from_json(manual_outline.replace("DIRECTION", direction)),
-    Household.from_json(household_json(histories, car_count)),
+    Manual.from_json(manual_outline.replace("DIRECTION", direction).replace("STORED", stored)),
+    Household.from_json(household_json(histories, car_count, laid_up)),
   )
   expect printed_records(premium.worksheet_text(sheet)) == expected
   expect sheet.cars.map(car => "{car.coverages[0].amount}")
