@@ -5,9 +5,9 @@ import ./calculation { Calculation }
 import ./facts { Subject }
 import ./fractions { Fraction, are_same, fraction }
 import ./household { Car, Driver, Household }
-import ./manual { Contents }
+import ./manual { Contents, Direction }
 import ./number { Number, in_common_units, is_less }
-import ./pairing { Pairing, is_order, pair }
+import ./pairing { Pairing, is_among, is_order, pair, still_an_order }
 import ./patterns { first_unmet, holds }
 import ./problems { Refusal }
 import ./steps { Step, calculate, found_all, is_cause, is_worked }
@@ -36,27 +36,47 @@ pub data Assignment {
 
 // The drivers and cars are scored and ranked, and are paired in the manual's direction.
 pub spec fn Assignment.follows(self, manual: Contents, household: Household) -> Bool {
-  car_order = if manual.assignment.direction is :highest_to_highest {
-    @cars.order
-  } else {
-    @cars.order.reversed()
-  }
-
-  in_use = car_order.filter(car => not @stores(car))
-  stored = car_order.filter(car => @stores(car))
   @drivers.ranks_drivers(manual, household)
     and @cars.ranks_cars(manual, household)
     and @is_stored.size == household.cars.size
     and (every i, car in household.cars { @is_stored[i] == meets_stored(car, manual, household) })
-    and @in_use == @cars.order.filter(car => not @stores(car))
     and @principal_cars.size == household.drivers.size
     and (every i, driver in household.drivers {
       is_first_call(@principal_cars[i], driver, manual, household)
     })
+    and @is_paired(manual.assignment.direction)
+}
+
+pub spec fn Assignment.is_paired(self, direction: Direction) -> Bool {
+  car_order = if direction is :highest_to_highest { @cars.order } else { @cars.order.reversed() }
+
+  in_use = car_order.filter(car => not @stores(car))
+  stored = car_order.filter(car => @stores(car))
+  @in_use == @cars.order.filter(car => not @stores(car))
     and @pairing.is_in_order(@drivers.order, in_use, stored, @principal_cars)
+    and @pairing.left_over == @drivers.order[min(@drivers.order.size, car_order.size)..]
 }
 
 pub spec fn Assignment.stores(self, car: Int) -> Bool { @is_stored.get(car) == true }
+
+// `in_use` has just the cars that aren't stored, and the riskiest drivers fill them.
+pub spec fn Assignment.fills_cars_in_use(self) -> Bool {
+  car_count = @pairing.driver_of.size
+  (every car in @in_use { car < car_count })
+    and (every car in 0..car_count { is_among(car, @in_use) != @stores(car) })
+    and @pairing.fills_first(@drivers.order, @in_use)
+}
+
+// If a stored car has a driver, so has every car in use, and none of those ranks lower.
+pub spec fn Assignment.serves_use_first(self) -> Bool {
+  every stored, on_stored in @pairing.driver_of {
+    every used, on_used in @pairing.driver_of {
+      if @stores(stored) and not @stores(used) and on_stored is some(driver) {
+        on_used is some(other) and not @drivers.outranks(driver, other)
+      }
+    }
+  }
+}
 
 pub spec fn Ranking.ranks_drivers(self, manual: Contents, household: Household) -> Bool {
   @is_riskiest_first()
@@ -224,6 +244,7 @@ pub fn assign(manual: Contents, household: Household) -> Assignment fails Refusa
 
   claim if succeeds { result.follows(manual, household) }
   claim if succeeds { result.pairing.skips_nobody(result.drivers.order) }
+  claim if succeeds { result.fills_cars_in_use() }
   claim if fails refusal { is_cause(refusal.problem, manual.tables) } else { found_all() }
 
   drivers = rank_drivers(manual, household)
@@ -231,18 +252,47 @@ pub fn assign(manual: Contents, household: Household) -> Assignment fails Refusa
   is_stored = household.cars.map(car => is_car_stored(manual, household, car))
   principal_cars =
     household.drivers.map(driver => principal_car(manual, household, driver, is_stored))
-  car_order = match manual.assignment.direction {
+  pair_ranked(manual.assignment.direction, drivers, cars, is_stored, principal_cars)
+}
+
+fn pair_ranked(
+  direction: Direction,
+  take drivers: Ranking,
+  take cars: Ranking,
+  take is_stored: List<Bool>,
+  take principal_cars: List<Size?>,
+) -> Assignment {
+  proved require is_order(drivers.order) and is_order(cars.order)
+  proved require is_stored.size == cars.order.size
+  proved require every call in principal_cars {
+    if call is some(car) { is_stored.get(car) == false }
+  }
+
+  claim identical(result.drivers, old drivers) and identical(result.cars, old cars)
+  claim result.is_stored == old is_stored and result.principal_cars == old principal_cars
+  claim result.pairing.is_complete(result.drivers.order.size, result.cars.order.size)
+  claim result.is_paired(direction)
+  claim result.pairing.skips_nobody(result.drivers.order)
+  claim result.fills_cars_in_use()
+
+  car_order = match direction {
     :highest_to_highest => cars.order
     :highest_to_lowest => cars.order.reversed()
   }
 
-  pairing = pair(
-    drivers.order,
-    car_order.filter(car => not is_stored[car]),
-    car_order.filter(car => is_stored[car]),
-    principal_cars,
-  )
+  first = car_order.filter(car => not is_stored[car])
+  last = car_order.filter(car => is_stored[car])
   in_use = cars.order.filter(car => not is_stored[car])
+  proof {
+    still_an_order(car_order, cars.order)
+    permutation_partition(car_order, car => not is_stored[car], car => is_stored[car])
+    still_an_order(first + last, car_order)
+    permutation_filter(car_order, cars.order, car => not is_stored[car])
+    keeps_those_in_use(car_order, is_stored)
+    keeps_those_in_use(cars.order, is_stored)
+  }
+
+  pairing = pair(drivers.order, first, last, principal_cars)
   Assignment { drivers, cars, is_stored, in_use, principal_cars, pairing }
 }
 
@@ -445,4 +495,48 @@ fn principal_car(manual: Contents, household: Household, driver: Driver, is_stor
   at = household.cars.find_where(car => car.id == car_id)
     else panic("a principal car is in the household")
   if is_stored[at] { none } else { at }
+}
+
+pub proof fn all_are_in_use(assignment: Assignment, manual: Contents, household: Household) {
+  require assignment.follows(manual, household), manual.assignment.stored is none
+  claim not assignment.is_stored.has(true) and assignment.in_use == assignment.cars.order
+
+  filter_all(assignment.cars.order, car => not assignment.stores(car))
+}
+
+pub proof fn use_is_served_first(assignment: Assignment) {
+  require assignment.fills_cars_in_use(), assignment.drivers.is_riskiest_first()
+  require assignment.pairing.is_complete(assignment.drivers.order.size, assignment.is_stored.size)
+  claim assignment.serves_use_first()
+
+  ranking = assignment.drivers
+  count = min(ranking.order.size, assignment.in_use.size)
+  first_are_not_outranked(ranking, count)
+}
+
+proof fn first_are_not_outranked(ranking: Ranking, count: Int) {
+  require ranking.is_riskiest_first(), 0 <= count <= ranking.order.size
+
+  spec rest = ranking.order[count..]
+  claim every later in rest {
+    every other in 0..ranking.order.size { rest.has(other) or not ranking.outranks(later, other) }
+  }
+
+  has_every_position(ranking.order)
+}
+
+proof fn keeps_those_in_use(order: [Size], is_stored: [Bool]) {
+  require is_order(order), is_stored.size == order.size
+
+  spec in_use = order.filter(car => not is_stored[car])
+  claim every car in 0..order.size { is_among(car, in_use) != is_stored[car] }
+
+  has_every_position(order)
+}
+
+proof fn has_every_position(order: [Size]) {
+  require is_order(order)
+  claim every position in 0..order.size { is_among(position, order) } by {
+    count_range(order, item => item == position)
+  }
 }

@@ -28,21 +28,25 @@ pub spec fn gives_up_points(car: Int, assignment: Assignment) -> Bool {
 }
 
 // The car has its rated driver's points, unless it gives them up, and the carrier has the rest.
-pub spec fn CarPoints.are_for(
-  self,
-  car: Int,
-  assignment: Assignment,
-  records: [DrivingRecord],
-) -> Bool {
-  driver = assignment.pairing.driver_of.get(car) else return false
+pub spec fn sharers(car: Int, assignment: Assignment) -> [Size] {
+  driver = assignment.pairing.driver_of.get(car) else return []
   own: [Size] = if driver is some(rated) and not gives_up_points(car, assignment) {
     [rated]
   } else {
     []
   }
 
-  @shares.map(share => share.driver)
-      == (if is_carrier(car, assignment) { own + carried_drivers(assignment) } else { own })
+  if is_carrier(car, assignment) { own + carried_drivers(assignment) } else { own }
+}
+
+pub spec fn CarPoints.are_for(
+  self,
+  car: Int,
+  assignment: Assignment,
+  records: [DrivingRecord],
+) -> Bool {
+  0 <= car < assignment.pairing.driver_of.size
+    and @shares.map(share => share.driver) == sharers(car, assignment)
     and (every share in @shares {
       records.get(share.driver) is some(record) and record.points == share.points
     })
@@ -55,6 +59,7 @@ pub spec fn shares_of(driver: Int, points: CarPoints?) -> Int {
 
 // The records have to be from a manual that has a `record`.
 pub fn points_on(car: Size, assignment: Assignment, records: [DrivingRecord]) -> CarPoints {
+  proved require assignment.fills_cars_in_use()
   claim result.are_for(car, assignment, records)
 
   shares = drivers_on(car, assignment).map(driver => Share {
@@ -67,6 +72,9 @@ pub fn points_on(car: Size, assignment: Assignment, records: [DrivingRecord]) ->
 
 // Returns the drivers whose points the car has.
 fn drivers_on(car: Size, assignment: Assignment) -> List<Size> {
+  proved require assignment.fills_cars_in_use()
+  claim result == sharers(car, assignment)
+
   var drivers = List<Size>()
   if assignment.pairing.driver_of[car] is some(rated) { drivers.push(rated) }
 

@@ -43,6 +43,22 @@ pub spec fn Pairing.skips_nobody(self, drivers: [Size]) -> Bool {
   }
 }
 
+// The first drivers fill the cars in use, and only those who remain are anywhere else.
+pub spec fn Pairing.fills_first(self, drivers: [Size], in_use: [Size]) -> Bool {
+  rest = drivers[min(drivers.size, in_use.size)..]
+  (every car, rated in @driver_of {
+    if rated is some(driver) {
+      rest.has(driver) != is_among(car, in_use)
+    } else {
+      rest.size == 0 or not is_among(car, in_use)
+    }
+  }) and every driver in @left_over { rest.has(driver) }
+}
+
+pub spec fn is_among(car: Int, cars: [Size]) -> Bool {
+  any other in cars { other == car }
+}
+
 // `cars` are those in use. Only the first drivers have first call, as many as there are of those,
 // and a car goes to the first of them who calls it. The other cars in use go in order to the other
 // drivers in order. Whoever remains gets the next stored car, or else is left over.
@@ -94,11 +110,26 @@ pub fn pair(drivers: [Size], in_use: [Size], stored: [Size], principal_cars: [Si
   claim result.is_in_order(drivers, in_use, stored, principal_cars)
   claim result.left_over == drivers[min(drivers.size, in_use.size + stored.size)..]
   claim result.skips_nobody(drivers)
+  claim result.fills_first(drivers, in_use)
 
+  proof parts_of_order(in_use, stored)
   first = pair_among(drivers, in_use, in_use.size + stored.size, principal_cars)
   rest = first.left_over
   var driver_of = first.driver_of
-  for at, car in stored { driver_of[car] = rest.get(at) }
+  spec seated = driver_of
+  for at, car in stored {
+    invariant every other in in_use { driver_of[other] == seated[other] }
+    invariant every k, other in stored {
+      driver_of[other] == if k < at { rest.get(k) } else { none }
+    }
+
+    invariant every other in 0..drivers.size {
+      appearances(driver_of, rest[min(at, rest.size)..], other) == 1
+    }
+
+    driver_of[car] = rest.get(at)
+  }
+
   Pairing { driver_of, left_over: rest[min(stored.size, rest.size)..] }
 }
 
@@ -119,6 +150,9 @@ fn pair_among(drivers: [Size], cars: [Size], car_count: Size, principal_cars: [S
   claim result.places_everyone(drivers.size, car_count)
   claim result.is_in_order(drivers, cars, [], principal_cars)
   claim result.left_over == drivers[min(drivers.size, cars.size)..]
+  claim every car, rated in result.driver_of { rated is none or is_among(car, cars) }
+  claim result.left_over.size == 0 or every car in cars { result.driver_of[car] is not none }
+  claim result.fills_first(drivers, cars)
 
   // Without principal drivers, the first driver gets the first car, and so on down.
   spec has_no_principals = every car in principal_cars { car is none }
@@ -142,6 +176,7 @@ fn pair_among(drivers: [Size], cars: [Size], car_count: Size, principal_cars: [S
     invariant waiting
       == drivers[..at].filter(other => not keeps_car(other, callers, principal_cars))
     invariant taken_count(driver_of) + waiting.size == at
+    invariant cars.count(car => driver_of[car] is none) + taken_count(driver_of) == cars.size
     invariant if at >= rated_count {
       waiting[rated_count - taken_count(driver_of)..] == drivers[rated_count..at]
     }
@@ -151,6 +186,7 @@ fn pair_among(drivers: [Size], cars: [Size], car_count: Size, principal_cars: [S
     }
 
     if at < rated_count and principal_cars[driver] is some(car) and driver_of[car] is none {
+      proof one_less_free(cars, driver_of, car, driver)
       driver_of[car] = driver
     } else {
       waiting.push(driver)
@@ -158,6 +194,11 @@ fn pair_among(drivers: [Size], cars: [Size], car_count: Size, principal_cars: [S
   }
 
   spec seated = driver_of
+  proof count_same(
+    cars,
+    car => seated[car] is none,
+    car => first_caller(car, callers, principal_cars) is none,
+  )
   var next = 0
   for at, car in cars {
     invariant every rated in driver_of {
@@ -186,7 +227,56 @@ fn pair_among(drivers: [Size], cars: [Size], car_count: Size, principal_cars: [S
     }
   }
 
+  proof rated_are_not_waiting(driver_of, waiting[next..], drivers.size)
   Pairing { driver_of, left_over: waiting[next..] }
+}
+
+proof fn rated_are_not_waiting(driver_of: [Size?], waiting: [Size], driver_count: Int) {
+  require every driver in 0..driver_count { appearances(driver_of, waiting, driver) == 1 }
+  claim every rated in driver_of {
+    if rated is some(driver) and driver < driver_count { not waiting.has(driver) }
+  } by {
+    if rated is some(driver) and driver < driver_count {
+      prove appearances(driver_of, waiting, driver) == 1
+      count_range(waiting, other => other == driver)
+    }
+  }
+}
+
+pub proof fn still_an_order(shuffled: [Size], order: [Size]) {
+  require is_order(order), is_permutation(shuffled, order)
+  claim shuffled.size == order.size and is_order(shuffled)
+
+  permutation_distinct(shuffled, order, item => item)
+  permutation_all(shuffled, order, item => item < order.size)
+}
+
+proof fn parts_of_order(a: [Size], b: [Size]) {
+  require is_order(a + b)
+  claim every j, car in a {
+    car < a.size + b.size and every i in 0..j { a[i] != car }
+  }
+
+  claim every j, car in b {
+    car < a.size + b.size and every i in 0..j { b[i] != car }
+  }
+
+  claim every car in 0..a.size + b.size { is_among(car, a) != is_among(car, b) }
+}
+
+proof fn one_less_free(cars: [Size], driver_of: [Size?], taken: Size, driver: Size) {
+  require every j, car in cars {
+    car < driver_of.size and every i in 0..j { cars[i] != car }
+  }
+
+  require cars.has(taken), driver_of[taken] is none
+
+  spec after = driver_of.with_item_at(taken, driver)
+  claim cars.count(car => after[car] is none) == cars.count(car => driver_of[car] is none) - 1
+
+  if cars.find(taken) is some(at) {
+    count_differs_at(cars, at, car => after[car] is none, car => driver_of[car] is none)
+  }
 }
 
 pub proof fn nobody_has_two_cars(pairing: Pairing, driver_count: Int, car_count: Int) {

@@ -1,13 +1,15 @@
 // Turns a manual and a household into a worksheet.
 import json
 import ./allowed { allows_all, allows_worked_out, check_values }
-import ./assignment { Assignment, assign }
-import ./car_points { CarPoints, points_on, shares_of }
+import ./assignment { Assignment, all_are_in_use, assign, use_is_served_first }
+import ./car_points {
+  CarPoints, carried_drivers, gives_up_points, is_carrier, points_on, shares_of,
+}
 import ./facts { Subject }
 import ./fees { are_charged, charge_fees, dues }
 import ./household { Car, Household, has_no_repeats }
 import ./manual { Contents, Manual }
-import ./pairing { appearances, nobody_has_two_cars }
+import ./pairing { Pairing, is_order, nobody_has_two_cars }
 import ./problems { Refusal }
 import ./records { DrivingRecord, with_records, work_record }
 import ./steps { calculate, found_all, is_cause, is_worked }
@@ -58,6 +60,21 @@ pub fn quote(rules: Manual, members: Household) -> Worksheet fails Refusal {
   // No driver goes unrated while a lower-ranked driver is rated.
   claim if succeeds {
     result.assignment.pairing.skips_nobody(result.assignment.drivers.order)
+  }
+
+  // A stored car never takes a driver, or any points, away from a car in use.
+  claim if succeeds { result.assignment.serves_use_first() }
+  claim if succeeds and result.assignment.is_stored.has(false) {
+    every i, car in result.cars {
+      if result.assignment.stores(i) and car.points is some(points) { points.shares.size == 0 }
+    }
+  }
+
+  // Under a manual without `stored`, every car is in use, and only unrated drivers' points move.
+  claim if succeeds and rules.contents.assignment.stored is none {
+    not result.assignment.is_stored.has(true)
+      and result.assignment.in_use == result.assignment.cars.order
+      and carried_drivers(result.assignment) == result.assignment.pairing.left_over
   }
 
   // No coverage that was chosen is dropped for being unknown to the manual.
@@ -129,7 +146,9 @@ pub fn quote(rules: Manual, members: Household) -> Worksheet fails Refusal {
       }
     }
 
-    nobody_has_two_cars(assignment.pairing, members.drivers.size, members.cars.size)
+    use_is_served_first(assignment)
+    if contents.assignment.stored is none { all_are_in_use(assignment, contents, household) }
+    named_once(cars, assignment.pairing, household)
     prove every i, car in members.cars {
       every name, _ in car.coverages { cars[i].coverages.count(charge => charge.name == name) == 1 }
     } by {
@@ -138,6 +157,7 @@ pub fn quote(rules: Manual, members: Household) -> Worksheet fails Refusal {
   }
 
   fees = charge_fees(contents, household)
+  prove cents(fees) >= 0
   Worksheet.new(
     contents.name, members.effective_date, records, assignment, cars, contents.minimum_premium,
     fees,
@@ -277,6 +297,23 @@ fn rate_car(
   RatedCar { id: car.id, driver: driver?.id, coverages, points }
 }
 
+proof fn named_once(cars: [RatedCar], pairing: Pairing, household: Household) {
+  require pairing.is_complete(household.drivers.size, cars.size)
+  require every i, car in cars {
+    if pairing.driver_of[i] is some(at) {
+      car.driver == household.drivers[at].id
+    } else {
+      car.driver is none
+    }
+  }
+
+  claim every j in 0..cars.size {
+    every i in 0..j { cars[i].driver is none or cars[i].driver != cars[j].driver }
+  }
+
+  nobody_has_two_cars(pairing, household.drivers.size, cars.size)
+}
+
 proof fn charged_once(charges: [Charge], car: Car, offered: [Text]) {
   require has_no_repeats(offered), every name, _ in car.coverages { offered.has(name) }
   require charges.map(charge => charge.name) == offered.filter(name => car.coverages.has(name))
@@ -291,38 +328,62 @@ proof fn carried_once(
 ) {
   require 0 <= driver < records.size, assignment.pairing.is_complete(records.size, cars.size)
   require assignment.cars.order.size > 0, assignment.cars.order[0] < cars.size
-  require have_points(cars, assignment, records)
+  require assignment.drivers.order.size == records.size, is_order(assignment.drivers.order)
+  require assignment.fills_cars_in_use(), have_points(cars, assignment, records)
   claim cars.sum(car => shares_of(driver, car.points)) == 1
 
-  shares_follow_pairing(driver, cars, assignment, records)
+  driver_of = assignment.pairing.driver_of
+  carried = carried_drivers(assignment).count(other => other == driver)
+  prove every i, car in cars {
+    shares_of(driver, car.points) == share_count(driver, i, assignment)
+  } by {
+    if car.points is some(points) {
+      shares_follow_pairing(driver, i, points, assignment, records)
+    }
+  }
+
+  if carried > 0 {
+    carrier = assignment.in_use.first() else assignment.cars.order[0]
+    prove carried == 1
+    prove every i in 0..cars.size { share_count(driver, i, assignment) == Int(i == carrier) }
+    on_one_car(driver, cars, carrier)
+  } else {
+    prove assignment.pairing.left_over.count(other => other == driver) == 0
+    nobody_has_two_cars(assignment.pairing, records.size, cars.size)
+    found = driver_of.find_where(rated => rated is some(other) and other == driver)
+    prove found is not none
+    if found is some(own) {
+      prove every i in 0..cars.size { share_count(driver, i, assignment) == Int(i == own) }
+      on_one_car(driver, cars, own)
+    }
+  }
 }
 
-// `cars` may be just the first few.
+spec fn share_count(driver: Int, car: Int, assignment: Assignment) -> Int {
+  is_own = assignment.pairing.driver_of.get(car) is some(some(rated)) and rated == driver
+  carried = carried_drivers(assignment).count(other => other == driver)
+  Int(is_own and not gives_up_points(car, assignment))
+    + if is_carrier(car, assignment) { carried } else { 0 }
+}
+
 proof fn shares_follow_pairing(
   driver: Int,
-  cars: [RatedCar],
+  car: Int,
+  points: CarPoints,
   assignment: Assignment,
   records: [DrivingRecord],
 ) {
-  require cars.size <= assignment.pairing.driver_of.size, assignment.cars.order.size > 0
-  require have_points(cars, assignment, records)
-  claim cars.sum(car => shares_of(driver, car.points)) == appearances(
-    assignment.pairing.driver_of[..cars.size],
-    if assignment.cars.order[0] < cars.size { assignment.pairing.left_over } else { [] },
-    driver,
-  )
+  require points.are_for(car, assignment, records)
+  claim shares_of(driver, points) == share_count(driver, car, assignment)
 
-  if cars.last() is some(car) and car.points is some(points) {
-    at = cars.size - 1
-    shares_follow_pairing(driver, cars[..at], assignment, records)
-    prove shares_of(driver, car.points)
-      == points.shares.map(share => share.driver).count(other => other == driver)
-    prove shares_of(driver, car.points) == appearances(
-      [assignment.pairing.driver_of[at]],
-      if assignment.cars.order[0] == at { assignment.pairing.left_over } else { [] },
-      driver,
-    )
-    prove cars.sum(other => shares_of(driver, other.points))
-      == cars[..at].sum(other => shares_of(driver, other.points)) + shares_of(driver, car.points)
-  }
+  prove shares_of(driver, points)
+    == points.shares.map(share => share.driver).count(other => other == driver)
+}
+
+// `cars` may be just the first few.
+proof fn on_one_car(driver: Int, cars: [RatedCar], only: Int) {
+  require every i, car in cars { shares_of(driver, car.points) == Int(i == only) }
+  claim cars.sum(car => shares_of(driver, car.points)) == Int(0 <= only < cars.size)
+
+  if cars.size > 0 { on_one_car(driver, cars[..cars.size - 1], only) }
 }
