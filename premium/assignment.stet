@@ -521,8 +521,6 @@ proof fn first_are_not_outranked(ranking: Ranking, count: Int) {
   claim every later in rest {
     every other in 0..ranking.order.size { rest.has(other) or not ranking.outranks(later, other) }
   }
-
-  has_every_position(ranking.order)
 }
 
 proof fn keeps_those_in_use(order: [Size], is_stored: [Bool]) {
@@ -530,13 +528,4 @@ proof fn keeps_those_in_use(order: [Size], is_stored: [Bool]) {
 
   spec in_use = order.filter(car => not is_stored[car])
   claim every car in 0..order.size { is_among(car, in_use) != is_stored[car] }
-
-  has_every_position(order)
-}
-
-proof fn has_every_position(order: [Size]) {
-  require is_order(order)
-  claim every position in 0..order.size { is_among(position, order) } by {
-    count_range(order, item => item == position)
-  }
 }

@@ -238,7 +238,6 @@ proof fn rated_are_not_waiting(driver_of: [Size?], waiting: [Size], driver_count
   } by {
     if rated is some(driver) and driver < driver_count {
       prove appearances(driver_of, waiting, driver) == 1
-      count_range(waiting, other => other == driver)
     }
   }
 }
@@ -246,9 +245,6 @@ proof fn rated_are_not_waiting(driver_of: [Size?], waiting: [Size], driver_count
 pub proof fn still_an_order(shuffled: [Size], order: [Size]) {
   require is_order(order), is_permutation(shuffled, order)
   claim shuffled.size == order.size and is_order(shuffled)
-
-  permutation_distinct(shuffled, order, item => item)
-  permutation_all(shuffled, order, item => item < order.size)
 }
 
 proof fn parts_of_order(a: [Size], b: [Size]) {
@@ -273,10 +269,6 @@ proof fn one_less_free(cars: [Size], driver_of: [Size?], taken: Size, driver: Si
 
   spec after = driver_of.with_item_at(taken, driver)
   claim cars.count(car => after[car] is none) == cars.count(car => driver_of[car] is none) - 1
-
-  if cars.find(taken) is some(at) {
-    count_differs_at(cars, at, car => after[car] is none, car => driver_of[car] is none)
-  }
 }
 
 pub proof fn nobody_has_two_cars(pairing: Pairing, driver_count: Int, car_count: Int) {
