@@ -87,6 +87,7 @@ See [the example](premium/examples/manual.json). It has a `name`, the `coverages
 | `car_score_per_coverage` | If true, a car's score is the sum of one for each of its coverages, and so is its tie-break |
 | `direction` | `highest_to_highest` gives the riskiest driver the riskiest car, and so on down. `highest_to_lowest` starts from the least risky car |
 | `principals_first` | An optional condition. Rated drivers who meet it get their principal cars before the rest are paired. `{}` means all of them |
+| `stored` | An optional condition. Cars that meet it are [stored](#stored-cars), and the others are in use |
 | `spare_car` | The facts that stand in for a driver's, on a car that's left without one |
 
 A tie-break is checked and worked just as a score is. It's worked out for every driver or car, tied or not, and the ranking shows its total and steps under "tie-break". This one ranks a good student below another driver with the same score:
@@ -126,7 +127,7 @@ Both are worked for each incident. They see the household's facts, `car_count`, 
 - `driver.points` is the exact sum of those that are counted. Like an age, it then serves everywhere as if the driver had given it. A spare car keeps its own facts.
 - Under a manual with a `record`, every driver has to give `incidents`, even if empty. Under any other, none may.
 
-A coverage's steps may then ask for **`car_points`**, which is the points of the car's rated driver, or 0 for a spare car. The highest-ranked car also carries the points of every driver who isn't rated, whatever the direction or their principal cars. Anywhere else, `car_points`, `months_ago`, `prior_incidents` and `incident.NAME` are missing facts.
+A coverage's steps may then ask for **`car_points`**, which is the points of the car's rated driver, or 0 for a spare car. The highest-ranked car also carries the points of every driver who isn't rated, whatever the direction or their principal cars. [Stored cars](#stored-cars) pass their points to a car in use. Outside the places given here, `car_points`, `months_ago`, `prior_incidents` and `incident.NAME` are missing facts.
 
 [The household](premium/examples/records/household.json) takes effect on 2027-03-01, when Maria is 47 and Theo is 17. Her speeding was 18 months before, inside the 36 that "periods" gives it, so it's counted for 1 point. [The worksheet](premium/examples/records/worksheet.txt) shows that under "Driving records":
 
@@ -147,6 +148,26 @@ The assignment shows each car's points, and whose they are. The step "Points" lo
 
 A library caller finds all this in a `Worksheet`'s `effective_date` and `records`, and in each of its cars' `points`.
 
+## Stored cars
+
+A car that's laid up, and insured only for COMP, could take a driver and their points away from the car that's really driven. To prevent that, give the `assignment` a condition:
+
+    "stored": {"car.use": "stored"}
+
+It's checked as any other condition is, and is read for every car. Like a fee per car, it sees the car's facts, the household's, `car_count` and `driver_count`. A fact that it lacks stops the quote, as in `deciding whether car "wagon" is stored: car.use isn't given`.
+- The cars in use get the drivers that they'd get if the stored cars weren't in the ranking, in either direction. So only the highest-ranked drivers can have first call, as many as there are cars in use.
+- Nobody has first call on a stored car. A driver whose principal car is stored is paired by rank.
+- Any drivers who remain get the stored cars by rank, in the manual's direction. A stored car without a driver has the spare-car rating.
+- Points that would go in a stored car's `car_points` go on the highest-ranked car in use. Its driver's `driver.points` doesn't change. If every car is stored, the points stay on the driver's own car, or on the highest-ranked car if the driver isn't rated.
+- A stored car is still ranked, counted in `car_count`, and charged its coverages and fees.
+
+The assignment marks each stored car. Here the second example's family has just the wagon and a stored roadster:
+
+      wagon     Theo   by rank          car_points = 1 (Theo 0 + Maria 1)
+      roadster  Maria  by rank, stored  car_points = 0
+
+A library caller reads `sheet.assignment.is_stored`, which has true or false for each of `sheet.cars`. `sheet.assignment.in_use` has the positions of the cars in use, riskiest first.
+
 ## What's proved, and what's tested
 
 These are proved of the `Worksheet` or the `Refusal` that `quote` gives, for every manual and household.
@@ -161,14 +182,21 @@ These are proved of the `Worksheet` or the `Refusal` that `quote` gives, for eve
 - An age and `months_ago` come from the months that Stet's library of dates counts to the effective date. That it counts them as described above is only tested.
 - Scores, first calls, coverages and fees all see that age and those points as the driver's own facts.
 - No household is priced if a driver leaves out `incidents` under a manual with a `record`, or gives them under any other.
-- Every driver's points are in exactly one car's `car_points`: the car that they're rated on, or else the highest ranked. A car's are the exact sum of those, and are what its coverages see. Whether they cost anything is up to the manual's steps.
+- Every driver's points are in exactly one car's `car_points`: the car in use that they're rated on, or else the highest-ranked car in use. If every car is stored, it's the car that they're rated on, or else the highest ranked. A car's are the exact sum of those, and are what its coverages see. Whether they cost anything is up to the manual's steps.
 
 **Assignment**
 - Every car is listed with exactly one driver or as a spare. No driver is on two cars, and no car is spare while a driver is left over.
 - Each score and tie-break is worked out by the manual's steps from that driver's or car's own facts, and is the exact sum of its parts. The rankings are in order of score, then of tie-break, and only then of id.
 - A ranking marks a driver or a car as tied just when another has the same score and tie-break. Printing the mark is only tested.
 - No driver goes unrated while a lower-ranked driver is rated.
-- A car goes to the riskiest of the rated drivers who have first call on it. The other drivers and cars are paired by rank, in the manual's direction.
+- The highest-ranked drivers get the cars in use, one for each. A car goes to the riskiest of them who has first call on it. The rest of them, and of those cars, are paired by rank, in the manual's direction.
+
+**Stored cars**
+- A car is stored just when it meets the manual's `stored`. Printing the mark is only tested.
+- Nobody has first call on a stored car. Stored cars get the drivers who remain, by rank, in the manual's direction.
+- If a stored car has a driver, then every car in use has one who ranks higher.
+- While any car is in use, no stored car has anybody's points in its `car_points`.
+- Under a manual without `stored`, every car is in use, and only an unrated driver's points go to another's car. That its printed worksheet is as it was before there were stored cars is only tested.
 
 **Steps**
 - Each car is charged once for each coverage that was chosen for it, and for no other.
@@ -186,7 +214,7 @@ These are proved of the `Worksheet` or the `Refusal` that `quote` gives, for eve
 
 **Where the proofs stop.** They begin with a `Manual` and a `Household`, and end before anything is printed. They don't rule out a panic, and they rely on the claims of Stet's libraries of big integers and dates. These are only tested, by examples and against plain models:
 - reading the files, which includes refusing a misspelled member or table, a misspelled coverage in a step's `coverages`, a fact in `allowed` that the library supplies, and a number in quotes among other numbers
-- refusing a date that's bad, is after the effective date or lacks one, and a driver who gives both a fact and what it's worked out from
+- refusing a date that's bad, is after the effective date or lacks one, an incident from before its driver was born, and a driver who gives both a fact and what it's worked out from
 - that a sound quote isn't refused. That's proved only of a single lookup, a step's arithmetic and the check against `allowed`
 - that a condition is read in order, and refuses a value of the wrong kind
 - the place that a refusal gives, its wording, and a shortfall's two lines of working, though its amount is proved
