@@ -173,7 +173,8 @@ A library caller reads `sheet.assignment.is_stored`, which has true or false for
 These are proved of the `Worksheet` or the `Refusal` that `quote` gives, for every manual and household.
 
 **Allowed values**
-- No household is priced if it gives a value that doesn't fit `allowed`, for itself, a driver, an incident, a car or a coverage, or if an age or points that were worked out don't fit. That check refuses no other household. Naming the right fact, value and owner is only tested.
+- No household is priced with a value that doesn't fit `allowed`. That covers every fact and choice that it gives, and any age or points that were worked out.
+- That check refuses no other household. Naming the right fact, value and owner is only tested.
 
 **Driving records**
 - Every incident is on the worksheet once, oldest first and then as listed. A driver's points are exactly the sum of those marked counted.
@@ -182,21 +183,22 @@ These are proved of the `Worksheet` or the `Refusal` that `quote` gives, for eve
 - An age and `months_ago` come from the months that Stet's library of dates counts to the effective date. That it counts them as described above is only tested.
 - Scores, first calls, coverages and fees all see that age and those points as the driver's own facts.
 - No household is priced if a driver leaves out `incidents` under a manual with a `record`, or gives them under any other.
-- Every driver's points are in exactly one car's `car_points`: the car in use that they're rated on, or else the highest-ranked car in use. If every car is stored, it's the car that they're rated on, or else the highest ranked. A car's are the exact sum of those, and are what its coverages see. Whether they cost anything is up to the manual's steps.
+- Under a manual with a `record`, every driver's points are in exactly one car's `car_points`: the car in use that they're rated on, or else the highest-ranked car in use. If every car is stored, it's the car that they're rated on, or else the highest ranked.
+- A car's `car_points` is the exact sum of the points that it carries, and is what its coverages see. Whether they cost anything is up to the manual's steps.
 
 **Assignment**
 - Every car is listed with exactly one driver or as a spare. No driver is on two cars, and no car is spare while a driver is left over.
 - Each score and tie-break is worked out by the manual's steps from that driver's or car's own facts, and is the exact sum of its parts. The rankings are in order of score, then of tie-break, and only then of id.
-- A ranking marks a driver or a car as tied just when another has the same score and tie-break. Printing the mark is only tested.
+- A ranking marks a driver or a car as tied just when another has the same score and tie-break.
 - No driver goes unrated while a lower-ranked driver is rated.
-- The highest-ranked drivers get the cars in use, one for each. A car goes to the riskiest of them who has first call on it. The rest of them, and of those cars, are paired by rank, in the manual's direction.
+- The highest-ranked drivers get the cars in use, one for each. Those of them who meet `principals_first` have first call on their principal cars, and if two call the same car, the riskier gets it. The rest are paired by rank, in the manual's direction.
 
 **Stored cars**
-- A car is stored just when it meets the manual's `stored`. Printing the mark is only tested.
+- A car is stored just when it meets the manual's `stored`, whatever its coverages.
 - Nobody has first call on a stored car. Stored cars get the drivers who remain, by rank, in the manual's direction.
 - If a stored car has a driver, then every car in use has one who ranks higher.
 - While any car is in use, no stored car has anybody's points in its `car_points`.
-- Under a manual without `stored`, every car is in use, and only an unrated driver's points go to another's car. That its printed worksheet is as it was before there were stored cars is only tested.
+- Under a manual without `stored`, every car is in use, and only an unrated driver's points go to another's car.
 
 **Steps**
 - Each car is charged once for each coverage that was chosen for it, and for no other.
@@ -204,12 +206,14 @@ These are proved of the `Worksheet` or the `Refusal` that `quote` gives, for eve
 - A calculation starts once, each later line follows exactly from the one before, and what's charged is its last line.
 
 **Tables**
-- A table's number is from the only row that fits. If none fits and the table interpolates, it's on the straight line between the nearest point on each side, rounded once, as that table says. That line never crosses another row.
-- If a quote looks for an entry or a fact that's missing, it stops, and its refusal names the table and the keys, or the fact. That goes for scores and fees too.
+- A table's number is from the only row that fits. If none fits and the table interpolates, it's on the straight line between the nearest point on each side, rounded once, as that table says. That line never crosses another row's number or range. It ignores a row whose last key is text, such as `"25,000"`, so use `allowed` to catch that slip.
+- A missing entry stops the quote, and the refusal names the table and the keys. That goes for scores and fees too.
+- A missing fact stops the quote when it's read, and the refusal names it. That `stored`, `principals_first` and a fee's `when` are still read if they lack a fact, and don't just count as unmet, is only tested.
 - If a refusal says that a table has no entry for some keys, or has two, that's true of the manual's table.
 
 **Money**
-- The fees are just those whose conditions hold, for the policy or for each car or driver, with the amounts that their own facts give. They come after any shortfall of the coverages from the manual's minimum, and never count toward that minimum.
+- The fees are just those whose conditions hold, for the policy or for each car or driver, with the amounts that their own facts give.
+- If the coverages come to less than the manual's minimum, the shortfall is listed as the first fee. Other fees never count toward that minimum.
 - The coverages and fees sum exactly to the premium. None is negative, and the premium is at least the minimum.
 
 **Where the proofs stop.** They begin with a `Manual` and a `Household`, and end before anything is printed. They don't rule out a panic, and they rely on the claims of Stet's libraries of big integers and dates. These are only tested, by examples and against plain models:
@@ -219,7 +223,7 @@ These are proved of the `Worksheet` or the `Refusal` that `quote` gives, for eve
 - that a condition is read in order, and refuses a value of the wrong kind
 - the place that a refusal gives, its wording, and a shortfall's two lines of working, though its amount is proved
 - that the order of a household's lists doesn't change its premium
-- the printed worksheet, and the command.
+- the printed worksheet, including its marks for ties and stored cars, and the command.
 
 **Checked at run time.** A manual's names, starts and rows, and a household's ids, are checked as they're read or built. It's proved that none of these gets past those checks:
 - a repeated id or coverage
