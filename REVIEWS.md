@@ -41,3 +41,47 @@ A name still settles a tie, as the owner has already decided (1739.88 for Ann, a
 - 3,000 random quotes against a new model in exact fractions. They mixed stored cars, both directions, first calls, ties, unrated drivers, same-day incidents, leap days, ends of months, minimums and all seven ways of rounding. 2,833 had the same pairing, points, coverages and premium, and the other 167 stopped at the same table.
 - About 150 odd inputs: repeated, misspelled and null members, numbers at the limit of 5,000 digits, dates on each boundary, facts that `stored` can't see, and ids with control characters. Files were also empty, cut short, doubled, swapped or not UTF-8, and the output was full or closed. None caused a panic.
 - 20,000 cars and 25,000 drivers who each have a principal car took 1.7 s. Fifty factors of 5,000 digits took 3.1 s.
+
+## 2027-01-07, of 947f8aa
+
+Two bugs, both about speed, and one of them is from the last review. No price was found that the rules forbid.
+
+### Bug, still there: a ZIP table that writes its numbers another way than `allowed`
+
+The code hasn't changed since the review above. Its input took 184 s this time.
+
+### Bug: a long `allowed` list and many conditions on that fact take minutes
+
+**Input.** `allowed` lists 42,000 ZIP codes, and each has a local fee of its own, as a script might write them. Both places write the codes the same way.
+
+    import json
+    m = json.load(open("premium/examples/records/manual.json"))
+    h = json.load(open("premium/examples/records/household.json"))
+    zips = [str(z) for z in range(10000, 52000)]
+    m["allowed"] = {"household.zip": zips}
+    m["fees"] += [{"name": "Local levy " + z, "per": "policy",
+        "when": {"household.zip": z}, "amount": 5} for z in zips]
+    h["facts"]["zip"] = "10007"
+    json.dump(m, open("tmp/manual.json", "w"))
+    json.dump(h, open("tmp/household.json", "w"))
+
+**Right answer.** 1959.64, in under a second. The same quote takes 0.05 s without `allowed`, which README.md recommends against slips.
+
+**What it did.** It gave 1959.64 after 103 s. Likelier manuals are hurt less. With the same codes shared among 14,000 fees (one for each town), it took 34 s. With 3,000 (one for each county) it took 7 s, and with 400 it took 0.9 s.
+
+### For the owner to decide
+
+The five above are still open. These also follow the written rules, but give no warning. Each starts from the second example, which costs 1954.64, unless it says otherwise.
+
+1. **A worse record can cost less.** The wagon is the only car, and Maria was born on 2004-06-15. With just an accident on 2026-01-10, the premium is 2109.88. With speeding on 2026-06-10 as well, it's 2066.88. Her score passes Theo's, so she's rated in his place, and his age is no longer charged for.
+2. **Without a `record`, the points of a driver on a stored car cost nothing.** In the first example, with just the wagon and the ticket's stored roadster, Maria gets the roadster. The premium is 1481.76 whether she gives 0 points or 2. Should `stored` need a `record`?
+3. **A slip in an earlier key also drops a point from an interpolating table.** If "car values" is keyed on territory too, and its row for 25000 has "1" in place of "01", the line runs past that row, and the premium is 1912.64. It takes `allowed` to catch that.
+4. **A range with no ends fits every number.** With `{}` or `{"from": null}` in place of `{"from": 3}`, both drivers pay "State filing", for 2004.64. An empty list is refused. Should this be too?
+5. **A fee or a step that's pasted twice is charged twice.** A second "Policy fee" gives 1974.64, and a second "Age" gives 3826.64. The worksheet shows both lines.
+
+### What was tried
+
+- 5,149 changes of one thing in a manual or a household: each member left out, repeated, null, of another kind, huge or tiny, and an unknown member in each object. None caused a panic, and no unknown or repeated member of the formats got through.
+- 2,000 random quotes with stored cars, first calls, negative amounts and all seven ways of rounding. All 179,838 printed steps were worked again in exact fractions, and each summary added up. Shuffling the lists changed no premium. Removing the stored cars changed no driver or points on a car in use.
+- About 100 odd inputs: exponents, dates, minimums, numbers in quotes, and ids in other scripts or with control characters. Files had a byte order mark or CRLF, or came through a pipe or a link.
+- README.md's library example, built in another project. A manual and a household that were written back to JSON and read again gave the same worksheet.
