@@ -178,7 +178,8 @@ These are proved of the `Worksheet` or the `Refusal` that `quote` gives, for eve
 
 **Driving records**
 - Every incident is on the worksheet once, oldest first and then as listed. A driver's points are exactly the sum of those marked counted.
-- An incident is too old just when its `months_ago` reaches the manual's `months` for it. Any other is worked by the record's steps, from its own facts, its driver's and its count of earlier dates, and doesn't end below zero.
+- An incident is too old just when its `months_ago` reaches the manual's `months` for it. Any other gets its points from the record's steps, and they aren't below zero.
+- Those steps see the incident's own facts and its driver's. Its `prior_incidents` is the number of earlier dates on which that driver has an incident that isn't too old.
 - Of a driver's incidents on one date that aren't too old, just one is counted: the one with the most points, or the first listed of equals.
 - An age and `months_ago` come from the months that Stet's library of dates counts to the effective date. That it counts them as described above is only tested.
 - Scores, first calls, coverages and fees all see that age and those points as the driver's own facts.
@@ -197,7 +198,7 @@ These are proved of the `Worksheet` or the `Refusal` that `quote` gives, for eve
 - A car is stored just when it meets the manual's `stored`, whatever its coverages.
 - Nobody has first call on a stored car. Stored cars get the drivers who remain, by rank, in the manual's direction.
 - If a stored car has a driver, then every car in use has one who ranks higher.
-- While any car is in use, no stored car has anybody's points in its `car_points`.
+- While any car is in use, no stored car has anybody's points in its `car_points`. Only a manual with a `record` has `car_points`. Under any other, a driver's points are never moved from a stored car to one in use.
 - Under a manual without `stored`, every car is in use, and only an unrated driver's points go to another's car.
 
 **Steps**
@@ -206,7 +207,8 @@ These are proved of the `Worksheet` or the `Refusal` that `quote` gives, for eve
 - A calculation starts once, each later line follows exactly from the one before, and what's charged is its last line.
 
 **Tables**
-- A table's number is from the only row that fits. If none fits and the table interpolates, it's on the straight line between the nearest point on each side, rounded once, as that table says. That line never crosses another row's number or range. It ignores a row whose last key is text, such as `"25,000"`, so use `allowed` to catch that slip.
+- A table's number is from the only row that fits. If none fits and the table interpolates, it's on the straight line between the nearest point on each side, rounded once, as that table says.
+- That line never crosses the number or range of another row whose other keys fit. It does run past a mistyped row, such as one with `"25,000"` for 25000, or territory `"1"` for `"01"`. Use `allowed` to catch those slips.
 - A missing entry stops the quote, and the refusal names the table and the keys. That goes for scores and fees too.
 - A missing fact stops the quote when it's read, and the refusal names it. That `stored`, `principals_first` and a fee's `when` are still read if they lack a fact, and don't just count as unmet, is only tested.
 - If a refusal says that a table has no entry for some keys, or has two, that's true of the manual's table.
@@ -217,7 +219,7 @@ These are proved of the `Worksheet` or the `Refusal` that `quote` gives, for eve
 - The coverages and fees sum exactly to the premium. None is negative, and the premium is at least the minimum.
 
 **Where the proofs stop.** They begin with a `Manual` and a `Household`, and end before anything is printed. They don't rule out a panic, and they rely on the claims of Stet's libraries of big integers and dates. These are only tested, by examples and against plain models:
-- reading the files, which includes refusing a misspelled member or table, a misspelled coverage in a step's `coverages`, a fact in `allowed` that the library supplies, and a number in quotes among other numbers
+- reading the files, which includes refusing a repeated or misspelled member, a misspelled table, a misspelled coverage in a step's `coverages`, a fact in `allowed` that the library supplies, and a number in quotes among other numbers
 - refusing a date that's bad, is after the effective date or lacks one, an incident from before its driver was born, and a driver who gives both a fact and what it's worked out from
 - that a sound quote isn't refused. That's proved only of a single lookup, a step's arithmetic and the check against `allowed`
 - that a condition is read in order, and refuses a value of the wrong kind
@@ -226,7 +228,7 @@ These are proved of the `Worksheet` or the `Refusal` that `quote` gives, for eve
 - the printed worksheet, including its marks for ties and stored cars, and the command.
 
 **Checked at run time.** A manual's names, starts and rows, and a household's ids, are checked as they're read or built. It's proved that none of these gets past those checks:
-- a repeated id or coverage
+- a repeated id, or a repeat in the manual's own `coverages`
 - a missing or second start
 - a step whose `coverages` is empty
 - an empty list as a pattern, anywhere
