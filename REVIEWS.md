@@ -85,3 +85,30 @@ The five above are still open. These also follow the written rules, but give no 
 - 2,000 random quotes with stored cars, first calls, negative amounts and all seven ways of rounding. All 179,838 printed steps were worked again in exact fractions, and each summary added up. Shuffling the lists changed no premium. Removing the stored cars changed no driver or points on a car in use.
 - About 100 odd inputs: exponents, dates, minimums, numbers in quotes, and ids in other scripts or with control characters. Files had a byte order mark or CRLF, or came through a pipe or a link.
 - README.md's library example, built in another project. A manual and a household that were written back to JSON and read again gave the same worksheet.
+
+## 2027-01-07, of b2d4c51
+
+No new bug. The code hasn't changed since 45a5f71, so the two bugs about speed above are still open. They weren't timed again.
+
+### For the owner to decide
+
+The ten above are still open. These also follow the written rules. Each starts from the second example, which costs 1954.64, and the first six give no warning.
+
+1. **A stored car can lower the premium.** With just the wagon, the family pays 1800.88. Add a stored trailer worth 2000, with COMP at a deductible of 1000, and it's 1568.76, since "Multi-car" now applies. The ticket asks for stored cars to be in `car_count`, but no fact counts the cars in use. Should the library supply one?
+2. **A slip in the effective date's year is priced.** With 2037-03-01 for 2027-03-01, Theo is 27 and Maria's speeding is too old, for 1147.64. Limits on age don't catch it, and `allowed` can't name that date. Should a manual give the dates for which it's in force?
+3. **A stray minus sign is priced, unless it's on a factor or a discount.**
+   - With -265 for COLL's base rate, the wagon ranks last and is spare, and "Minimum" lifts its COLL to 35.00. The premium is 1407.64.
+   - A `minimum_premium` of -250 turns the minimum off. Maria alone, with just PD on the hatchback, pays 200.88 in place of 270.88.
+4. **A condition that can never hold is accepted.** "Good student" is for BI, PD and COLL. With `"coverage": "COMP"` in its `when`, nobody gets it, for 2101.64. With `{"car_count": [2, "3+"]}` on "Multi-car", three cars lose that discount, for 2288.64. `allowed` can't name either fact.
+5. **`"coverages": null` on a step means every coverage,** though `[]` and `"when": null` are refused. If the wagon also has COMP at 500, null on "Age" gives 2120.64 in place of 2022.64.
+6. **`"true"` in quotes slips past a list that has a word in it.** If "Good student" asks for `[true, "pending"]`, and Theo gives `"true"`, it's 2101.64. A number in quotes is refused in the same place.
+7. **The refusal for a repeated point misleads.** With `[10000, 0.75]` twice in "car values", the quote rightly stops, but says `rows 2 and 5 of table "car values" both fit car.value = 3500`. Both rows are for 10000, and neither fits 3500.
+
+### What was tried
+
+- 8,000 random tables that interpolate, against a new model. They were unsorted, and mixed points, lists, ranges, words, repeats and `5.0` for `5`. Every number, stop and cited row agreed.
+- About 130 odd inputs, chosen to see which slips are accepted and change a price. None caused a panic.
+- The library, from another project: a manual and a household built wholly in code, a checked manual edited and checked again, and 2,192 effective dates quoted by eight tasks that shared one manual. The price changed on just the two right days.
+- A manual that was rewritten or replaced during 500 quotes. Each gave the old price or the new, or said that the file was empty. Pipes that stalled for 70 s, in or out, lost nothing. A signal or a limit on file size never left part of a worksheet with exit 0.
+- A table of a million rows took 1.2 s, and as long to refuse with a slip in its last row. 42,000 tables, 42,000 conditional steps, 100,000 incidents on one day, and 40,000 tied drivers each took under 2 s.
+- Large tables are slow for a fleet, though not for a household. 200 cars took 27 s with that million rows, and 35 s with 210,000 rows that interpolate.
