@@ -156,3 +156,64 @@ test "a slip in stored refuses the manual" {
       == stopped(2, `in the manual: stored: the manual doesn't allow car.use = "Stored"`)
   })
 }
+
+// Returns the premium, or else the exit code and the message. The files are the second example's,
+// unless they're given.
+fn outcome(manual: [u8], household: [u8] = records_household_file) -> Text {
+  write_file("manual", manual)
+  write_file("household", household)
+  ended = run_command("manual household")
+  if ended.exit_code == 0 { return ended.stdout.words().last() else "no worksheet" }
+  if not ended.stdout.is_empty() { return "a worksheet, and exit {ended.exit_code}" }
+  "exit {ended.exit_code}: {ended.stderr.trim().trim_prefix("quote: ")}"
+}
+
+fn manual_with(text: Str, changed: Str) -> List<u8> {
+  if not records_manual_file.contains(text) { panic("the example doesn't have {text}") }
+  records_manual_file.replace(text, changed)
+}
+
+test "a coverage that starts below zero stops the quote" {
+  with_example(() => {
+    expect outcome(manual_with("265", "-265"))
+      == `exit 1: car "wagon" (spare), COLL, step "Base rate": `
+        + "the coverage starts at -265, which is below zero"
+    expect outcome(manual_with("265", "0")) == "1453.64"
+  })
+}
+
+test "an unused rate, a tie-break and a later amount may be below zero" {
+  limit = `{"name": "Limit"`
+  (text, changed) = each(
+    ("219", Text("-219")),
+    (`"direction"`, Text(`"driver_tie_break": [{"name": "Level", "start": -1}], "direction"`)),
+    (limit, `{"name": "Out", "subtract": 500}, {"name": "Back", "add": 500}, ` + limit),
+  )
+  with_example(() => { expect outcome(manual_with(text, changed)) == "1954.64" })
+}
+
+test "a score and a record's points may start below zero" {
+  (first, start) = each(
+    (`{"name": "Age", "start"`, `{"name": "Age", "add"`),
+    (`{"name": "Kind", "start"`, `{"name": "Kind", "add"`),
+  )
+  dip = `{"name": "Out", "start": -5}, {"name": "Back", "add": 5}, `
+  with_example(() => { expect outcome(manual_with(first, dip + start)) == "1954.64" })
+}
+
+const maria_alone = """
+  \{"effective_date": "2027-03-01", "facts": \{"territory": "01"\},
+   "drivers": [\{"id": "Maria", "born": "1979-06-15", "facts": \{"good_student": false\},
+     "incidents": [\{"date": "2025-08-10", "facts": \{"kind": "speeding"\}\}]\}],
+   "cars": [\{"id": "hatchback", "facts": \{"value": 8000\}, "coverages": \{"PD": \{"limit": 50000\}\}\}]\}
+  """
+
+test "a minimum premium below zero refuses the manual" {
+  minimum = `"minimum_premium": `
+  with_example(() => {
+    expect outcome(records_manual_file, maria_alone) == "270.88"
+    expect outcome(manual_with("{minimum}250", "{minimum}0"), maria_alone) == "200.88"
+    expect outcome(manual_with("{minimum}250", "{minimum}-250"), maria_alone)
+      == "exit 2: in the manual: minimum_premium: -250.00 is below zero"
+  })
+}
