@@ -160,6 +160,7 @@ pub type Manual { pub readonly contents: Contents }
   claim has_no_repeats(@contents.coverages) and @contents.has_starts()
   claim @contents.can_match_all()
   claim every _, factors in @contents.tables { has_no_empty_list(factors) }
+  claim @contents.minimum_premium >= 0
 
 pub data Mistake { message: Text }
 

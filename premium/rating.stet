@@ -80,6 +80,11 @@ pub fn quote(rules: Manual, members: Household) -> Worksheet fails Refusal {
   // No coverage that was chosen is dropped for being unknown to the manual.
   claim if succeeds { offers_all(rules.contents, members) }
 
+  // No household is priced from a coverage that starts below zero, wherever its figure came from.
+  claim if succeeds {
+    every car in result.cars { none_starts_below_zero(car.coverages) }
+  }
+
   // No household is priced with a value that the manual doesn't allow.
   claim if succeeds { allows_all(rules.contents.allowed, members) }
   claim if succeeds {
@@ -215,6 +220,10 @@ pub spec fn is_priced(
   })
 }
 
+pub spec fn none_starts_below_zero(charges: [Charge]) -> Bool {
+  every charge in charges { charge.calculation.lines[0].amount.numerator() >= 0 }
+}
+
 pub spec fn have_points(
   cars: [RatedCar],
   assignment: Assignment,
@@ -267,6 +276,7 @@ fn rate_car(
   proved require manual.has_starts()
   claim if succeeds { is_rated(result, car, driver_at, manual, household) }
   claim if succeeds { identical(result.points, points) }
+  claim if succeeds { none_starts_below_zero(result.coverages) }
   claim if fails refusal { is_cause(refusal.problem, manual.tables) } else { found_all() }
 
   driver = driver_at.map(at => household.drivers[at])
