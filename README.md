@@ -78,6 +78,8 @@ See [the example](premium/examples/manual.json). It has a `name`, the `coverages
 | `"minimum": figure` | Raises the amount to at least that |
 | `"round": {"to": 0.01, "mode": "half_up"}` | Rounds to a multiple of `to`. The mode is half_up if it's left out, or half_even, half_down, up, down, ceiling or floor |
 
+A coverage that starts below zero stops the quote, though a later step may take its amount there. A score, a tie-break or a record's points may start below zero. A minus sign on `add`, `subtract` or a `minimum` step is taken as meant.
+
 **The assignment** has these members.
 
 | Member | What it says |
@@ -101,7 +103,7 @@ A name still settles a tie that the manual leaves, and so can change the price. 
 
 If drivers outnumber cars, only the highest ranked are rated, as many as there are cars. The others have no first call on a car.
 
-**A fee** has a `name`, an `amount`, which is a figure, and perhaps a `when`. It's charged `per` `policy`, `car` or `driver`. **The minimum premium** is for all of the coverages together, before fees.
+**A fee** has a `name`, an `amount`, which is a figure, and perhaps a `when`. It's charged `per` `policy`, `car` or `driver`. **The minimum premium** is for all of the coverages together, before fees. One that's below zero refuses the manual.
 
 ## Driving records
 

@@ -176,6 +176,10 @@ pub fn Manual.new(take contents: Contents) -> Manual fails Mistake {
     fail Mistake { message: "coverages: one is listed twice" }
   }
 
+  if contents.minimum_premium < 0 {
+    fail Mistake { message: "minimum_premium: {contents.minimum_premium} is below zero" }
+  }
+
   contents.check_allowed()
   if contents.record is some(record) {
     contents.check_operand("record.months", record.months)

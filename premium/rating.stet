@@ -297,8 +297,8 @@ fn rate_car(
 
     choices = car.coverages.get(coverage) else continue
     place = "car {json.quote(car.id)} ({rated_as}), {coverage}"
-    calculation =
-      calculate(manual.steps, manual.tables, Subject { ..subject, coverage, choices }, place)
+    covered = Subject { ..subject, coverage, choices }
+    calculation = calculate(manual.steps, manual.tables, covered, place, is_price: true)
     coverages.push(Charge.new(coverage, calculation) catch problem {
       fail Refusal { place, problem }
     })

@@ -61,6 +61,13 @@ test "a coverage that the manual doesn't offer is refused, and not dropped" {
   expect refusal(`"COMP": {`, `"TOW": {`) == `car "pickup": the manual has no coverage "TOW"`
 }
 
+test "a start below zero is what stops the quote, even if a later step would too" {
+  steps = `"steps": [` + "\n    " + `{"name": "Base rate", "start": {"table": "base rates"}}`
+  slips = `"steps": [{"name": "Base", "start": -0.001}, {"name": "x", "add": {"fact": "car.lost"}}`
+  expect quoted(steps, slips) fails Refusal { problem: :negative_start(figure), .. }
+    and "{figure}" == "-0.001"
+}
+
 test "a coverage has to come to an amount that can be charged" {
   expect refusal(`{"to": 1}`, `{"to": 0.001}`)
     .ends_with("175.875 isn't a whole number of cents, so the manual has to round it")
