@@ -308,3 +308,42 @@ test "an empty list is found under any key of any table" {
   expect table_mistake(`"driver.age", "car.value"`, "[40, 1, 1], {row}", each(false, true))
     == `table "ages", row 2: ` + "the list of values for {fact} is empty"
 }
+
+test "a count, months or points of another kind is found in a condition or a table that interpolates" {
+  fact = each("car_count", "driver_count", "car_points", "months_ago", "prior_incidents")
+  (pattern, value) =
+    each((`"3+"`, `"3+"`), (`"3"`, `"3"`), (`[2, "3+"]`, `"3+"`), ("[true, 2]", "true"))
+  expect mistakes_with(fact, pattern) == in_each_place("{fact} is a number, so it can't be {value}")
+}
+
+test "so is anything but true or false for spare_car" {
+  (pattern, value) = each(
+    (`"true"`, `"true"`),
+    ("1", "1"),
+    (`[false, "yes"]`, `"yes"`),
+    (`{"from": 1}`, `in the range {"from":1}`),
+    ("\{\}", "in the range \{\}"),
+  )
+  expect mistakes_with("spare_car", pattern)
+    == in_each_place("spare_car is true or false, so it can't be {value}")
+}
+
+test "a pattern of the right kind is accepted, even if no quote can match it" {
+  (fact, pattern) = each(
+    ("spare_car", "true"),
+    ("spare_car", "[true, false]"),
+    ("car_count", "0"),
+    ("driver_count", "[1, 2.5]"),
+    ("car_points", `{"below": 0}`),
+  )
+  expect mistakes_with(fact, pattern).all(found => found == "none")
+}
+
+test "a coverage that a step leaves out is found in a score or a tie-break too" {
+  step = `, {"name": "x", "coverages": ["BI"], "when": {"coverage": ["BI", "COLL"]}, "add": 1}`
+  slip =
+    `, step "x": its condition names the coverage "COLL", which its list of coverages leaves out`
+  expect mistake(`"start": 1}]`, `"start": 1}` + step + `], "car_score_per_coverage": true`)
+    == "car_score" + slip
+  expect tie_break_mistake("car_tie_break", level + step, true) == "car_tie_break" + slip
+}

@@ -217,3 +217,41 @@ test "a minimum premium below zero refuses the manual" {
       == "exit 2: in the manual: minimum_premium: -250.00 is below zero"
   })
 }
+
+test "a word for the count of cars refuses the manual, and doesn't cost a discount" {
+  count = `{"from": 2}`
+  with_example(() => {
+    expect outcome(manual_with(count, `[2, "3+"]`))
+      == `exit 2: in the manual: steps, step "Multi-car": car_count is a number, so it can't be "3+"`
+    expect outcome(manual_with(count, "[2, 3]")) == "1954.64"
+  })
+}
+
+fn manual_with_surcharges(members: Str) -> List<u8> {
+  opening = `"surcharges": {`
+  manual_with(opening, opening + `"keys": ["car_points"], ` + members + `}, "unused": {`)
+}
+
+test "a word for a car's points refuses the manual only in a table that interpolates" {
+  line = `"interpolate": {"to": 0.01}, "rows": [[0, 1.00], ["1 point", 1.15], [6, 1.30]]`
+  rows = `"rows": [[0, 1.00], [1, 1.15], [2, 1.35], ["3+", 1.80]]`
+  with_example(() => {
+    expect outcome(manual_with_surcharges(line))
+      == `exit 2: in the manual: table "surcharges": car_points is a number, so it can't be "1 point"`
+    expect outcome(manual_with_surcharges(rows)) == "1954.64"
+  })
+}
+
+fn manual_with_good_student_for(coverages: Str) -> List<u8> {
+  condition = `"driver.good_student": true`
+  manual_with(condition, condition + `, "coverage": ` + coverages)
+}
+
+test "a step's condition can't name a coverage that the step isn't for" {
+  with_example(() => {
+    expect outcome(manual_with_good_student_for(each(`"COMP"`, `["BI", "COMP"]`)))
+      == `exit 2: in the manual: steps, step "Good student": `
+        + `its condition names the coverage "COMP", which its list of coverages leaves out`
+    expect outcome(manual_with_good_student_for(`["BI", "PD"]`)) == "2014.64"
+  })
+}
