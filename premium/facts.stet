@@ -66,6 +66,16 @@ internal fn Fact.is_supplied(self) -> Bool {
   }
 }
 
+// The fact can have that kind of value. Those that a household gives may be of any kind.
+pub spec fn is_kind_for(value: Value, fact: Fact) -> Bool {
+  match fact {
+    :household(_) | :driver(_) | :car(_) | :choice(_) | :incident(_) => true
+    :coverage => value is :text(_)
+    :spare_car => value is :flag(_)
+    :car_count | :driver_count | :months_ago | :prior_incidents | :car_points => value is :number(_)
+  }
+}
+
 // A fact and the value that it had, as a worksheet cites it.
 pub data Reading { fact: Fact, value: Value }
 
@@ -115,6 +125,9 @@ pub spec fn Subject.given(self, fact: Fact) -> Value? {
 pub fn Subject.read(self, fact: Fact) -> Reading fails Problem {
   claim if succeeds { result.fact == fact and @given(fact) == result.value }
   claim if fails problem { problem == :missing_fact(fact) and @given(fact) is none }
+
+  // So a pattern that's refused for its kind could never have matched.
+  claim if succeeds { is_kind_for(result.value, fact) }
 
   Reading { fact, value: @value_of(fact) else fail :missing_fact(fact) }
 }

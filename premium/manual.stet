@@ -104,12 +104,14 @@ pub spec fn has_no_empty_list(factors: Table) -> Bool {
   }
 }
 
-// Each step's condition can be met, and any list of coverages has one that's offered.
+// Each step's condition can be met, and any list of coverages has one that's offered, and all
+// that the condition names.
 pub spec fn Contents.can_take(self, steps: [Step]) -> Bool {
   every step in steps {
     @can_meet(step.when)
       and if step.coverages is some(names) {
-        any name in names { @coverages.has(name) }
+        (any name in names { @coverages.has(name) })
+          and if step.when.get(:coverage) is some(pattern) { can_match(pattern, :coverage, names) }
       }
   }
 }

@@ -1,6 +1,6 @@
 // How a manual says which values a table's row or a step is for.
 import json { Json }
-import ./facts { Fact, Reading, Subject }
+import ./facts { Fact, Reading, Subject, is_kind_for }
 import ./household { Value }
 import ./number { Number, is_equal, is_less }
 import ./problems { Problem }
@@ -70,19 +70,20 @@ fn Range.has(self, number: Number) -> Bool {
   true
 }
 
-// A quote can match each part of the pattern: it names only coverages that are offered, a list
-// isn't empty, and a range that has a start has that number in it.
+// A quote can match each part of the pattern: it's of the fact's kind, it names only these
+// coverages, a list isn't empty, and a range that has a start has that number in it.
 pub spec fn can_match(pattern: Pattern, fact: Fact, coverages: [Text]) -> Bool {
   match pattern {
     :exactly(value) => can_be(value, fact, coverages)
     :one_of(values) => values.size > 0 and every value in values { can_be(value, fact, coverages) }
-    :within(range) => fact is not :coverage
+    :within(range) => fact is not :coverage | :spare_car
       and if range.from is some(start) { fits(:number(start), pattern) }
   }
 }
 
 pub spec fn can_be(value: Value, fact: Fact, coverages: [Text]) -> Bool {
-  fact is not :coverage or (value is :text(name) and coverages.has(name))
+  is_kind_for(value, fact)
+    and (fact is not :coverage or (value is :text(name) and coverages.has(name)))
 }
 
 // Says why no quote can match some part of the pattern, or returns none if there's no such part.
