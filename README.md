@@ -58,6 +58,8 @@ See [the example](premium/examples/manual.json). It has a `name`, the `coverages
 
 **A pattern** is a value, a list of values, or a range such as `{"from": 16, "below": 21}`. `from` and `to` are inside a range, and `below` isn't. An empty list refuses the manual. **A condition** gives a pattern for some facts, as in `{"driver.good_student": true}`, and all of them have to match.
 
+The manual is refused if a condition, or a row of a table that interpolates, gives a supplied fact a pattern of the wrong kind, alone or in a list. `spare_car` is true or false, and `car_count`, `driver_count`, `car_points`, `months_ago` and `prior_incidents` are numbers. It's also refused if a step's `when` names a coverage that its own `coverages` leaves out. Other conditions that can never hold, such as a `car_count` of 0, aren't found.
+
 **`allowed`** gives a pattern for some facts, as in `{"car.use": ["pleasure", "business"], "driver.age": {"from": 16}}`. Its patterns are checked as a condition's are, and it can't name a fact that the library supplies.
 - Every value that a household gives for such a fact or choice has to fit, even if no step reads it or its driver isn't rated. Otherwise the quote stops before ranking, as in `car "wagon": the manual doesn't allow car.use = "Business"`.
 - So do every incident's facts, however old it is, and an age or points that the library works out.

@@ -260,11 +260,28 @@ fn Contents.check_steps(self, section: Str, steps: [Step], is_per_coverage: Bool
     if names.first_where(name => not @coverages.has(name)) is some(unknown) {
       fail Mistake { message: "{place}: there's no coverage {json.quote(unknown)}" }
     }
+
+    check_own_coverages(place, step.when, names)
   }
 
   if not is_per_coverage { return check_start(section, steps) }
   for coverage in @coverages {
     check_start("{section} for {json.quote(coverage)}", steps.filter(step => step.is_for(coverage)))
+  }
+}
+
+// A step's condition is only read for the step's own coverages, so it could never hold for another.
+fn check_own_coverages(place: Str, condition: Condition, names: [Text]) fails Mistake {
+  claim if fails {
+    condition.get(:coverage) is some(pattern) and not can_match(pattern, :coverage, names)
+  }
+
+  named = condition.get(:coverage)?.listed() else return
+  if named.first_where(value => not (value is :text(name) and names.has(name))) is some(other) {
+    fail Mistake {
+      message: "{place}: its condition names the coverage {other}, "
+        + "which its list of coverages leaves out",
+    }
   }
 }
 

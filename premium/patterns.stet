@@ -91,22 +91,28 @@ internal fn Pattern.flaw(self, fact: Fact, coverages: [Text]) -> Text? {
   claim (result is none) == can_match(self, fact, coverages)
 
   match self {
-    :exactly(value) => unknown_coverage([value], fact, coverages)
+    :exactly(value) => value_flaw(value, fact, coverages)
     :one_of(values) if values.is_empty() => "the list of values for {fact} is empty"
-    :one_of(values) => unknown_coverage(values, fact, coverages)
+    :one_of(values) => values.filter_map(value => value_flaw(value, fact, coverages)).first()
     :within(_) if fact is :coverage => "a range can't match a coverage"
+    :within(range) if fact is :spare_car =>
+      "{fact} is true or false, so it can't be in the range {json.encode(range)}"
     :within(range) if range.from is some(start) and not range.has(start) =>
       "no number is in the range {json.encode(range)} for {fact}"
     :within(_) => none
   }
 }
 
-fn unknown_coverage(values: [Value], fact: Fact, coverages: [Text]) -> Text? {
-  claim (result is none) == every value in values { can_be(value, fact, coverages) }
+fn value_flaw(value: Value, fact: Fact, coverages: [Text]) -> Text? {
+  claim (result is none) == can_be(value, fact, coverages)
 
-  if fact is not :coverage { return none }
-  unknown = try values.first_where(value => not (value is :text(name) and coverages.has(name)))
-  "there's no coverage {unknown}"
+  match fact {
+    :coverage if not (value is :text(name) and coverages.has(name)) => "there's no coverage {value}"
+    :spare_car if value is not :flag(_) => "{fact} is true or false, so it can't be {value}"
+    :car_count | :driver_count | :months_ago | :prior_incidents | :car_points
+      if value is not :number(_) => "{fact} is a number, so it can't be {value}"
+    else => none
+  }
 }
 
 // The pattern lists a number that's above `low` and below `high`, or its range overlaps theirs.

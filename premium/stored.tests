@@ -46,7 +46,8 @@ test "the condition sees the facts that a fee per car sees" {
     == [true, false, false, false]
 
   fact = each("driver.age", "spare_car", "car_points", "choice.deductible")
-  expect quoted(owning(all_cars), "{down}, \"stored\": \{\"{fact}\": 1\}") fails refusal
+  pattern = if fact == "spare_car" { "true" } else { "1" }
+  expect quoted(owning(all_cars), "{down}, \"stored\": \{\"{fact}\": {pattern}\}") fails refusal
     and "{refusal}" == `deciding whether car "pickup" is stored: ` + "{fact} isn't given"
 }
 
