@@ -347,3 +347,16 @@ test "a coverage that a step leaves out is found in a score or a tie-break too" 
     == "car_score" + slip
   expect tie_break_mistake("car_tie_break", level + step, true) == "car_tie_break" + slip
 }
+
+test "a range with no ends is found in any condition, but not in a table that interpolates" {
+  fact = each("driver.points", "car_count")
+  found = mistakes_with(fact, each(`{}`, `{"from": null, "to": null, "below": null}`))
+  expected = in_each_place("the range for {fact} has no ends")
+  expect found == expected.map(slip => if slip.starts_with("table") { Text("none") } else { slip })
+}
+
+test "one end is enough for a range" {
+  range = each(`{"from": 1}`, `{"from": null, "to": 1}`, `{"to": null, "below": 1}`)
+  expect mistakes_with("driver.points", range).all(found => found == "none")
+  expect allowed_mistake("car.doors", range) == "none"
+}

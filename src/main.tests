@@ -255,3 +255,21 @@ test "a step's condition can't name a coverage that the step isn't for" {
     expect outcome(manual_with_good_student_for(`["BI", "PD"]`)) == "2014.64"
   })
 }
+
+test "a blank threshold refuses the manual, and doesn't charge everybody" {
+  (threshold, blank) = (`{"from": 3}`, each(`{"from": null}`, `{}`))
+  with_example(() => {
+    expect outcome(manual_with(threshold, blank))
+      == `exit 2: in the manual: fee "State filing": the range for driver.points has no ends`
+    expect outcome(manual_with(`"tables"`, `"allowed": {"driver.age": ` + blank + `}, "tables"`))
+      == "exit 2: in the manual: allowed: the range for driver.age has no ends"
+  })
+}
+
+test "a null end beside a number is open, and a table's row with no ends fits every number" {
+  (text, changed) = each(
+    (`{"from": 3}`, `{"from": 3, "to": null}`),
+    ("[[250, 1.15], [500, 1.00], [1000, 0.82]]", `[[{}, 1.00]]`),
+  )
+  with_example(() => { expect outcome(manual_with(text, changed)) == "1954.64" })
+}
