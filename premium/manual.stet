@@ -4,7 +4,7 @@ import ./allowed { Allowed }
 import ./facts { Fact }
 import ./household { Facts, Value, are_distinct, has_no_repeats }
 import ./patterns {
-  Condition, Pattern, are_equal, can_match, fits, is_same_value, quoted_among_numbers,
+  Condition, Pattern, are_equal, can_match, fits, is_bounded, is_same_value, quoted_among_numbers,
 }
 import ./rounding { Money }
 import ./steps { Operand, Step, Tables, has_one_start, starts_once }
@@ -116,9 +116,10 @@ pub spec fn Contents.can_take(self, steps: [Step]) -> Bool {
   }
 }
 
+// Unlike a table's row, a condition can't have a range that every number meets.
 pub spec fn Contents.can_meet(self, condition: Condition) -> Bool {
   every fact, pattern in condition {
-    can_match(pattern, fact, @coverages) and @allows(pattern, fact, false)
+    can_match(pattern, fact, @coverages) and is_bounded(pattern) and @allows(pattern, fact, false)
   }
 }
 

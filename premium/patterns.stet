@@ -86,6 +86,13 @@ pub spec fn can_be(value: Value, fact: Fact, coverages: [Text]) -> Bool {
     and (fact is not :coverage or (value is :text(name) and coverages.has(name)))
 }
 
+// If it's a range, it has an end, and so there are numbers that it leaves out.
+pub spec fn is_bounded(pattern: Pattern) -> Bool {
+  if pattern is :within(range) {
+    range.from is not none or range.to is not none or range.below is not none
+  }
+}
+
 // Says why no quote can match some part of the pattern, or returns none if there's no such part.
 internal fn Pattern.flaw(self, fact: Fact, coverages: [Text]) -> Text? {
   claim (result is none) == can_match(self, fact, coverages)
