@@ -56,7 +56,7 @@ See [the example](premium/examples/manual.json). It has a `name`, the `coverages
 
 **Facts** are named `household.NAME`, `driver.NAME`, `car.NAME` and `choice.NAME`. The library supplies `coverage`, `car_count`, `driver_count` and `spare_car`, which is true or false. A `record` adds `incident.NAME`, and the library then also supplies `months_ago`, `prior_incidents` and `car_points`.
 
-**A pattern** is a value, a list of values, or a range such as `{"from": 16, "below": 21}`. `from` and `to` are inside a range, and `below` isn't. An empty list refuses the manual. **A condition** gives a pattern for some facts, as in `{"driver.good_student": true}`, and all of them have to match.
+**A pattern** is a value, a list of values, or a range such as `{"from": 16, "below": 21}`. `from` and `to` are inside a range, and `below` isn't. An end that's left out or null is open. An empty list refuses the manual, and so does a range with no ends, except in a table's row, where it fits every number. **A condition** gives a pattern for some facts, as in `{"driver.good_student": true}`, and all of them have to match. So an empty one always holds.
 
 The manual is refused if a condition, or a row of a table that interpolates, gives a supplied fact a pattern of the wrong kind, alone or in a list. `spare_car` is true or false, and `car_count`, `driver_count`, `car_points`, `months_ago` and `prior_incidents` are numbers. It's also refused if a step's `when` names a coverage that its own `coverages` leaves out. Other conditions that can never hold, such as a `car_count` of 0, aren't found.
 

@@ -4,7 +4,8 @@ import ./allowed { Allowed }
 import ./facts { Fact }
 import ./household { Facts, Value, are_distinct, has_no_repeats }
 import ./patterns {
-  Condition, Pattern, are_equal, can_match, fits, is_bounded, is_same_value, quoted_among_numbers,
+  Condition, Pattern, Range, are_equal, can_match, fits, is_bounded, is_same_value,
+  quoted_among_numbers,
 }
 import ./rounding { Money }
 import ./steps { Operand, Step, Tables, has_one_start, starts_once }
@@ -236,6 +237,7 @@ fn Contents.check_allowed(self) fails Mistake {
     }
 
     @check_patterns("allowed", fact, [pattern])
+    check_ends("allowed", fact, pattern)
   }
 }
 
@@ -297,7 +299,17 @@ fn Contents.check_condition(self, place: Str, condition: Condition) fails Mistak
 
   for fact, pattern in condition {
     @check_patterns(place, fact, [pattern])
+    check_ends(place, fact, pattern)
     @check_named_values(place, fact, [pattern], false)
+  }
+}
+
+// A threshold that's left blank would be met by every number.
+fn check_ends(place: Str, fact: Fact, pattern: Pattern) fails Mistake {
+  claim succeeds == is_bounded(pattern)
+
+  if pattern is :within(Range { from: none, to: none, below: none }) {
+    fail Mistake { message: "{place}: the range for {fact} has no ends" }
   }
 }
 
