@@ -241,4 +241,4 @@ These are proved of the `Worksheet` or the `Refusal` that `quote` gives, for eve
 
 `from_json` and `Manual.new` fail with the reason. But a `Household`, `Driver`, `Car`, `Table` or `Rounding` that's built in code panics if it breaks its rules, so read what a user has typed with `from_json`.
 
-A quote of 200 cars through 63 steps and a table of 42,000 rows takes about half a second. One of 20,000 cars, 25,000 drivers and 100,000 incidents takes about two seconds.
+A quote of 200 cars through 63 steps and a table of 42,000 rows takes about half a second. One of 20,000 cars, 25,000 drivers and 100,000 incidents takes about two seconds. A list of 42,000 ZIP codes in `allowed` adds about a tenth of a second, even if a table has four rows for each of them.

@@ -1,13 +1,42 @@
 // The values that a manual allows its facts to have.
 import json
 import ./facts { Fact, Reading }
-import ./household { Driver, Facts, Household, Incident }
+import ./household { Driver, Facts, Household, Incident, Value }
 import ./number { Number }
 import ./patterns { Pattern, fits }
 import ./problems { Refusal, driver_place, incident_place }
+import ./value_set { ValueSet }
 
 // A fact that has no pattern here may have any value.
 pub type Allowed = Map<Fact, Pattern>
+
+// Every check against `allowed` goes through this, which is built once for a manual. A list may
+// have every ZIP code, and be asked about each of them, so it's never searched.
+pub type AllowedIndex { pub readonly patterns: Allowed, lists: Map<Fact, ValueSet> }
+  claim every fact, listed in @lists {
+    @patterns.get(fact) is some(pattern)
+      and every value: Value { listed.holds(value) == fits(value, pattern) }
+  }
+
+pub AllowedIndex is Equal
+
+pub fn AllowedIndex.new(patterns: Allowed) -> AllowedIndex {
+  claim identical(result.patterns, patterns)
+
+  var lists = Map<Fact, ValueSet>()
+  for fact, pattern in patterns {
+    if pattern is :one_of(values) { lists[fact] = ValueSet.of(values) }
+  }
+
+  AllowedIndex { patterns, lists }
+}
+
+pub fn AllowedIndex.admits(self, fact: Fact, value: Value) -> Bool {
+  claim result == if @patterns.get(fact) is some(pattern) { fits(value, pattern) } else { true }
+
+  pattern = @patterns.get(fact) else return true
+  if @lists.get(fact) is some(listed) { listed.has(value) } else { pattern.matches(value) }
+}
 
 // Wherever the household gives a value for one of the facts, it fits that fact's pattern.
 pub spec fn allows_all(allowed: Allowed, household: Household) -> Bool {
@@ -40,8 +69,8 @@ pub spec fn fits_if_given(facts: Facts, name: Text, pattern: Pattern) -> Bool {
 }
 
 // Otherwise a mistyped value would just fail to meet a condition, and escape its charge.
-pub fn check_values(allowed: Allowed, household: Household) fails Refusal {
-  claim succeeds == allows_all(allowed, household)
+pub fn check_values(allowed: AllowedIndex, household: Household) fails Refusal {
+  claim succeeds == allows_all(allowed.patterns, household)
   claim if fails refusal { refusal.problem is :not_allowed(_) }
 
   if first_misfit(allowed, household.facts, name => :household(name)) is some(reading) {
@@ -72,8 +101,8 @@ pub fn check_values(allowed: Allowed, household: Household) fails Refusal {
   }
 }
 
-fn check_incidents(allowed: Allowed, driver: Driver) fails Refusal {
-  claim succeeds == every fact, pattern in allowed {
+fn check_incidents(allowed: AllowedIndex, driver: Driver) fails Refusal {
+  claim succeeds == every fact, pattern in allowed.patterns {
     if fact is :incident(name) { incidents_fit(driver, name, pattern) }
   }
 
@@ -96,28 +125,26 @@ pub spec fn allows_worked_out(allowed: Allowed, name: Str, number: Number?) -> B
 }
 
 // Checks a driver's age or points, if the library has worked them out.
-pub fn check_worked_out(allowed: Allowed, driver: Driver, name: Str, number: Number?)
+pub fn check_worked_out(allowed: AllowedIndex, driver: Driver, name: Str, number: Number?)
     fails Refusal {
-  claim succeeds == allows_worked_out(allowed, name, number)
+  claim succeeds == allows_worked_out(allowed.patterns, name, number)
   claim if fails refusal { refusal.problem is :not_allowed(_) }
 
   reading = Reading { fact: :driver(name), value: :number(number else return) }
-  if allowed.get(reading.fact) is some(pattern) and not pattern.matches(reading.value) {
+  if not allowed.admits(reading.fact, reading.value) {
     fail Refusal { place: driver_place(driver), problem: :not_allowed(reading) }
   }
 }
 
 // `fact_for` says whose facts these are.
-fn first_misfit(allowed: Allowed, facts: Facts, fact_for: pure fn(Text) -> Fact) -> Reading? {
+fn first_misfit(allowed: AllowedIndex, facts: Facts, fact_for: pure fn(Text) -> Fact) -> Reading? {
   claim (result is none) == every name, value in facts {
-    if allowed.get(fact_for(name)) is some(pattern) { fits(value, pattern) }
+    if allowed.patterns.get(fact_for(name)) is some(pattern) { fits(value, pattern) }
   }
 
   for name, value in facts {
     fact = fact_for(name)
-    if allowed.get(fact) is some(pattern) and not pattern.matches(value) {
-      return Reading { fact, value }
-    }
+    if not allowed.admits(fact, value) { return Reading { fact, value } }
   }
 
   none

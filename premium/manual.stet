@@ -1,6 +1,6 @@
 // An insurer's rating manual, which is checked for slips as it's read.
 import json { Json }
-import ./allowed { Allowed }
+import ./allowed { Allowed, AllowedIndex }
 import ./facts { Fact }
 import ./household { Facts, Value, are_distinct, has_no_repeats }
 import ./patterns {
@@ -160,11 +160,14 @@ pub spec fn Contents.may_name(self, value: Value, fact: Fact, is_interpolated: B
 }
 
 // Only `new` makes one, so its contents have been checked.
-pub type Manual { pub readonly contents: Contents }
+pub type Manual { pub readonly contents: Contents, internal readonly allowed: AllowedIndex }
+  claim identical(@allowed.patterns, @contents.allowed)
   claim has_no_repeats(@contents.coverages) and @contents.has_starts()
   claim @contents.can_match_all()
   claim every _, factors in @contents.tables { has_no_empty_list(factors) }
   claim @contents.minimum_premium >= 0
+
+pub Manual is Equal
 
 pub data Mistake { message: Text }
 
@@ -185,43 +188,44 @@ pub fn Manual.new(take contents: Contents) -> Manual fails Mistake {
   }
 
   contents.check_allowed()
+  allowed = AllowedIndex.new(contents.allowed)
   if contents.record is some(record) {
     contents.check_operand("record.months", record.months)
-    contents.check_steps("record.points", record.points, false)
+    contents.check_steps(allowed, "record.points", record.points, false)
   }
 
   rules = contents.assignment
-  contents.check_steps("steps", contents.steps, true)
-  contents.check_steps("driver_score", rules.driver_score, false)
-  contents.check_steps("car_score", rules.car_score, rules.car_score_per_coverage)
+  contents.check_steps(allowed, "steps", contents.steps, true)
+  contents.check_steps(allowed, "driver_score", rules.driver_score, false)
+  contents.check_steps(allowed, "car_score", rules.car_score, rules.car_score_per_coverage)
   if rules.driver_tie_break is some(steps) {
-    contents.check_steps("driver_tie_break", steps, false)
+    contents.check_steps(allowed, "driver_tie_break", steps, false)
   }
 
   if rules.car_tie_break is some(steps) {
-    contents.check_steps("car_tie_break", steps, rules.car_score_per_coverage)
+    contents.check_steps(allowed, "car_tie_break", steps, rules.car_score_per_coverage)
   }
 
   if rules.principals_first is some(condition) {
-    contents.check_condition("principals_first", condition)
+    contents.check_condition(allowed, "principals_first", condition)
   }
 
-  if rules.stored is some(condition) { contents.check_condition("stored", condition) }
+  if rules.stored is some(condition) { contents.check_condition(allowed, "stored", condition) }
 
   for fee in contents.fees {
     place = "fee {json.quote(fee.name)}"
     contents.check_operand(place, fee.amount)
-    contents.check_condition(place, fee.when)
+    contents.check_condition(allowed, place, fee.when)
   }
 
   for name, factors in contents.tables {
     place = "table {json.quote(name)}"
     check_lists(place, factors)
     if factors.interpolate is not none { contents.check_rows(place, factors) }
-    contents.check_row_values(place, factors)
+    contents.check_row_values(allowed, place, factors)
   }
 
-  Manual { contents }
+  Manual { contents, allowed }
 }
 
 pub fn Manual.from_json(source: [u8]) -> Manual fails json.Error | Mistake {
@@ -241,14 +245,23 @@ fn Contents.check_allowed(self) fails Mistake {
   }
 }
 
-fn Contents.check_steps(self, section: Str, steps: [Step], is_per_coverage: Bool) fails Mistake {
+fn Contents.check_steps(
+  self,
+  allowed: AllowedIndex,
+  section: Str,
+  steps: [Step],
+  is_per_coverage: Bool,
+) fails Mistake {
+  proved require identical(allowed.patterns, @allowed)
   claim if succeeds { @starts_each(steps, is_per_coverage) }
   claim if succeeds { @can_take(steps) }
 
-  for step in steps {
+  for at, step in steps {
+    invariant @can_take(steps[..at])
+
     place = "{section}, step {json.quote(step.name)}"
     if step.instruction is :apply(_, operand) { @check_operand(place, operand) }
-    @check_condition(place, step.when)
+    @check_condition(allowed, place, step.when)
 
     // Otherwise a misspelled coverage would go without its step, and nothing would say so.
     names = step.coverages else continue
@@ -294,13 +307,15 @@ fn Contents.check_operand(self, place: Str, operand: Operand) fails Mistake {
   }
 }
 
-fn Contents.check_condition(self, place: Str, condition: Condition) fails Mistake {
+fn Contents.check_condition(self, allowed: AllowedIndex, place: Str, condition: Condition)
+    fails Mistake {
+  proved require identical(allowed.patterns, @allowed)
   claim if succeeds { @can_meet(condition) }
 
   for fact, pattern in condition {
     @check_patterns(place, fact, [pattern])
     check_ends(place, fact, pattern)
-    @check_named_values(place, fact, [pattern], false)
+    @check_named_values(allowed, place, fact, [pattern], false)
   }
 }
 
@@ -356,34 +371,41 @@ fn Contents.check_patterns(self, place: Str, fact: Fact, patterns: [Pattern]) fa
   }
 }
 
-fn Contents.check_row_values(self, place: Str, factors: Table) fails Mistake {
+fn Contents.check_row_values(self, allowed: AllowedIndex, place: Str, factors: Table)
+    fails Mistake {
+  proved require identical(allowed.patterns, @allowed)
   claim succeeds == @allows_rows(factors)
 
   for i, fact in factors.keys {
     if not @allowed.has(fact) { continue }
     is_interpolated = factors.interpolate is not none and i == factors.keys.size - 1
-    @check_named_values(place, fact, factors.rows.map(row => row.patterns[i]), is_interpolated)
+    @check_named_values(
+      allowed,
+      place,
+      fact,
+      factors.rows.map(row => row.patterns[i]),
+      is_interpolated,
+    )
   }
 }
 
 // Any number may be interpolated on, since a line can run to a point that no household may give.
 fn Contents.check_named_values(
   self,
+  allowed: AllowedIndex,
   place: Str,
   fact: Fact,
   patterns: [Pattern],
   is_interpolated: Bool,
 ) fails Mistake {
+  proved require identical(allowed.patterns, @allowed)
   claim succeeds == every pattern in patterns { @allows(pattern, fact, is_interpolated) }
 
-  allowed = @allowed.get(fact) else return
-
-  // This saves searching a long list, such as of every ZIP code, for each row of a table.
-  listed = Set.of(allowed.listed())
+  if not @allowed.has(fact) { return }
   for pattern in patterns {
     for value in pattern.listed() {
       is_exempt = (is_interpolated and value is :number(_)) or @is_spare_value(value, fact)
-      if not (is_exempt or listed.has(value) or allowed.matches(value)) {
+      if not (is_exempt or allowed.admits(fact, value)) {
         fail Mistake { message: "{place}: the manual doesn't allow {fact} = {value}" }
       }
     }

@@ -63,6 +63,71 @@ pub fn Number.compare(self, other: Number) -> Int {
   shifted(@units, other.places).compare(shifted(other.units, @places))
 }
 
+// None of its places could be dropped.
+pub spec fn is_trimmed(number: Number) -> Bool {
+  number.places == 0 or number.numerator() % 10 != 0
+}
+
+// Drops the zeros at the end of its places, so that equal numbers become `==`.
+internal fn Number.trimmed(self) -> Number {
+  claim is_equal(result, self) and is_trimmed(result)
+
+  // There may be thousands of zeros, so it tries to drop all of the places, then half, and so on.
+  var number = self, digits = @places
+  while digits > 0 {
+    invariant is_equal(number, self) and digits <= number.places
+    invariant digits > 0 or is_trimmed(number)
+
+    if number.without_zeros(digits) is some(shorter) {
+      number = shorter
+      digits = min(digits, number.places)
+    } else {
+      digits /= 2
+    }
+  }
+
+  number
+}
+
+// Drops that many places, or returns none if they aren't all zeros.
+fn Number.without_zeros(self, digits: Size) -> Number? {
+  require digits <= @places
+  claim (result is not none) == (@numerator() % power(10, digits) == 0)
+  claim if result is some(shorter) {
+    is_equal(shorter, self) and shorter.places == @places - digits
+  }
+
+  proof big.exponents_add(10, digits, @places - digits)
+  division =
+    @units.div_rem_floor(Integer.from_int(10).pow(digits)) else panic("the divisor is above 0")
+  if not division.remainder.is_zero() { return none }
+  Number { units: division.quotient, places: @places - digits }
+}
+
+pub proof fn trimmed_is_unique(a: Number, b: Number) {
+  about is_trimmed(a), is_trimmed(b)
+  claim if is_trimmed(a) and is_trimmed(b) and is_equal(a, b) { a == b }
+
+  a.units.equals_by_value(b.units)
+  if is_equal(a, b) and a.places < b.places { ends_in_zero(a, b) }
+  if is_equal(a, b) and b.places < a.places { ends_in_zero(b, a) }
+}
+
+proof fn ends_in_zero(short: Number, long: Number) {
+  require is_equal(short, long), short.places < long.places
+  claim long.numerator() % 10 == 0
+
+  extra = long.places - short.places
+  big.exponents_add(10, short.places, extra)
+  prove long.numerator() == short.numerator() * power(10, extra)
+  prove long.numerator() == 10 * (short.numerator() * power(10, extra - 1))
+}
+
+pub proof fn equality_is_transitive(a: Number, b: Number, c: Number) {
+  about is_equal(a, b), is_equal(b, c)
+  claim if is_equal(a, b) and is_equal(b, c) { is_equal(a, c) }
+}
+
 pub fn Number.negated(self) -> Number {
   claim result.numerator() == -@numerator() and result.denominator() == @denominator()
 

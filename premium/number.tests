@@ -38,3 +38,9 @@ test "a number prints as a Decimal does, and reads back" (units: Int, places: de
   expect "{number}" == decimal.text(units, places)
   expect Number.read("{number}") == number
 }
+
+test "trimming drops every zero at the end of the places, and no other" {
+  (number, zeros) = (each("0", "100", "-1.5", "0.001", "10.01"), each(1, 2, 7, 4000))
+  point = if number.contains(".") { "" } else { "." }
+  expect num("{number}{point}{"0".repeat(zeros)}").trimmed() == num(number)
+}

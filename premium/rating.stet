@@ -132,8 +132,8 @@ pub fn quote(rules: Manual, members: Household) -> Worksheet fails Refusal {
 
   contents = rules.contents
   check_coverages(contents, members)
-  check_values(contents.allowed, members)
-  records = members.drivers.map(driver => work_record(contents, members, driver))
+  check_values(rules.allowed, members)
+  records = members.drivers.map(driver => work_record(contents, rules.allowed, members, driver))
   household = with_records(members, records)
   assignment = assign(contents, household)
   var cars = List<RatedCar>()

@@ -1,6 +1,6 @@
 // Works out each driver's age and points from their dates, for the rest of a quote to use.
 import time { Date }
-import ./allowed { allows_worked_out, check_worked_out }
+import ./allowed { AllowedIndex, allows_worked_out, check_worked_out }
 import ./facts { Subject }
 import ./fractions { is_total }
 import ./household { Driver, Facts, Household, Value }
@@ -64,19 +64,23 @@ pub spec fn DrivingRecord.is_given_by(self, rated: Driver, driver: Driver) -> Bo
   }
 }
 
-pub fn work_record(manual: Contents, household: Household, driver: Driver) -> DrivingRecord
-    fails Refusal {
+pub fn work_record(
+  manual: Contents,
+  allowed: AllowedIndex,
+  household: Household,
+  driver: Driver,
+) -> DrivingRecord fails Refusal {
   proved require manual.has_starts()
   claim if succeeds { result.is_for(driver, manual, household) }
   claim if succeeds {
-    allows_worked_out(manual.allowed, "age", result.age)
-      and allows_worked_out(manual.allowed, "points", result.points)
+    allows_worked_out(allowed.patterns, "age", result.age)
+      and allows_worked_out(allowed.patterns, "points", result.points)
   }
 
   claim if fails refusal { is_cause(refusal.problem, manual.tables) } else { found_all() }
 
   age = driver.born.map(born => Number.whole(household.months_since(born) / 12))
-  check_worked_out(manual.allowed, driver, "age", age)
+  check_worked_out(allowed, driver, "age", age)
 
   match (manual.record, driver.incidents) {
     (none, none) => DrivingRecord { id: driver.id, born: driver.born, age }
@@ -87,7 +91,7 @@ pub fn work_record(manual: Contents, household: Household, driver: Driver) -> Dr
       incidents =
         rate_incidents(rules, manual.tables, Subject { household, driver: facts }, driver, listed)
       points = counted_points(incidents)
-      check_worked_out(manual.allowed, driver, "points", points)
+      check_worked_out(allowed, driver, "points", points)
       DrivingRecord { id: driver.id, born: driver.born, age, incidents, points }
     }
   }

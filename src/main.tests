@@ -25,6 +25,11 @@ test "it prints the worksheet" {
   })
 }
 
+test "another package can compare two manuals" {
+  expect Manual.from_json(manual_file) == Manual.from_json(manual_file)
+  expect Manual.from_json(manual_file) != Manual.from_json(records_manual_file)
+}
+
 test "a missing entry is named, and no part of a worksheet is printed" {
   with_example(() => {
     write_file("household", household_file.replace("21000", "90000"))
