@@ -147,8 +147,10 @@ test "interpolation agrees with a plain search" (
     return
   }
 
-  if [low, high].any(end => points.count(point => point.0 == end) > 1) {
-    expect answer.contains("both fit")
+  if [low, high].first_where(end => points.count(point => point.0 == end) > 1) is some(repeated) {
+    expect answer.contains(
+      if repeated == sought { Text("both fit") } else { "repeat the point {repeated}," }
+    )
     return
   }
 

@@ -278,3 +278,17 @@ test "a null end beside a number is open, and a table's row with no ends fits ev
   )
   with_example(() => { expect outcome(manual_with(text, changed)) == "1954.64" })
 }
+
+test "a repeated point stops the quotes that need it, and its rows are only said to fit if they do" {
+  repeated = manual_with("[80000, 2.30]", "[80000, 2.30], [10000, 0.75]")
+  rows = `exit 1: ranking car "pickup", COMP, step "Car value": rows 2 and 5 of table "car values" `
+  family = Household.from_json(records_household_file.replace("21000", "30000"))
+  without_pickup = json.encode(Household { ..family, cars: family.cars[1..] })
+  with_example(() => {
+    expect outcome(repeated)
+      == rows + "repeat the point 10000, which is needed for car.value = 3500"
+    expect outcome(repeated, records_household_file.replace("3500", "10000"))
+      == rows + "both fit car.value = 10000"
+    expect outcome(repeated, without_pickup) == "1852.76"
+  })
+}
