@@ -158,16 +158,13 @@ pub spec fn Table.lacks_entry(self, keys: [Reading]) -> Bool {
       and @has_line_over(keys, sought))
 }
 
-// Two different rows both fit, or else no row does and they tie as the nearest point on one side.
+// These are two different rows, and both fit.
 pub spec fn Table.has_rivals(self, keys: [Reading], first: Size, second: Size) -> Bool {
   first != second
     and @rows.get(first) is some(a)
     and @rows.get(second) is some(b)
-    and ((row_fits(a, keys) and row_fits(b, keys))
-      or ((every row in @rows { not row_fits(row, keys) })
-        and last_number(keys) is some(sought)
-        and ((@is_nearest(a, keys, sought, :below) and @is_nearest(b, keys, sought, :below))
-          or (@is_nearest(a, keys, sought, :above) and @is_nearest(b, keys, sought, :above)))))
+    and row_fits(a, keys)
+    and row_fits(b, keys)
 }
 
 // `keys` has a reading for each of the table's keys, and `name` is for a problem to cite.
