@@ -21,6 +21,7 @@
 15. No household is priced under a manual that gives a supplied fact a pattern of the wrong kind, in a condition or a table that interpolates, or whose step has a condition that names a coverage that the step isn't for.
 16. No household is priced under a manual that has a range with no ends in a condition or in `allowed`.
 17. A long `allowed` list adds little to a quote's time, however its numbers are written, and however many values are checked against it.
+18. What a refusal says of a table's rows is true of them.
 
 ## Other rules
 - A fact that the manual asks for has to be given, even if it only decides a discount. A condition is read in order, and stops at the first fact that doesn't match. Facts and choices that the manual never names are ignored.

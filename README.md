@@ -67,7 +67,7 @@ The manual is refused if a condition, or a row of a table that interpolates, giv
 - The manual is refused if a condition or a table's row names a value that doesn't fit, alone or in a list. Three things are exempt: a range, the spare car's own value for that driver fact, and a number in an interpolating table's last key.
 - A fact outside `allowed` can still be mistyped, in either file, and change a price with no warning.
 
-**A table** has `keys`, which are facts, and `rows`. A row has a pattern for each key, and then its number. Exactly one row has to fit. With `"interpolate": {"to": 0.001}`, a last key that no row fits may lie between two rows that each give a single number for it. The result is on the straight line between the nearest two, and is rounded as given. If a row with a range or a list comes between those two, there's no line, and the entry is missing.
+**A table** has `keys`, which are facts, and `rows`. A row has a pattern for each key, and then its number. Exactly one row has to fit. With `"interpolate": {"to": 0.001}`, a last key that no row fits may lie between two rows that each give a single number for it. The result is on the straight line between the nearest two, and is rounded as given. If a row with a range or a list comes between those two, there's no line, and the entry is missing. If two rows give one of those points, the quote stops, and says that they repeat it. A library caller gets `:repeated_point` for that, and `:two_entries` for two rows that fit.
 
 **Steps** are taken in order. Each has a `name` and one instruction. It's for every coverage unless it lists `coverages`, and an empty list refuses the manual. It's skipped if it has a `when` condition that doesn't hold. A figure is a number, `{"table": "ages"}` or `{"fact": "car.value"}`.
 
@@ -215,7 +215,7 @@ These are proved of the `Worksheet` or the `Refusal` that `quote` gives, for eve
 - That line never crosses the number or range of another row whose other keys fit. It does run past a mistyped row, such as one with `"25,000"` for 25000, or territory `"1"` for `"01"`. Use `allowed` to catch those slips.
 - A missing entry stops the quote, and the refusal names the table and the keys. That goes for scores and fees too.
 - A missing fact stops the quote when it's read, and the refusal names it. That `stored`, `principals_first` and a fee's `when` are still read if they lack a fact, and don't just count as unmet, is only tested.
-- If a refusal says that a table has no entry for some keys, or has two, that's true of the manual's table.
+- If a refusal says that a table has no entry for some keys, that two of its rows fit them, or that two repeat a point that's needed for them, that's true of the manual's table.
 
 **Money**
 - The fees are just those whose conditions hold, for the policy or for each car or driver, with the amounts that their own facts give.

@@ -11,6 +11,13 @@ pub type Problem =
   | not_allowed(Reading)
   | missing_entry(table_name: Text, keys: List<Reading>)
   | two_entries(table_name: Text, keys: List<Reading>, first_row: Size, second_row: Size)
+  | repeated_point(
+    table_name: Text,
+    keys: List<Reading>,
+    point: Number,
+    first_row: Size,
+    second_row: Size,
+  )
   | negative_start(Number)
   | negative_factor(Number)
   | bad_discount(percent: Number)
@@ -30,6 +37,9 @@ pub Problem is Shown {
       :missing_entry(name, keys) => "table {json.quote(name)} has no entry for {cite(keys)}"
       :two_entries(name, keys, first, second) =>
         "rows {first + 1} and {second + 1} of table {json.quote(name)} both fit {cite(keys)}"
+      :repeated_point(name, keys, point, first, second) =>
+        "rows {first + 1} and {second + 1} of table {json.quote(name)} repeat the point {point}, "
+          + "which is needed for {cite(keys)}"
       :negative_start(figure) => "the coverage starts at {figure}, which is below zero"
       :negative_factor(factor) => "the factor {factor} is negative"
       :bad_discount(percent) => "a discount has to be from 0% to 100%, not {percent}%"

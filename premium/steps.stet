@@ -157,6 +157,9 @@ pub spec fn is_true_of(problem: Problem, tables: Tables) -> Bool {
     :two_entries(name, keys, first, second) => tables.get(name) is some(factors)
       and keys.map(key => key.fact) == factors.keys
       and factors.has_rivals(keys, first, second)
+    :repeated_point(name, keys, point, first, second) => tables.get(name) is some(factors)
+      and keys.map(key => key.fact) == factors.keys
+      and factors.repeats_point(keys, point, first, second)
     else => true
   }
 }

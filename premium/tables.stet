@@ -167,6 +167,27 @@ pub spec fn Table.has_rivals(self, keys: [Reading], first: Size, second: Size) -
     and row_fits(b, keys)
 }
 
+// No row fits, and these two different rows both give the point, which is the nearest on one side.
+pub spec fn Table.repeats_point(
+  self,
+  keys: [Reading],
+  point: Number,
+  first: Size,
+  second: Size,
+) -> Bool {
+  first != second
+    and @interpolate is not none
+    and (every row in @rows { not row_fits(row, keys) })
+    and @rows.get(first) is some(a)
+    and @rows.get(second) is some(b)
+    and point_at(a, keys) == point
+    and point_at(b, keys) is some(again)
+    and is_equal(again, point)
+    and last_number(keys) is some(sought)
+    and ((@is_nearest(a, keys, sought, :below) and @is_nearest(b, keys, sought, :below))
+      or (@is_nearest(a, keys, sought, :above) and @is_nearest(b, keys, sought, :above)))
+}
+
 // `keys` has a reading for each of the table's keys, and `name` is for a problem to cite.
 internal fn Table.look_up(self, name: Str, keys: [Reading]) -> Entry fails Problem {
   require keys.size == @keys.size
@@ -188,6 +209,8 @@ internal fn Table.look_up(self, name: Str, keys: [Reading]) -> Entry fails Probl
       :missing_entry(_, _) => @lacks_entry(keys)
       :two_entries(named, sought, first, second) =>
         named == name and sought == keys and @has_rivals(keys, first, second)
+      :repeated_point(named, sought, point, first, second) =>
+        named == name and sought == keys and @repeats_point(keys, point, first, second)
       else => false
     }
   }
@@ -221,7 +244,10 @@ pub table Side | order: Int {
 data Nearest { point: Point, tied_row: Size? }
 
 fn Nearest.only_point(self, name: Str, keys: [Reading]) -> Point fails Problem {
-  if @tied_row is some(other) { fail :two_entries(name, keys, @point.row, other) }
+  if @tied_row is some(other) {
+    fail :repeated_point(name, keys, @point.at, @point.row, other)
+  }
+
   @point
 }
 
@@ -232,7 +258,9 @@ fn Table.nearest_point(self, keys: [Reading], sought: Number, side: Side) -> Nea
     if found.tied_row is some(tied) {
       tied != found.point.row
         and tied < @rows.size
-        and found.point.row < @rows.size
+        and @has_point(found.point, keys)
+        and point_at(@rows[tied], keys) is some(again)
+        and is_equal(again, found.point.at)
         and @is_nearest(@rows[found.point.row], keys, sought, side)
         and @is_nearest(@rows[tied], keys, sought, side)
     } else {
