@@ -1,7 +1,7 @@
 # Notes
 
 ## Open questions
-- **Where should points go if every car is stored?** There's no car in use to move them to, and rule 11 says that they can't be dropped. So they aren't moved: they stay on the driver's own car, or on the highest-ranked car if the driver isn't rated.
+None.
 
 ## Rules that always hold
 1. Every car gets exactly one rated driver or the manual's spare-car rating. No driver is rated on two cars, and no car is spare while a driver is left over.

@@ -209,6 +209,7 @@ These are proved of the `Worksheet` or the `Refusal` that `quote` gives, for eve
 - Each car is charged once for each coverage that was chosen for it, and for no other.
 - A calculation has a line for each of the manual's steps for that coverage, in order. A line is skipped only if its condition doesn't hold. Otherwise it has that step's instruction and figure, from the facts of that car, that coverage's choices, and the driver who is listed on the car, or the spare-car rating.
 - A calculation starts once, each later line follows exactly from the one before, and what's charged is its last line.
+- No household is priced from a coverage that starts below zero.
 
 **Tables**
 - A table's number is from the only row that fits. If none fits and the table interpolates, it's on the straight line between the nearest point on each side, rounded once, as that table says.
@@ -225,7 +226,8 @@ These are proved of the `Worksheet` or the `Refusal` that `quote` gives, for eve
 **Where the proofs stop.** They begin with a `Manual` and a `Household`, and end before anything is printed. They don't rule out a panic, and they rely on the claims of Stet's libraries of big integers and dates. These are only tested, by examples and against plain models:
 - reading the files, which includes refusing a repeated or misspelled member, a misspelled table, a misspelled coverage in a step's `coverages`, a fact in `allowed` that the library supplies, and a number in quotes among other numbers
 - refusing a date that's bad, is after the effective date or lacks one, an incident from before its driver was born, and a driver who gives both a fact and what it's worked out from
-- that a sound quote isn't refused. That's proved only of a single lookup, a step's arithmetic and the check against `allowed`
+- that a sound manual or quote isn't refused, such as one whose score starts below zero. For a quote, that's proved only of a single lookup, a step's arithmetic and the check against `allowed`
+- that a long `allowed` list adds little time
 - that a condition is read in order, and refuses a value of the wrong kind
 - the place that a refusal gives, its wording, and a shortfall's two lines of working, though its amount is proved
 - that the order of a household's lists doesn't change its premium
@@ -234,9 +236,12 @@ These are proved of the `Worksheet` or the `Refusal` that `quote` gives, for eve
 **Checked at run time.** A manual's names, starts and rows, and a household's ids, are checked as they're read or built. It's proved that none of these gets past those checks:
 - a repeated id, or a repeat in the manual's own `coverages`
 - a missing or second start
-- a step whose `coverages` is empty
+- a `minimum_premium` below zero
+- a step whose `coverages` is empty, or leaves out a coverage that its `when` names
 - an empty list as a pattern, anywhere
 - a coverage that isn't offered, or a range with no number in it, in a condition, in `allowed` or in a table that interpolates
+- a pattern of the wrong kind for a fact that the library supplies, in a condition or in a table that interpolates
+- a range with no ends, in a condition or in `allowed`
 - a value in a condition or a table's row that doesn't fit `allowed`, and isn't exempt.
 
 `from_json` and `Manual.new` fail with the reason. But a `Household`, `Driver`, `Car`, `Table` or `Rounding` that's built in code panics if it breaks its rules, so read what a user has typed with `from_json`.
