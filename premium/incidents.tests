@@ -1,33 +1,22 @@
 // The second example, with other incidents for Maria.
-import premium {
-  Household, Manual, Worksheet, manual_file, records_household_file, records_manual_file,
-}
-import ./helpers { num }
+import premium
+import ./helpers { Example, first_example, num, second_example }
 
 // Each incident is a kind and a date, as in "dui 2024-03-01".
-fn with_incidents(incidents: [Str]) -> List<u8> {
+fn with_incidents(incidents: [Str]) -> Example {
   written = incidents.map(incident => {
     (kind, some(date)) = incident.cut(' ') else panic("a test's incident is mistyped")
     "\{\"date\": \"{date}\", \"facts\": \{\"kind\": \"{kind}\"\}\}"
   })
 
-  records_household_file.replace(
+  second_example.edit_household(
     `{"date": "2025-08-10", "facts": {"kind": "speeding"}}`,
     written.join(", "),
   )
 }
 
-fn quoted(members: [u8], rules: [u8] = records_manual_file) -> Worksheet {
-  premium.quote(Manual.from_json(rules), Household.from_json(members))
-}
-
-fn refusal(members: [u8], rules: [u8] = records_manual_file) -> Text {
-  _ = quoted(members, rules) catch e { return "{e}" }
-  "quoted"
-}
-
 fn alone(incident: Str) -> Text {
-  sheet = quoted(with_incidents([incident]))
+  sheet = with_incidents([incident]).quoted()
   [only] = sheet.records[0].incidents else panic("Maria has one incident")
   points = sheet.records[0].points else panic("the manual has a record")
   "{only.months_ago} months, {only.outcome.name}, {points}, {sheet.premium}"
@@ -43,12 +32,12 @@ test alone {
 }
 
 test "incidents come oldest first, and only the worst of a day counts" {
-  sheet = quoted(with_incidents([
+  sheet = with_incidents([
     "speeding 2026-05-20",
     "speeding 2025-08-10",
     "accident 2023-01-05",
     "accident 2025-08-10",
-  ]))
+  ]).quoted()
   incidents = sheet.records[0].incidents
   expect incidents.map(rated => rated.position) == [2, 1, 3, 0]
   expect incidents.map(rated => rated.outcome) == [Outcome.too_old, :same_day, :counted, :counted]
@@ -60,63 +49,63 @@ test "incidents come oldest first, and only the worst of a day counts" {
 
 test "the first listed of equals counts, and their date is one prior incident" {
   sheet =
-    quoted(with_incidents(["speeding 2025-08-10", "speeding 2026-01-01", "speeding 2025-08-10"]))
+    with_incidents(["speeding 2025-08-10", "speeding 2026-01-01", "speeding 2025-08-10"]).quoted()
   expect sheet.records[0].incidents.map(
     rated => "{rated.position} {rated.outcome.name} {rated.prior_incidents}"
   ) == ["0 counted 0", "2 same_day 0", "1 counted 1"]
 }
 
 test "an incident that's too old isn't worked, and doesn't displace another on its day" {
-  rules = records_manual_file.replace(`["accident", 2], `, each("", `["accident", 9], `))
-  record = quoted(with_incidents(["accident 2023-01-05", "dui 2023-01-05"]), rules).records[0]
+  record = with_incidents(["accident 2023-01-05", "dui 2023-01-05"])
+    .edit_manual(`["accident", 2], `, each("", `["accident", 9], `))
+    .quoted().records[0]
   expect record.incidents.map(rated => rated.outcome) == [Outcome.too_old, :counted]
 }
 
 test "a stop within an incident names its driver and date" {
-  expect refusal(with_incidents(["racing 2019-04-04"]))
+  expect with_incidents(["racing 2019-04-04"]).outcome()
     == `driver "Maria", incident on 2019-04-04, months: table "periods" has no entry for incident.kind = "racing"`
-  expect refusal(records_household_file, records_manual_file.replace(`["speeding", 1], `, ""))
+  expect second_example.edit_manual(`["speeding", 1], `, "").outcome()
     == `driver "Maria", incident on 2025-08-10, step "Kind": table "incidents" has no entry for incident.kind = "speeding"`
 }
 
 test "points below zero stop the quote, even if another incident that day has more" {
-  rules = records_manual_file.replace(`["speeding", 1]`, `["speeding", -0.5]`)
-  expect refusal(with_incidents(["dui 2025-08-10", "speeding 2025-08-10"]), rules)
+  example = with_incidents(["dui 2025-08-10", "speeding 2025-08-10"])
+  expect example.edit_manual(`["speeding", 1]`, `["speeding", -0.5]`).outcome()
     == `driver "Maria", incident on 2025-08-10: its points come to -0.5, which is below zero`
 }
 
 test "an incident's facts are checked before its months, and the points have to be allowed too" {
-  allowed = `"allowed": {"incident.kind": ["speeding", "accident", "dui"], "driver.age": {"from": 16}, "driver.points": {"to": 3}}, `
-  rules = records_manual_file.replace(`"tables"`, allowed + `"tables"`)
-  expect refusal(with_incidents(["racing 2019-04-04"]), rules)
+  allowed = `{"incident.kind": ["speeding", "accident", "dui"], `
+    + `"driver.age": {"from": 16}, "driver.points": {"to": 3}}`
+  expect with_incidents(["racing 2019-04-04"]).with_allowed(allowed).outcome()
     == `driver "Maria", incident on 2019-04-04: the manual doesn't allow incident.kind = "racing"`
-  expect refusal(with_incidents(["dui 2026-04-04"]), rules)
+  expect with_incidents(["dui 2026-04-04"]).with_allowed(allowed).outcome()
     == `driver "Maria": the manual doesn't allow driver.points = 4`
-  expect refusal(records_household_file.replace("2009-11-02", "2011-03-02"), rules)
+  expect second_example.edit_household("2009-11-02", "2011-03-02").with_allowed(allowed).outcome()
     == `driver "Theo": the manual doesn't allow driver.age = 15`
 }
 
 test "every driver gives incidents under a manual with a record, and none under any other" {
-  expect refusal(records_household_file.replace(`}, "incidents": []`, each("}", `, "points": 0}`)))
+  expect second_example.edit_household(`}, "incidents": []`, each("}", `, "points": 0}`)).outcome()
     == `driver "Theo": the manual has a record, so incidents has to be given, even if empty`
 
-  members = each(with_incidents(["speeding 2025-08-10"]), with_incidents([])).replace(
+  example = each(with_incidents(["speeding 2025-08-10"]), with_incidents([])).edit_household(
     `"born": "2009-11-02", "facts": {"good_student": true}, "incidents": []`,
     `"facts": {"age": 17, "points": 0, "good_student": true}`,
   )
-  expect refusal(members, manual_file)
+  expect Example { ..example, manual: first_example.manual }.outcome()
     == `driver "Maria": incidents is given, but the manual has no record to count it by`
 }
 
 // Returns the figure that Maria's incident gets, if a fact replaces one of the record's tables.
 fn seen(table_name: Str, fact: Str) -> Text {
-  rules = records_manual_file
-    .replace("\"table\": \"{table_name}\"", "\"fact\": \"{fact}\"")
-    .replace(`, "to": 6`, "")
-  members = records_household_file
-    .replace(`"01"`, `"01", "zone": 7`)
-    .replace(`"speeding"`, `"speeding", "mph": 82`)
-  sheet = quoted(members, rules) catch Refusal(stop) { return "{stop.problem}" }
+  example = second_example
+    .edit_manual("\"table\": \"{table_name}\"", "\"fact\": \"{fact}\"")
+    .edit_manual(`, "to": 6`, "")
+    .edit_household(`"01"`, `"01", "zone": 7`)
+    .edit_household(`"speeding"`, `"speeding", "mph": 82`)
+  sheet = example.quoted() catch stop { return "{stop.problem}" }
   rated = sheet.records[0].incidents[0]
   if table_name == "periods" { "{rated.months.value}" } else { "{counted_points([rated])}" }
 }
@@ -138,12 +127,12 @@ test seen {
 }
 
 test "the worksheet shows each incident with its working" {
-  sheet = quoted(with_incidents([
+  sheet = with_incidents([
     "speeding 2026-05-20",
     "speeding 2025-08-10",
     "accident 2023-01-05",
     "accident 2025-08-10",
-  ]))
+  ]).quoted()
   text = premium.worksheet_text(sheet)
   expect text.split_text("\n\n").get(1) == """
     Driving records
@@ -175,10 +164,10 @@ test "the worksheet shows each incident with its working" {
 }
 
 test "clean records are shown without an effective date" {
-  members = premium.household_file
-    .replace(`"facts": {"age": 47, "points": 1`, `"incidents": [], "facts": {"age": 47`)
-    .replace(`"facts": {"age": 17, "points": 0`, `"incidents": [], "facts": {"age": 17`)
-  expect premium.worksheet_text(quoted(members)).contains(
+  clean = Example { ..second_example, household: first_example.household }
+    .edit_household(`"facts": {"age": 47, "points": 1`, `"incidents": [], "facts": {"age": 47`)
+    .edit_household(`"facts": {"age": 17, "points": 0`, `"incidents": [], "facts": {"age": 17`)
+  expect premium.worksheet_text(clean.quoted()).contains(
     "Driving records\n  Maria\n    total points    0.00\n  Theo\n    total points    0.00\n\n"
   )
 }

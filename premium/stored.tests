@@ -1,39 +1,37 @@
 // The second example, with a use for each car and a manual that has `stored`.
-import premium { Household, Manual, Worksheet, records_household_file, records_manual_file }
-import ./helpers { assignment_lines }
+import premium { records_worksheet_file }
+import ./helpers { Example, second_example, section }
 
 const stored = `"stored": {"car.use": "stored"}`
-const down = `"direction": "highest_to_highest"`
-const up = `"direction": "highest_to_lowest"`
 const principals = `"principals_first": {}`
+const down = "highest_to_highest"
+const up = "highest_to_lowest"
 
 const roadster = `{"id": "roadster", "facts": {"value": 80000, "use": "stored"}, `
   + `"coverages": {"COMP": {"deductible": 500}}}`
 
-const usual_cars: [Str; 3] = ["pickup", "wagon", "hatchback"]
-const all_cars: [Str; 4] = ["pickup", "wagon", "hatchback", "roadster"]
+// The three cars are for pleasure, and the roadster comes after them.
+const garage = second_example
+  .edit_household(`"value"`, `"use": "pleasure", "value"`)
+  .edit_household("\n  ]\n\}", ", {roadster}]\}")
 
-fn owning(car_ids: [Str], members: [u8] = records_household_file) -> Household {
-  with_uses = members.replace(`"value"`, `"use": "pleasure", "value"`)
-  family = Household.from_json(concat([with_uses.cut_last(']').0, ", {roadster}]\}"]))
-  Household { ..family, cars: family.cars.filter(car => car_ids.has(car.id)) }
-}
+const with_principal_cars = garage
+  .edit_household(`"Theo"`, `"Theo", "principal_car": "roadster"`)
+  .edit_household(`"Maria"`, `"Maria", "principal_car": "wagon"`)
 
-// `rules` are members of the assignment, and take the place of its direction.
-fn quoted(household: Household, rules: Str) -> Worksheet {
-  premium.quote(Manual.from_json(records_manual_file.replace(down, rules)), household)
-}
+fn Example.with_direction(self, direction: Str) -> Example { @edit_manual(down, direction) }
 
 test "if no car is stored, the worksheet is as it was" {
-  sheet = quoted(owning(usual_cars), "{down}, {each(stored, `"stored": null`)}")
+  family = garage.keeping(["pickup", "wagon", "hatchback"])
+  sheet = family.with_rules(each(stored, `"stored": null`)).quoted()
   expect sheet.assignment.is_stored == [false, false, false] and sheet.premium == 1954.64
-  expect premium.worksheet_text(sheet).bytes == premium.records_worksheet_file
+  expect premium.worksheet_text(sheet).bytes == records_worksheet_file
 }
 
 test "a stored car is marked, and is still ranked, counted and charged" {
-  sheet = quoted(owning(["hatchback", "roadster"]), "{down}, {stored}")
+  sheet = garage.keeping(["hatchback", "roadster"]).with_rules(stored).quoted()
   expect sheet.assignment.is_stored == [false, true] and sheet.assignment.cars.order == [0, 1]
-  expect assignment_lines(sheet).map(line => line.contains("stored")) == [false, true]
+  expect section(sheet, "Assignment").map(line => line.contains("stored")) == [false, true]
 
   // That's 74 x 2.30, less 15% for having two cars.
   expect sheet.cars[1].coverages[0].amount == 145.00
@@ -42,52 +40,45 @@ test "a stored car is marked, and is still ranked, counted and charged" {
 
 test "the condition sees the facts that a fee per car sees" {
   seen = `{"household.territory": "01", "car_count": 4, "driver_count": 2, "car.value": 3500}`
-  expect quoted(owning(all_cars), down + `, "stored": ` + seen).assignment.is_stored
+  expect garage.with_rules(`"stored": ` + seen).quoted().assignment.is_stored
     == [true, false, false, false]
 
   fact = each("driver.age", "spare_car", "car_points", "choice.deductible")
   pattern = if fact == "spare_car" { "true" } else { "1" }
-  expect quoted(owning(all_cars), "{down}, \"stored\": \{\"{fact}\": {pattern}\}") fails refusal
-    and "{refusal}" == `deciding whether car "pickup" is stored: ` + "{fact} isn't given"
+  expect garage.with_rules("\"stored\": \{\"{fact}\": {pattern}\}").outcome()
+    == `deciding whether car "pickup" is stored: ` + "{fact} isn't given"
 }
 
 test "a stored car doesn't take the only driver, though it's first in the manual's direction" {
-  family = owning(["hatchback", "roadster"])
-  theo = Household { ..family, drivers: [family.drivers[1]] }
-  sheet = quoted(theo, "{up}, {stored}")
+  theo = garage.family().drivers[1]
+  alone = garage.keeping(["hatchback", "roadster"]).with_drivers([theo]).with_direction(up)
+  sheet = alone.with_rules(stored).quoted()
   expect sheet.cars[1].coverages[0].amount == 145.00 and sheet.premium == 945.76
-  expect assignment_lines(sheet) == [
+  expect section(sheet, "Assignment") == [
     "hatchback Theo by rank car_points = 0 (Theo 0)",
     "roadster (spare car) stored car_points = 0",
   ]
 
-  without = quoted(theo, up)
+  without = alone.quoted()
   expect without.cars[1].driver == "Theo" and without.premium == 449.76
 }
 
 test "a stored car in the middle of the ranking is passed over" {
-  family =
-    owning(["pickup", "hatchback", "roadster"], records_household_file.replace(`"01"`, `"02"`))
-  sheet = quoted(family, "{down}, {stored}")
-  expect sheet.premium == 888.64 and quoted(family, down).premium == 841.64
-  expect assignment_lines(sheet) == [
+  family = garage.edit_household(`"01"`, `"02"`).keeping(["pickup", "hatchback", "roadster"])
+  sheet = family.with_rules(stored).quoted()
+  expect sheet.premium == 888.64 and family.quoted().premium == 841.64
+  expect section(sheet, "Assignment") == [
     "hatchback Theo by rank car_points = 0 (Theo 0)",
     "roadster (spare car) stored car_points = 0",
     "pickup Maria by rank car_points = 1 (Maria 1)",
   ]
 }
 
-fn with_principal_cars() -> List<u8> {
-  records_household_file
-    .replace(`"Theo"`, `"Theo", "principal_car": "roadster"`)
-    .replace(`"Maria"`, `"Maria", "principal_car": "wagon"`)
-}
-
 test "a driver whose principal car is stored is paired by rank" {
-  family = owning(all_cars, with_principal_cars())
-  sheet = quoted(family, "{down}, {principals}, {stored}")
-  expect sheet.premium == 1844.52 and quoted(family, "{down}, {principals}").premium == 1348.52
-  expect assignment_lines(sheet) == [
+  family = with_principal_cars.with_rules(principals)
+  sheet = family.with_rules(stored).quoted()
+  expect sheet.premium == 1844.52 and family.quoted().premium == 1348.52
+  expect section(sheet, "Assignment") == [
     "wagon Maria principal driver car_points = 1 (Maria 1)",
     "hatchback Theo by rank car_points = 0 (Theo 0)",
     "pickup (spare car) car_points = 0",
@@ -96,30 +87,23 @@ test "a driver whose principal car is stored is paired by rank" {
 }
 
 test "principals_first is still read for a driver whose principal car is stored" {
-  members = records_household_file.replace(`"Theo"`, `"Theo", "principal_car": "roadster"`)
-  rules = `"principals_first": {"driver.new": true}, ` + "{down}, {stored}"
-  expect quoted(owning(all_cars, members), rules) fails refusal
-    and "{refusal}" == `assigning driver "Theo": driver.new isn't given`
-}
-
-fn with_sam(members: [u8] = records_household_file) -> List<u8> {
-  sam = `{"id": "Sam", "born": "1981-01-20", "facts": {"good_student": false}, `
-    + `"incidents": [{"date": "2026-10-03", "facts": {"kind": "accident"}}]}`
-  members.replace("[]}", "[]}, " + sam)
+  family = garage.edit_household(`"Theo"`, `"Theo", "principal_car": "roadster"`)
+  expect family.with_rules(`"principals_first": {"driver.new": true}, ` + stored).outcome()
+    == `assigning driver "Theo": driver.new isn't given`
 }
 
 test "a stored car gets a driver who remains, and a car in use gets their points" {
-  family = owning(["wagon", "roadster"], with_principal_cars())
-  expect assignment_lines(quoted(family, "{each(down, up)}, {principals}, {stored}")) == [
+  family = with_principal_cars.keeping(["wagon", "roadster"]).with_direction(each(down, up))
+  expect section(family.with_rules("{principals}, {stored}").quoted(), "Assignment") == [
     "wagon Theo by rank car_points = 1 (Theo 0 + Maria 1)",
     "roadster Maria by rank, stored car_points = 0",
   ]
 }
 
 test "a stored car that ranks highest doesn't carry the points of a driver who isn't rated" {
-  family = owning(["pickup", "roadster"], with_sam().replace(`"01"`, `"02"`))
-  sheet = quoted(family, "{each(down, up)}, {stored}")
-  expect assignment_lines(sheet) == [
+  family = garage.with_sam().edit_household(`"01"`, `"02"`).keeping(["pickup", "roadster"])
+  sheet = family.with_direction(each(down, up)).with_rules(stored).quoted()
+  expect section(sheet, "Assignment") == [
     "roadster Sam by rank, stored car_points = 0",
     "pickup Theo by rank car_points = 3 (Theo 0 + Sam 2 + Maria 1)",
     "(no car) Maria not rated",
@@ -130,10 +114,10 @@ test "a stored car that ranks highest doesn't carry the points of a driver who i
 }
 
 test "if every car is stored, no point is dropped" {
-  family = owning(["wagon", "roadster"], with_sam())
-  sheet = quoted(family, up + `, "stored": {}`)
-  expect sheet.premium == quoted(family, up).premium
-  expect assignment_lines(sheet) == [
+  family = garage.with_sam().keeping(["wagon", "roadster"]).with_direction(up)
+  sheet = family.with_rules(`"stored": {}`).quoted()
+  expect sheet.premium == family.quoted().premium
+  expect section(sheet, "Assignment") == [
     "wagon Sam by rank, stored car_points = 3 (Sam 2 + Maria 1)",
     "roadster Theo by rank, stored car_points = 0 (Theo 0)",
     "(no car) Maria not rated",
