@@ -1,3 +1,4 @@
+import premium { edited }
 import ./helpers { num, parsed }
 import ./manual { AssignmentRules }
 
@@ -50,7 +51,7 @@ test "a car's score for a coverage reads that coverage's choices" {
      "car_score_per_coverage": true\}
     """)
   manual = Contents { name: "test", coverages: ["BI", "COLL", "PD"], assignment, steps: [] }
-  members = family.replace(`{"BI": {}, "COLL": {}}`, `{"PD": {"limit": 5}, "BI": {"limit": 20}}`)
+  members = edited(family, `{"BI": {}, "COLL": {}}`, `{"PD": {"limit": 5}, "BI": {"limit": 20}}`)
   household = parsed<Household>(members)
   score = score_car(manual, household, household.cars[0], assignment.car_score)
   expect score.parts.map(part => "{part.coverage else "all"} {part.calculation.amount()}")
@@ -65,12 +66,12 @@ test "only the drivers that the manual picks get their principal cars first" {
 }
 
 test "a tie goes to the id that sorts first, wherever it's listed" {
-  expect drivers_under(down, family.replace("2.5", "1.00")) == "bo spare ann"
-  expect drivers_under(down, family.replace("30", "20")) == "ann spare bo"
+  expect drivers_under(down, edited(family, "2.5", "1.00")) == "bo spare ann"
+  expect drivers_under(down, edited(family, "30", "20")) == "ann spare bo"
 }
 
 test "a problem says who was being ranked or assigned" {
-  expect drivers_under(down, family.replace(`"value": 1}`, `"worth": 1}`))
+  expect drivers_under(down, edited(family, `"value": 1}`, `"worth": 1}`))
     == `ranking car "junker", step "value": car.value isn't given`
   expect drivers_under(down + `, "principals_first": {"driver.new": true}`)
     == `assigning driver "bo": driver.new isn't given`

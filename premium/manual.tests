@@ -1,3 +1,5 @@
+import premium { edited }
+
 const plain = """
   \{
     "name": "plain", "coverages": ["BI", "COLL"],
@@ -14,7 +16,7 @@ const plain = """
 
 // Returns what's wrong with the plain manual, once `text` is changed to `slip`.
 fn mistake(text: Str, slip: Str) -> Text {
-  _ = Manual.from_json(plain.replace(text, slip)) catch e {
+  _ = Manual.from_json(edited(plain, text, slip)) catch e {
     return match e {
       json.Error(error) => error.public_message()
       Mistake(found) => found.message

@@ -32,13 +32,13 @@ test "a caller can tell which entry is missing" {
 }
 
 test "a caller can tell a repeated point from two rows that fit" {
-  rules = Manual.from_json(manual_file.replace("[80000, 2.30]", "[80000, 2.30], [10000.0, 0.75]"))
+  rules = Manual.from_json(edited(manual_file, "[80000, 2.30]", "[80000, 2.30], [10000.0, 0.75]"))
   expect quote(rules, Household.from_json(household_file)) fails Refusal {
     problem: :repeated_point("car values", keys, point, 1, 4),
     ..,
   } and "{keys[0]}, {point}" == "car.value = 3500, 10000"
 
-  expect quote(rules, Household.from_json(household_file.replace("3500", "10000"))) fails Refusal {
+  expect quote(rules, Household.from_json(edited(household_file, "3500", "10000"))) fails Refusal {
     problem: :two_entries("car values", _, 1, 4),
     ..,
   }

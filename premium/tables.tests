@@ -1,3 +1,4 @@
+import premium { edited }
 import ./helpers { parsed }
 import ./household { Value }
 
@@ -100,7 +101,7 @@ test beside {
 }
 
 test "a row for other keys doesn't come between two points" {
-  banded = deductibles.replace(`{"from": 2000}`, `{"from": 100, "to": 150}`)
+  banded = edited(deductibles, `{"from": 2000}`, `{"from": 100, "to": 150}`)
   expect found(banded, `["COMP", 200]`) == "1.167"
 }
 

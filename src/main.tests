@@ -1,7 +1,7 @@
 // These tests run the real main on a simulated machine.
 import premium {
-  household_file, manual_file, records_household_file, records_manual_file, records_worksheet_file,
-  worksheet_file,
+  edited, household_file, manual_file, records_household_file, records_manual_file,
+  records_worksheet_file, worksheet_file,
 }
 import server/scenarios { CommandResult, run_command, start_command, write_file }
 
@@ -32,7 +32,7 @@ test "another package can compare two manuals" {
 
 test "a missing entry is named, and no part of a worksheet is printed" {
   with_example(() => {
-    write_file("household", household_file.replace("21000", "90000"))
+    write_file("household", edited(household_file, "21000", "90000"))
     expect run_command("manual household") == stopped(
       1,
       `ranking car "wagon", COLL, step "Car value": table "car values" has no entry for car.value = 90000`,
@@ -43,8 +43,8 @@ test "a missing entry is named, and no part of a worksheet is printed" {
 test "a value that isn't allowed stops the quote, and no part of a worksheet is printed" {
   with_example(() => {
     allowed = `"allowed": {"driver.age": {"from": 16}}, "tables"`
-    write_file("manual", manual_file.replace(`"tables"`, allowed))
-    write_file("household", household_file.replace("17", `"spare"`))
+    write_file("manual", edited(manual_file, `"tables"`, allowed))
+    write_file("household", edited(household_file, "17", `"spare"`))
     expect run_command("manual household")
       == stopped(1, `driver "Theo": the manual doesn't allow driver.age = "spare"`)
   })
@@ -52,8 +52,8 @@ test "a value that isn't allowed stops the quote, and no part of a worksheet is 
 
 test "a bad file is told apart from a refused quote" {
   with_example(() => {
-    write_file("typo", manual_file.replace(`"table": "limits"`, `"table": "limit"`))
-    write_file("twins", household_file.replace("Theo", "Maria"))
+    write_file("typo", edited(manual_file, `"table": "limits"`, `"table": "limit"`))
+    write_file("twins", edited(household_file, "Theo", "Maria"))
     expect run_command("typo household")
       == stopped(2, `in the manual: steps, step "Limit": there's no table "limit"`)
     expect run_command("manual twins")
@@ -67,7 +67,7 @@ test "a bad file is told apart from a refused quote" {
 test "a step that's for no coverage refuses the manual, and isn't dropped" {
   with_example(() => {
     age = `"Age", "coverages": `
-    write_file("manual", manual_file.replace(age + `["BI", "PD", "COLL"]`, age + "[]"))
+    write_file("manual", edited(manual_file, age + `["BI", "PD", "COLL"]`, age + "[]"))
     expect run_command("manual household")
       == stopped(2, `in the manual: steps, step "Age": its list of coverages is empty`)
   })
@@ -75,7 +75,7 @@ test "a step that's for no coverage refuses the manual, and isn't dropped" {
 
 test "an empty list in a table refuses the manual, and no line is drawn past it" {
   with_example(() => {
-    write_file("manual", manual_file.replace("[10000,", "[[],"))
+    write_file("manual", edited(manual_file, "[10000,", "[[],"))
     expect run_command("manual household") == stopped(
       2,
       `in the manual: table "car values", row 2: the list of values for car.value is empty`,
@@ -128,13 +128,13 @@ test "a record that can't be read is told apart from one that can't be rated" {
   )
   with_example(() => {
     write_file("manual", records_manual_file)
-    write_file("household", records_household_file.replace(text, slip))
+    write_file("household", edited(records_household_file, text, slip))
     expect run_command("manual household") == stopped(u8(exit_code), message)
   })
 }
 
-fn manual_storing(pattern: Str) -> List<u8> {
-  records_manual_file.replace(`"direction"`, `"stored": {"car.use": ` + pattern + `}, "direction"`)
+fn manual_storing(pattern: Str) -> Text {
+  edited(records_manual_file, `"direction"`, `"stored": {"car.use": ` + pattern + `}, "direction"`)
 }
 
 test "a fact that stored lacks stops the quote, and is named with its car" {
@@ -143,7 +143,7 @@ test "a fact that stored lacks stops the quote, and is named with its car" {
     in_use = `, "use": "pleasure"`
     write_file(
       "household",
-      records_household_file.replace("3500", "3500{in_use}").replace("8000", "8000{in_use}"),
+      edited(edited(records_household_file, "3500", "3500{in_use}"), "8000", "8000{in_use}"),
     )
     expect run_command("manual household")
       == stopped(1, `deciding whether car "wagon" is stored: car.use isn't given`)
@@ -154,7 +154,7 @@ test "a slip in stored refuses the manual" {
   with_example(() => {
     allowed = `"allowed": {"car.use": ["pleasure", "stored"]}, "tables"`
     write_file("empty", manual_storing("[]"))
-    write_file("typo", manual_storing(`"Stored"`).replace(`"tables"`, allowed))
+    write_file("typo", edited(manual_storing(`"Stored"`), `"tables"`, allowed))
     expect run_command("empty household")
       == stopped(2, "in the manual: stored: the list of values for car.use is empty")
     expect run_command("typo household")
@@ -173,10 +173,7 @@ fn outcome(manual: [u8], household: [u8] = records_household_file) -> Text {
   "exit {ended.exit_code}: {ended.stderr.trim().trim_prefix("quote: ")}"
 }
 
-fn manual_with(text: Str, changed: Str) -> List<u8> {
-  if not records_manual_file.contains(text) { panic("the example doesn't have {text}") }
-  records_manual_file.replace(text, changed)
-}
+fn manual_with(text: Str, changed: Str) -> Text { edited(records_manual_file, text, changed) }
 
 test "a coverage that starts below zero stops the quote" {
   with_example(() => {
@@ -232,7 +229,7 @@ test "a word for the count of cars refuses the manual, and doesn't cost a discou
   })
 }
 
-fn manual_with_surcharges(members: Str) -> List<u8> {
+fn manual_with_surcharges(members: Str) -> Text {
   opening = `"surcharges": {`
   manual_with(opening, opening + `"keys": ["car_points"], ` + members + `}, "unused": {`)
 }
@@ -247,7 +244,7 @@ test "a word for a car's points refuses the manual only in a table that interpol
   })
 }
 
-fn manual_with_good_student_for(coverages: Str) -> List<u8> {
+fn manual_with_good_student_for(coverages: Str) -> Text {
   condition = `"driver.good_student": true`
   manual_with(condition, condition + `, "coverage": ` + coverages)
 }
@@ -282,12 +279,12 @@ test "a null end beside a number is open, and a table's row with no ends fits ev
 test "a repeated point stops the quotes that need it, and its rows are only said to fit if they do" {
   repeated = manual_with("[80000, 2.30]", "[80000, 2.30], [10000, 0.75]")
   rows = `exit 1: ranking car "pickup", COMP, step "Car value": rows 2 and 5 of table "car values" `
-  family = Household.from_json(records_household_file.replace("21000", "30000"))
+  family = Household.from_json(edited(records_household_file, "21000", "30000"))
   without_pickup = json.encode(Household { ..family, cars: family.cars[1..] })
   with_example(() => {
     expect outcome(repeated)
       == rows + "repeat the point 10000, which is needed for car.value = 3500"
-    expect outcome(repeated, records_household_file.replace("3500", "10000"))
+    expect outcome(repeated, edited(records_household_file, "3500", "10000"))
       == rows + "both fit car.value = 10000"
     expect outcome(repeated, without_pickup) == "1852.76"
   })

@@ -1,5 +1,5 @@
 {
-  "name": "Everything that the example leaves out",
+  "name": "A contested car, unusual rounding and a shortfall",
   "coverages": ["BI", "COMP"],
   "tables": {
     "values": {

@@ -1,4 +1,4 @@
-Everything that the example leaves out
+A contested car, unusual rounding and a shortfall
 
 Drivers, riskiest first
   1. Cy     score    3.00
