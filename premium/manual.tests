@@ -1,4 +1,5 @@
 import premium { edited }
+import ./helpers { Example, first_example, second_example }
 
 const plain = """
   \{
@@ -361,4 +362,84 @@ test "one end is enough for a range" {
   range = each(`{"from": 1}`, `{"from": null, "to": 1}`, `{"to": null, "below": 1}`)
   expect mistakes_with("driver.points", range).all(found => found == "none")
   expect allowed_mistake("car.doors", range) == "none"
+}
+
+// The rest make a slip in one of the examples, where it would have changed a price.
+
+test "a step that's for no coverage refuses the manual, and isn't dropped" {
+  age = `"Age", "coverages": `
+  expect first_example.edit_manual(age + `["BI", "PD", "COLL"]`, age + "[]").outcome()
+    == `in the manual: steps, step "Age": its list of coverages is empty`
+}
+
+test "an empty list in a table refuses the manual, and no line is drawn past it" {
+  expect first_example.edit_manual("[10000,", "[[],").outcome()
+    == `in the manual: table "car values", row 2: the list of values for car.value is empty`
+}
+
+const maria_alone = """
+  \{"effective_date": "2027-03-01", "facts": \{"territory": "01"\},
+   "drivers": [\{"id": "Maria", "born": "1979-06-15", "facts": \{"good_student": false\},
+     "incidents": [\{"date": "2025-08-10", "facts": \{"kind": "speeding"\}\}]\}],
+   "cars": [\{"id": "hatchback", "facts": \{"value": 8000\}, "coverages": \{"PD": \{"limit": 50000\}\}\}]\}
+  """
+
+test "a minimum premium below zero refuses the manual" {
+  minimum = `"minimum_premium": `
+  alone = Example { ..second_example, household: maria_alone }
+  expect alone.outcome() == "270.88"
+  expect alone.edit_manual("{minimum}250", "{minimum}0").outcome() == "200.88"
+  expect alone.edit_manual("{minimum}250", "{minimum}-250").outcome()
+    == "in the manual: minimum_premium: -250.00 is below zero"
+}
+
+test "a word for the count of cars refuses the manual, and doesn't cost a discount" {
+  count = `{"from": 2}`
+  expect second_example.edit_manual(count, `[2, "3+"]`).outcome()
+    == `in the manual: steps, step "Multi-car": car_count is a number, so it can't be "3+"`
+  expect second_example.edit_manual(count, "[2, 3]").outcome() == "1954.64"
+}
+
+fn with_surcharges(members: Str) -> Example {
+  opening = `"surcharges": {`
+  second_example.edit_manual(
+    opening,
+    opening + `"keys": ["car_points"], ` + members + `}, "unused": {`,
+  )
+}
+
+test "a word for a car's points refuses the manual only in a table that interpolates" {
+  line = `"interpolate": {"to": 0.01}, "rows": [[0, 1.00], ["1 point", 1.15], [6, 1.30]]`
+  rows = `"rows": [[0, 1.00], [1, 1.15], [2, 1.35], ["3+", 1.80]]`
+  expect with_surcharges(line).outcome()
+    == `in the manual: table "surcharges": car_points is a number, so it can't be "1 point"`
+  expect with_surcharges(rows).outcome() == "1954.64"
+}
+
+fn with_good_student_for(coverages: Str) -> Example {
+  condition = `"driver.good_student": true`
+  second_example.edit_manual(condition, condition + `, "coverage": ` + coverages)
+}
+
+test "a step's condition can't name a coverage that the step isn't for" {
+  expect with_good_student_for(each(`"COMP"`, `["BI", "COMP"]`)).outcome()
+    == `in the manual: steps, step "Good student": `
+      + `its condition names the coverage "COMP", which its list of coverages leaves out`
+  expect with_good_student_for(`["BI", "PD"]`).outcome() == "2014.64"
+}
+
+test "a blank threshold refuses the manual, and doesn't charge everybody" {
+  (threshold, blank) = (`{"from": 3}`, each(`{"from": null}`, `{}`))
+  expect second_example.edit_manual(threshold, blank).outcome()
+    == `in the manual: fee "State filing": the range for driver.points has no ends`
+  expect second_example.with_allowed(`{"driver.age": ` + blank + "}").outcome()
+    == "in the manual: allowed: the range for driver.age has no ends"
+}
+
+test "a null end beside a number is open, and a table's row with no ends fits every number" {
+  (text, changed) = each(
+    (`{"from": 3}`, `{"from": 3, "to": null}`),
+    ("[[250, 1.15], [500, 1.00], [1000, 0.82]]", `[[{}, 1.00]]`),
+  )
+  expect second_example.edit_manual(text, changed).outcome() == "1954.64"
 }

@@ -1,4 +1,4 @@
-import ./helpers { first_example }
+import ./helpers { first_example, second_example }
 
 fn listed(charges: [Charge]) -> Text {
   charges.map(charge => "{charge.name} {charge.amount}").join(", ")
@@ -47,6 +47,12 @@ test "a coverage that the manual doesn't offer is refused, and not dropped" {
     == `car "pickup": the manual has no coverage "TOW"`
 }
 
+test "a coverage that starts below zero stops the quote" {
+  expect second_example.edit_manual("265", "-265").outcome()
+    == `car "wagon" (spare), COLL, step "Base rate": the coverage starts at -265, which is below zero`
+  expect second_example.edit_manual("265", "0").outcome() == "1453.64"
+}
+
 test "a start below zero is what stops the quote, even if a later step would too" {
   steps = `"steps": [` + "\n    " + `{"name": "Base rate", "start": {"table": "base rates"}}`
   slips = `"steps": [{"name": "Base", "start": -0.001}, {"name": "x", "add": {"fact": "car.lost"}}`
@@ -54,6 +60,25 @@ test "a start below zero is what stops the quote, even if a later step would too
     problem: :negative_start(figure),
     ..,
   } and "{figure}" == "-0.001"
+}
+
+test "an unused rate, a tie-break and a later amount may be below zero" {
+  limit = `{"name": "Limit"`
+  (text, changed) = each(
+    ("219", Text("-219")),
+    (`"direction"`, Text(`"driver_tie_break": [{"name": "Level", "start": -1}], "direction"`)),
+    (limit, `{"name": "Out", "subtract": 500}, {"name": "Back", "add": 500}, ` + limit),
+  )
+  expect second_example.edit_manual(text, changed).outcome() == "1954.64"
+}
+
+test "a score and a record's points may start below zero" {
+  (first, start) = each(
+    (`{"name": "Age", "start"`, `{"name": "Age", "add"`),
+    (`{"name": "Kind", "start"`, `{"name": "Kind", "add"`),
+  )
+  dip = `{"name": "Out", "start": -5}, {"name": "Back", "add": 5}, `
+  expect second_example.edit_manual(first, dip + start).outcome() == "1954.64"
 }
 
 test "a coverage has to come to an amount that can be charged" {

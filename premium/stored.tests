@@ -49,6 +49,23 @@ test "the condition sees the facts that a fee per car sees" {
     == `deciding whether car "pickup" is stored: ` + "{fact} isn't given"
 }
 
+test "a fact that stored lacks stops the quote, and is named with its car" {
+  in_use = `, "use": "pleasure"`
+  family =
+    second_example.edit_household("3500", "3500{in_use}").edit_household("8000", "8000{in_use}")
+  expect family.with_rules(stored).outcome()
+    == `deciding whether car "wagon" is stored: car.use isn't given`
+}
+
+test "a slip in stored refuses the manual" {
+  expect second_example.with_rules(`"stored": {"car.use": []}`).outcome()
+    == "in the manual: stored: the list of values for car.use is empty"
+
+  limited = second_example.with_allowed(`{"car.use": ["pleasure", "stored"]}`)
+  expect limited.with_rules(`"stored": {"car.use": "Stored"}`).outcome()
+    == `in the manual: stored: the manual doesn't allow car.use = "Stored"`
+}
+
 test "a stored car doesn't take the only driver, though it's first in the manual's direction" {
   theo = garage.family().drivers[1]
   alone = garage.keeping(["hatchback", "roadster"]).with_drivers([theo]).with_direction(up)

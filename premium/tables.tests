@@ -1,5 +1,5 @@
 import premium { edited }
-import ./helpers { parsed }
+import ./helpers { parsed, second_example }
 import ./household { Value }
 
 const ages = """
@@ -158,4 +158,13 @@ test "interpolation agrees with a plain search" (
   span = max(high - low, 1)
   scaled = Int(low_value) * span + (Int(high_value) - low_value) * (sought - low)
   expect Factor.read(answer) == Factor.units(scaled).div(span, mode)
+}
+
+test "a repeated point stops the quotes that need it, and its rows are only said to fit if they do" {
+  repeated = second_example.edit_manual("[80000, 2.30]", "[80000, 2.30], [10000, 0.75]")
+  rows = `ranking car "pickup", COMP, step "Car value": rows 2 and 5 of table "car values" `
+  expect repeated.outcome() == rows + "repeat the point 10000, which is needed for car.value = 3500"
+  expect repeated.edit_household("3500", "10000").outcome() == rows + "both fit car.value = 10000"
+  expect repeated.edit_household("21000", "30000").keeping(["wagon", "hatchback"]).outcome()
+    == "1852.76"
 }
