@@ -1,10 +1,9 @@
 #!/usr/bin/env python3
 """Quotes a fleet against a table with a row for every ZIP code, and checks it with exact fractions."""
-import json
 import math
-import os
-import subprocess
 from fractions import Fraction
+
+from helpers import premium, worksheet
 
 ZIP_CODES, CARS, DRIVERS, FACTORS = 42_000, 200, 150, 60
 COVERAGES = ["BI", "PD", "COLL"]
@@ -43,9 +42,6 @@ household = {
         for n in range(CARS)
     ],
 }
-for name, contents in [("manual.json", manual), ("household.json", household)]:
-    with open(name, "w") as file:
-        json.dump(contents, file)
 
 # The smallest cars are spare, and the rest take the drivers in order.
 risks = [1] * (CARS - DRIVERS) + [2 + n for n in range(DRIVERS)]
@@ -54,6 +50,5 @@ cents = len(COVERAGES) * sum(
     math.floor(100 * base_rate(zip_of(n)) * risks[n] * chain + Fraction(1, 2)) for n in range(CARS)
 )
 
-command = [os.environ["PROGRAM"], "manual.json", "household.json"]
-last_line = subprocess.run(command, check=True, capture_output=True, text=True).stdout.splitlines()[-1]
-assert last_line.split() == ["Premium", f"{cents // 100}.{cents % 100:02}"], last_line
+charged = premium(worksheet(manual, household))
+assert charged == f"{cents // 100}.{cents % 100:02}", charged

@@ -3,7 +3,8 @@
 import json
 import os
 import resource
-import subprocess
+
+from helpers import premium, run_quote
 
 EXAMPLE = os.path.join(os.path.dirname(__file__), "../premium/examples/records")
 CODES = range(10_000, 52_000)
@@ -15,15 +16,10 @@ def example(name):
         return json.load(file)
 
 
-def quote(manual, household):
+def timed_quote(manual, household):
     """Returns how the program ended, and its seconds on the processor, which other scripts don't add to."""
-    for name, contents in [("manual.json", manual), ("household.json", household)]:
-        with open(name, "w") as file:
-            file.write(json.dumps(contents))
-
-    command = [os.environ["PROGRAM"], "manual.json", "household.json"]
     before = resource.getrusage(resource.RUSAGE_CHILDREN)
-    ended = subprocess.run(command, capture_output=True, text=True, timeout=20)
+    ended = run_quote(manual, household, timeout=20)
     after = resource.getrusage(resource.RUSAGE_CHILDREN)
     return ended, after.ru_utime + after.ru_stime - before.ru_utime - before.ru_stime
 
@@ -32,9 +28,9 @@ def outcome(manual, zip_code):
     """Returns the premium, or else the exit code and the message, which have to come within a second."""
     household = example("household")
     household["facts"]["zip"] = zip_code
-    ended, seconds = quote(manual, household)
+    ended, seconds = timed_quote(manual, household)
     assert seconds < 1, seconds
-    return ended.stdout.split()[-1] if ended.returncode == 0 else (ended.returncode, ended.stderr)
+    return premium(ended.stdout) if ended.returncode == 0 else (ended.returncode, ended.stderr)
 
 
 def refusal(place, code):
@@ -133,9 +129,9 @@ def check_adds_little(place, listed_as, given_as):
     """The values are from the end of the list, so that any search of it is slow."""
     manual, household = example("manual"), example("household")
     fact = place(manual, household, [given_as(code) for code in CODES[-USES:]])
-    unchecked, seconds_without = quote(manual, household)
+    unchecked, seconds_without = timed_quote(manual, household)
     manual["allowed"] = {fact: [listed_as(code) for code in CODES]}
-    checked, seconds = quote(manual, household)
+    checked, seconds = timed_quote(manual, household)
     assert checked.returncode == 0 and checked.stdout == unchecked.stdout, checked.stderr
     assert seconds < 2 * seconds_without + 0.3, (place.__name__, listed_as, given_as, seconds_without, seconds)
 

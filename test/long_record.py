@@ -1,9 +1,8 @@
 #!/usr/bin/env python3
 """Quotes one car for a driver with a very long record, and a crowd of drivers who aren't rated."""
 import datetime
-import json
-import os
-import subprocess
+
+from helpers import from_fact, premium, worksheet
 
 DAYS, OTHERS = 50_000, 20_000
 TODAY = datetime.date(2027, 3, 1)
@@ -11,10 +10,6 @@ TODAY = datetime.date(2027, 3, 1)
 
 def incident(days_ago, points):
     return {"date": str(TODAY - datetime.timedelta(days_ago)), "facts": {"points": points}}
-
-
-def from_fact(fact):
-    return [{"name": "Points", "start": {"fact": fact}}]
 
 
 manual = {
@@ -38,14 +33,10 @@ household = {
     + [{"id": f"d{n}", "incidents": [incident(n, 1)]} for n in range(OTHERS)],
     "cars": [{"id": "van", "coverages": {"BI": {}}}],
 }
-for name, contents in [("manual.json", manual), ("household.json", household)]:
-    with open(name, "w") as file:
-        json.dump(contents, file)
 
 # Each day counts 2 points, and one more for each day before it.
 dollars = sum(2 + earlier for earlier in range(DAYS)) + OTHERS
 
-command = [os.environ["PROGRAM"], "manual.json", "household.json"]
-text = subprocess.run(command, check=True, capture_output=True, text=True).stdout
+text = worksheet(manual, household)
 assert (text.count("counted"), text.count("same day")) == (DAYS + OTHERS, DAYS)
-assert text.splitlines()[-1].split() == ["Premium", f"{dollars}.00"], text.splitlines()[-1]
+assert premium(text) == f"{dollars}.00", premium(text)
