@@ -1,4 +1,4 @@
-import ./helpers { household_with, num }
+import ./helpers { household_with, num, second_example }
 
 const ann = `{"id": "ann"}`
 const van = `{"id": "van", "coverages": {"BI": {}}}`
@@ -92,6 +92,14 @@ test "an incident may be on the day that its driver was born, but no earlier" {
 test "a birth date that's too late is blamed, and not the incidents before it" {
   expect dated_refusal(`"born": "2079-06-15", ` + second_incident_on(`"2025-08-10"`))
     == `"drivers[1].born": is after the effective_date`
+}
+
+test "a late birth date is named first, even if an earlier driver has an incident before birth" {
+  early = second_example.edit_household("2025-08-10", "1970-01-01")
+  expect early.edit_household("2009-11-02", "2028-11-02").outcome()
+    == `in the household: "drivers[1].born": is after the effective_date`
+  expect early.outcome()
+    == `in the household: "drivers[0].incidents[0].date": is before its driver was born`
 }
 
 test "a date needs an effective date, and a clean record doesn't" {

@@ -31,6 +31,19 @@ test alone {
   "speeding 2027-03-01" => "0 months, counted, 1, 1954.64"
 }
 
+// Maria's speeding was 18 months ago.
+fn with_months(months: Str) -> Text {
+  sheet = second_example.edit_manual(`{"table": "periods"}`, months).quoted()
+  "{sheet.records[0].incidents[0].outcome.name}, {sheet.premium}"
+}
+
+test with_months {
+  "18.5" => "counted, 1954.64"
+  "18"   => "too_old, 1901.64"
+  "0"    => "too_old, 1901.64"
+  "-1"   => "too_old, 1901.64"
+}
+
 test "incidents come oldest first, and only the worst of a day counts" {
   sheet = with_incidents([
     "speeding 2026-05-20",

@@ -443,3 +443,46 @@ test "a null end beside a number is open, and a table's row with no ends fits ev
   )
   expect second_example.edit_manual(text, changed).outcome() == "1954.64"
 }
+
+// Each slip that's added is named in place of all those that are already there.
+test "a manual's sections are checked in a fixed order" {
+  var example = second_example.edit_manual("[[250,", "[[[],")
+  expect example.outcome()
+    == `in the manual: table "deductibles", row 1: the list of values for choice.deductible is empty`
+
+  example = example.edit_manual(`{"from": 3}`, `{}`)
+  expect example.outcome()
+    == `in the manual: fee "State filing": the range for driver.points has no ends`
+
+  example = example.with_rules(`"stored": {"car.use": []}`)
+  expect example.outcome() == "in the manual: stored: the list of values for car.use is empty"
+
+  example = example.edit_manual(`{"table": "points"}`, `{"table": "point"}`)
+  expect example.outcome() == `in the manual: driver_score, step "Points": there's no table "point"`
+
+  example = example.edit_manual(`"Multi-car",`, `"Multi-car", "coverages": [],`)
+  expect example.outcome()
+    == `in the manual: steps, step "Multi-car": its list of coverages is empty`
+
+  example = example.edit_manual(`{"table": "periods"}`, `{"table": "period"}`)
+  expect example.outcome() == `in the manual: record.months: there's no table "period"`
+
+  example = example.with_allowed(`{"driver.age": {}}`)
+  expect example.outcome() == "in the manual: allowed: the range for driver.age has no ends"
+
+  example = example.edit_manual(`"minimum_premium": 250`, `"minimum_premium": -250`)
+  expect example.outcome() == "in the manual: minimum_premium: -250.00 is below zero"
+}
+
+test "a table's slips are named by their kind, and not by which row comes first" {
+  place = `in the manual: table "car values"`
+  var example = second_example.with_allowed(`{"car.value": {"from": 3000}}`)
+  example = example.edit_manual("[10000,", `["10,000",`)
+  expect example.outcome() == place + `: the manual doesn't allow car.value = "10,000"`
+
+  example = example.edit_manual("[25000,", `["25000",`)
+  expect example.outcome() == place + `: car.value has numbers, but "25000" is in quotes`
+
+  example = example.edit_manual("[80000,", "[[],")
+  expect example.outcome() == place + ", row 4: the list of values for car.value is empty"
+}

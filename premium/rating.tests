@@ -53,6 +53,16 @@ test "a coverage that starts below zero stops the quote" {
   expect second_example.edit_manual("265", "0").outcome() == "1453.64"
 }
 
+test "a start below zero stops the quote even if it's a household's fact" {
+  start = `"steps": [` + "\n    " + `{"name": "Base rate", "start": `
+  example = second_example.edit_manual(
+    start + `{"table": "base rates"}`,
+    start + `{"fact": "household.base"}`,
+  ).edit_household(`"01"`, `"01", "base": -1`)
+  expect example.outcome()
+    == `car "pickup" (spare), BI, step "Base rate": the coverage starts at -1, which is below zero`
+}
+
 test "a start below zero is what stops the quote, even if a later step would too" {
   steps = `"steps": [` + "\n    " + `{"name": "Base rate", "start": {"table": "base rates"}}`
   slips = `"steps": [{"name": "Base", "start": -0.001}, {"name": "x", "add": {"fact": "car.lost"}}`
@@ -81,6 +91,21 @@ test "a score and a record's points may start below zero" {
   expect second_example.edit_manual(first, dip + start).outcome() == "1954.64"
 }
 
+const dipping_car_score = `[{"name": "Out", "start": -5}, {"name": "Back", "add": 5}, `
+  + `{"name": "Base rate", "add": {"table": "base rates"}}`
+
+test "a car's score or tie-break may start below zero, though it's worked for each coverage" {
+  base_rate =
+    `"car_score": [` + "\n      " + `{"name": "Base rate", "start": {"table": "base rates"}}`
+  expect second_example.edit_manual(base_rate, `"car_score": ` + dipping_car_score).outcome()
+    == "1954.64"
+
+  car_value =
+    `{"name": "Car value", "coverages": ["COLL", "COMP"], "times": {"table": "car values"}}`
+  expect second_example.with_rules("\"car_tie_break\": {dipping_car_score}, {car_value}]").outcome()
+    == "1954.64"
+}
+
 test "a coverage has to come to an amount that can be charged" {
   expect first_example.edit_manual(`{"to": 1}`, `{"to": 0.001}`)
     .outcome()
@@ -93,4 +118,49 @@ test "a coverage has to come to an amount that can be charged" {
     .ends_with("is too large")
   expect first_example.edit_manual(`"minimum": 35`, `"minimum": 9e16`).outcome()
     == "policy: the total is too large"
+}
+
+fn with_last_step_when(condition: Str) -> Text {
+  young = `{"name": "Young", "when": {` + condition + `}, "add": 10}`
+  second_example.edit_manual(`"minimum": 35}`, `"minimum": 35}, ` + young).outcome()
+}
+
+test "a spare car's word for an age stops a numeric condition, unless an earlier part is unmet" {
+  (is_young, has_driver) = (`"driver.age": {"below": 25}`, `"spare_car": false`)
+  stop = `car "pickup" (spare), BI, step "Young": `
+    + `driver.age = "spare" isn't the kind of value that the manual expects`
+  expect with_last_step_when(is_young) == stop
+  expect with_last_step_when("{has_driver}, {is_young}") == "1984.64"
+  expect with_last_step_when("{is_young}, {has_driver}") == stop
+}
+
+// Each reason that's added is named in place of all those that are already there.
+test "a quote stops at the earliest stage that has a problem" {
+  var example = second_example.with_allowed(`{"car.value": {"from": 3000}}`)
+  example = example.edit_manual(`"amount": 20`, `"amount": -5`)
+  expect example.outcome() == `fee "Policy fee": the amount -5 is negative`
+
+  example = example.edit_household(`"deductible": 1000`, `"deductible": 750`)
+  expect example.outcome()
+    == `car "pickup" (spare), COMP, step "Deductible": `
+      + `table "deductibles" has no entry for choice.deductible = 750`
+
+  example = example.with_rules(`"stored": {"car.use": "stored"}`)
+  expect example.outcome() == `deciding whether car "pickup" is stored: car.use isn't given`
+
+  example = example.edit_household("21000", "90000")
+  expect example.outcome()
+    == `ranking car "wagon", COLL, step "Car value": `
+      + `table "car values" has no entry for car.value = 90000`
+
+  example = example.edit_household("[]", `[{"date": "2026-01-01", "facts": {"kind": "racing"}}]`)
+  expect example.outcome()
+    == `driver "Theo", incident on 2026-01-01, months: `
+      + `table "periods" has no entry for incident.kind = "racing"`
+
+  example = example.edit_household("8000", "2500")
+  expect example.outcome() == `car "hatchback": the manual doesn't allow car.value = 2500`
+
+  example = example.edit_household("50000\}\}", `50000}, "TOW": {}}`)
+  expect example.outcome() == `car "hatchback": the manual has no coverage "TOW"`
 }

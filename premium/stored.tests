@@ -103,6 +103,15 @@ test "a driver whose principal car is stored is paired by rank" {
   ]
 }
 
+test "a caller finds the cars in use riskiest first, even if they're paired the other way" {
+  sheet = with_principal_cars.with_direction(up).with_rules("{principals}, {stored}").quoted()
+  expect sheet.cars.map(car => car.driver else "spare") == ["Theo", "Maria", "spare", "spare"]
+  expect sheet.premium == 1657.52
+  expect sheet.assignment.in_use == [1, 2, 0]
+  expect sheet.assignment.is_stored == [false, false, false, true]
+  expect sheet.assignment.principal_cars == [1, none]
+}
+
 test "principals_first is still read for a driver whose principal car is stored" {
   family = garage.edit_household(`"Theo"`, `"Theo", "principal_car": "roadster"`)
   expect family.with_rules(`"principals_first": {"driver.new": true}, ` + stored).outcome()
