@@ -31,6 +31,8 @@ pub fn AllowedIndex.new(patterns: Allowed) -> AllowedIndex {
   AllowedIndex { patterns, lists }
 }
 
+pub fn AllowedIndex.restricts(self, fact: Fact) -> Bool { @patterns.has(fact) }
+
 pub fn AllowedIndex.admits(self, fact: Fact, value: Value) -> Bool {
   claim result == if @patterns.get(fact) is some(pattern) { fits(value, pattern) } else { true }
 

@@ -81,8 +81,7 @@ pub spec fn Contents.starts_each(self, steps: [Step], is_per_coverage: Bool) -> 
   every coverage in @coverages { starts_once(steps, coverage) }
 }
 
-// Nothing is passed over in silence for having a pattern that no quote can match. In a table that
-// doesn't interpolate, only `allowed` counts, since a quote that needs such a row of it stops.
+// Nothing is passed over in silence for having a pattern that no quote can match.
 pub spec fn Contents.can_match_all(self) -> Bool {
   @can_meet(@allowed)
     and @can_take(@steps)
@@ -94,8 +93,13 @@ pub spec fn Contents.can_match_all(self) -> Bool {
     and (if @assignment.principals_first is some(condition) { @can_meet(condition) })
     and (if @assignment.stored is some(condition) { @can_meet(condition) })
     and (every fee in @fees { @can_meet(fee.when) })
-    and (every _, factors in @tables { factors.interpolate is none or @can_match_rows(factors) })
-    and every _, factors in @tables { @allows_rows(factors) }
+    and every _, factors in @tables { @is_sound_table(factors) }
+}
+
+// In a table that doesn't interpolate, a row that nothing matches is harmless, since a quote that
+// needs it stops.
+pub spec fn Contents.is_sound_table(self, factors: Table) -> Bool {
+  (factors.interpolate is none or @can_match_rows(factors)) and @allows_rows(factors)
 }
 
 // Even a table that doesn't interpolate has no empty list for a pattern.
@@ -175,10 +179,10 @@ pub Mistake is Shown {
   fn text(self) -> Text { @message }
 }
 
-// A table's gaps and overlaps aren't looked for here. Each stops only the quotes that meet it.
 pub fn Manual.new(take contents: Contents) -> Manual fails Mistake {
   claim if succeeds { identical(result.contents, old contents) }
 
+  // Only the first slip is named, so this order is part of what a user sees.
   if not are_distinct(contents.coverages) {
     fail Mistake { message: "coverages: one is listed twice" }
   }
@@ -188,49 +192,22 @@ pub fn Manual.new(take contents: Contents) -> Manual fails Mistake {
   }
 
   contents.check_allowed()
-  allowed = AllowedIndex.new(contents.allowed)
-  if contents.record is some(record) {
-    contents.check_operand("record.months", record.months)
-    contents.check_steps(allowed, "record.points", record.points, false)
-  }
-
-  rules = contents.assignment
-  contents.check_steps(allowed, "steps", contents.steps, true)
-  contents.check_steps(allowed, "driver_score", rules.driver_score, false)
-  contents.check_steps(allowed, "car_score", rules.car_score, rules.car_score_per_coverage)
-  if rules.driver_tie_break is some(steps) {
-    contents.check_steps(allowed, "driver_tie_break", steps, false)
-  }
-
-  if rules.car_tie_break is some(steps) {
-    contents.check_steps(allowed, "car_tie_break", steps, rules.car_score_per_coverage)
-  }
-
-  if rules.principals_first is some(condition) {
-    contents.check_condition(allowed, "principals_first", condition)
-  }
-
-  if rules.stored is some(condition) { contents.check_condition(allowed, "stored", condition) }
-
-  for fee in contents.fees {
-    place = "fee {json.quote(fee.name)}"
-    contents.check_operand(place, fee.amount)
-    contents.check_condition(allowed, place, fee.when)
-  }
-
-  for name, factors in contents.tables {
-    place = "table {json.quote(name)}"
-    check_lists(place, factors)
-    if factors.interpolate is not none { contents.check_rows(place, factors) }
-    contents.check_row_values(allowed, place, factors)
-  }
-
-  Manual { contents, allowed }
+  draft = Draft { allowed: AllowedIndex.new(contents.allowed), contents }
+  draft.check_record()
+  draft.check_steps("steps", draft.contents.steps, true)
+  draft.check_assignment()
+  draft.check_fees()
+  draft.check_tables()
+  Manual { contents: take draft.contents, allowed: take draft.allowed }
 }
 
 pub fn Manual.from_json(source: [u8]) -> Manual fails json.Error | Mistake {
   Manual.new(json.decode_strict<Contents>(source))
 }
+
+// A manual that's still being checked. The checks ask the index about values, and never the list.
+type Draft { contents: Contents, allowed: AllowedIndex }
+  claim identical(@allowed.patterns, @contents.allowed)
 
 fn Contents.check_allowed(self) fails Mistake {
   claim if succeeds { @can_meet(@allowed) }
@@ -245,23 +222,63 @@ fn Contents.check_allowed(self) fails Mistake {
   }
 }
 
-fn Contents.check_steps(
-  self,
-  allowed: AllowedIndex,
-  section: Str,
-  steps: [Step],
-  is_per_coverage: Bool,
-) fails Mistake {
-  proved require identical(allowed.patterns, @allowed)
-  claim if succeeds { @starts_each(steps, is_per_coverage) }
-  claim if succeeds { @can_take(steps) }
+fn Draft.check_record(self) fails Mistake {
+  record = @contents.record else return
+  @check_operand("record.months", record.months)
+  @check_steps("record.points", record.points, false)
+}
+
+fn Draft.check_assignment(self) fails Mistake {
+  rules = @contents.assignment
+  @check_steps("driver_score", rules.driver_score, false)
+  @check_steps("car_score", rules.car_score, rules.car_score_per_coverage)
+  if rules.driver_tie_break is some(steps) { @check_steps("driver_tie_break", steps, false) }
+  if rules.car_tie_break is some(steps) {
+    @check_steps("car_tie_break", steps, rules.car_score_per_coverage)
+  }
+
+  if rules.principals_first is some(condition) { @check_condition("principals_first", condition) }
+  if rules.stored is some(condition) { @check_condition("stored", condition) }
+}
+
+fn Draft.check_fees(self) fails Mistake {
+  claim if succeeds {
+    every fee in @contents.fees { @contents.can_meet(fee.when) }
+  }
+
+  for fee in @contents.fees {
+    place = "fee {json.quote(fee.name)}"
+    @check_operand(place, fee.amount)
+    @check_condition(place, fee.when)
+  }
+}
+
+// A table's gaps and overlaps aren't looked for. Each stops only the quotes that meet it.
+fn Draft.check_tables(self) fails Mistake {
+  claim if succeeds {
+    every _, factors in @contents.tables {
+      has_no_empty_list(factors) and @contents.is_sound_table(factors)
+    }
+  }
+
+  for name, factors in @contents.tables {
+    place = "table {json.quote(name)}"
+    check_lists(place, factors)
+    if factors.interpolate is not none { @contents.check_rows(place, factors) }
+    @check_row_values(place, factors)
+  }
+}
+
+fn Draft.check_steps(self, section: Str, steps: [Step], is_per_coverage: Bool) fails Mistake {
+  claim if succeeds { @contents.starts_each(steps, is_per_coverage) }
+  claim if succeeds { @contents.can_take(steps) }
 
   for at, step in steps {
-    invariant @can_take(steps[..at])
+    invariant @contents.can_take(steps[..at])
 
     place = "{section}, step {json.quote(step.name)}"
     if step.instruction is :apply(_, operand) { @check_operand(place, operand) }
-    @check_condition(allowed, place, step.when)
+    @check_condition(place, step.when)
 
     // Otherwise a misspelled coverage would go without its step, and nothing would say so.
     names = step.coverages else continue
@@ -273,7 +290,7 @@ fn Contents.check_steps(
       fail Mistake { message: "{place}: its list of coverages is empty" }
     }
 
-    if names.first_where(name => not @coverages.has(name)) is some(unknown) {
+    if names.first_where(name => not @contents.coverages.has(name)) is some(unknown) {
       fail Mistake { message: "{place}: there's no coverage {json.quote(unknown)}" }
     }
 
@@ -281,7 +298,7 @@ fn Contents.check_steps(
   }
 
   if not is_per_coverage { return check_start(section, steps) }
-  for coverage in @coverages {
+  for coverage in @contents.coverages {
     check_start("{section} for {json.quote(coverage)}", steps.filter(step => step.is_for(coverage)))
   }
 }
@@ -301,21 +318,19 @@ fn check_own_coverages(place: Str, condition: Condition, names: [Text]) fails Mi
   }
 }
 
-fn Contents.check_operand(self, place: Str, operand: Operand) fails Mistake {
-  if operand is :found(:in_table(name)) and not @tables.has(name) {
+fn Draft.check_operand(self, place: Str, operand: Operand) fails Mistake {
+  if operand is :found(:in_table(name)) and not @contents.tables.has(name) {
     fail Mistake { message: "{place}: there's no table {json.quote(name)}" }
   }
 }
 
-fn Contents.check_condition(self, allowed: AllowedIndex, place: Str, condition: Condition)
-    fails Mistake {
-  proved require identical(allowed.patterns, @allowed)
-  claim if succeeds { @can_meet(condition) }
+fn Draft.check_condition(self, place: Str, condition: Condition) fails Mistake {
+  claim if succeeds { @contents.can_meet(condition) }
 
   for fact, pattern in condition {
-    @check_patterns(place, fact, [pattern])
+    @contents.check_patterns(place, fact, [pattern])
     check_ends(place, fact, pattern)
-    @check_named_values(allowed, place, fact, [pattern], false)
+    @check_named_values(place, fact, [pattern], false)
   }
 }
 
@@ -371,41 +386,31 @@ fn Contents.check_patterns(self, place: Str, fact: Fact, patterns: [Pattern]) fa
   }
 }
 
-fn Contents.check_row_values(self, allowed: AllowedIndex, place: Str, factors: Table)
-    fails Mistake {
-  proved require identical(allowed.patterns, @allowed)
-  claim succeeds == @allows_rows(factors)
+fn Draft.check_row_values(self, place: Str, factors: Table) fails Mistake {
+  claim succeeds == @contents.allows_rows(factors)
 
   for i, fact in factors.keys {
-    if not @allowed.has(fact) { continue }
+    if not @allowed.restricts(fact) { continue }
     is_interpolated = factors.interpolate is not none and i == factors.keys.size - 1
-    @check_named_values(
-      allowed,
-      place,
-      fact,
-      factors.rows.map(row => row.patterns[i]),
-      is_interpolated,
-    )
+    @check_named_values(place, fact, factors.rows.map(row => row.patterns[i]), is_interpolated)
   }
 }
 
 // Any number may be interpolated on, since a line can run to a point that no household may give.
-fn Contents.check_named_values(
+fn Draft.check_named_values(
   self,
-  allowed: AllowedIndex,
   place: Str,
   fact: Fact,
   patterns: [Pattern],
   is_interpolated: Bool,
 ) fails Mistake {
-  proved require identical(allowed.patterns, @allowed)
-  claim succeeds == every pattern in patterns { @allows(pattern, fact, is_interpolated) }
+  claim succeeds == every pattern in patterns { @contents.allows(pattern, fact, is_interpolated) }
 
-  if not @allowed.has(fact) { return }
+  if not @allowed.restricts(fact) { return }
   for pattern in patterns {
     for value in pattern.listed() {
-      is_exempt = (is_interpolated and value is :number(_)) or @is_spare_value(value, fact)
-      if not (is_exempt or allowed.admits(fact, value)) {
+      is_exempt = (is_interpolated and value is :number(_)) or @contents.is_spare_value(value, fact)
+      if not (is_exempt or @allowed.admits(fact, value)) {
         fail Mistake { message: "{place}: the manual doesn't allow {fact} = {value}" }
       }
     }

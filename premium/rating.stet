@@ -133,7 +133,7 @@ pub fn quote(rules: Manual, members: Household) -> Worksheet fails Refusal {
   contents = rules.contents
   check_coverages(contents, members)
   check_values(rules.allowed, members)
-  records = members.drivers.map(driver => work_record(contents, rules.allowed, members, driver))
+  records = members.drivers.map(driver => work_record(rules, members, driver))
   household = with_records(members, records)
   assignment = assign(contents, household)
   var cars = List<RatedCar>()

@@ -1,11 +1,11 @@
 // Works out each driver's age and points from their dates, for the rest of a quote to use.
 import time { Date }
-import ./allowed { AllowedIndex, allows_worked_out, check_worked_out }
+import ./allowed { allows_worked_out, check_worked_out }
 import ./facts { Subject }
 import ./fractions { is_total }
 import ./household { Driver, Facts, Household, Value }
 import ./incidents { RatedIncident, are_rated, counted_amounts, counted_points, rate_incidents }
-import ./manual { Contents }
+import ./manual { Contents, Manual }
 import ./number { Number }
 import ./problems { Refusal, driver_place }
 import ./steps { found_all, is_cause }
@@ -64,34 +64,29 @@ pub spec fn DrivingRecord.is_given_by(self, rated: Driver, driver: Driver) -> Bo
   }
 }
 
-pub fn work_record(
-  manual: Contents,
-  allowed: AllowedIndex,
-  household: Household,
-  driver: Driver,
-) -> DrivingRecord fails Refusal {
-  proved require manual.has_starts()
-  claim if succeeds { result.is_for(driver, manual, household) }
+pub fn work_record(manual: Manual, household: Household, driver: Driver) -> DrivingRecord
+    fails Refusal {
+  claim if succeeds { result.is_for(driver, manual.contents, household) }
   claim if succeeds {
-    allows_worked_out(allowed.patterns, "age", result.age)
-      and allows_worked_out(allowed.patterns, "points", result.points)
+    allows_worked_out(manual.contents.allowed, "age", result.age)
+      and allows_worked_out(manual.contents.allowed, "points", result.points)
   }
 
-  claim if fails refusal { is_cause(refusal.problem, manual.tables) } else { found_all() }
+  claim if fails refusal { is_cause(refusal.problem, manual.contents.tables) } else { found_all() }
 
   age = driver.born.map(born => Number.whole(household.months_since(born) / 12))
-  check_worked_out(allowed, driver, "age", age)
+  check_worked_out(manual.allowed, driver, "age", age)
 
-  match (manual.record, driver.incidents) {
+  match (manual.contents.record, driver.incidents) {
     (none, none) => DrivingRecord { id: driver.id, born: driver.born, age }
     (none, some(_)) => fail Refusal { place: driver_place(driver), problem: :unexpected_incidents }
     (some(_), none) => fail Refusal { place: driver_place(driver), problem: :missing_incidents }
     (some(rules), some(listed)) => {
       facts = with_number(driver.facts, "age", age)
-      incidents =
-        rate_incidents(rules, manual.tables, Subject { household, driver: facts }, driver, listed)
+      subject = Subject { household, driver: facts }
+      incidents = rate_incidents(rules, manual.contents.tables, subject, driver, listed)
       points = counted_points(incidents)
-      check_worked_out(allowed, driver, "points", points)
+      check_worked_out(manual.allowed, driver, "points", points)
       DrivingRecord { id: driver.id, born: driver.born, age, incidents, points }
     }
   }
