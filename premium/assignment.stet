@@ -10,7 +10,7 @@ import ./number { Number, in_common_units, is_less }
 import ./pairing { Pairing, is_among, is_order, pair, still_an_order }
 import ./patterns { first_unmet, holds }
 import ./problems { Refusal }
-import ./steps { Step, calculate, found_all, is_cause, is_worked }
+import ./steps { Step, calculate, found_all, is_cause, is_worked, starts_once }
 
 // `coverage` is none unless a car is scored for each of its coverages.
 pub data ScorePart { coverage: Text?, calculation: Calculation }
@@ -408,7 +408,7 @@ fn score_driver(
   steps: [Step],
   suffix: Str = "",
 ) -> Score fails Refusal {
-  proved require manual.starts_each(steps, false)
+  proved require starts_once(steps, none)
   claim if succeeds { is_driver_score(result, driver, steps, manual, household) }
   claim if fails refusal { is_cause(refusal.problem, manual.tables) } else { found_all() }
 
@@ -425,7 +425,7 @@ fn score_car(
   steps: [Step],
   suffix: Str = "",
 ) -> Score fails Refusal {
-  proved require manual.starts_each(steps, manual.assignment.car_score_per_coverage)
+  proved require manual.starts_car_score(steps)
   claim if succeeds { is_car_score(result, car, steps, manual, household) }
   claim if fails refusal { is_cause(refusal.problem, manual.tables) } else { found_all() }
 

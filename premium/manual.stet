@@ -4,7 +4,7 @@ import ./allowed { Allowed, AllowedIndex }
 import ./facts { Fact }
 import ./household { Facts, Value, are_distinct, has_no_repeats }
 import ./patterns {
-  Condition, Pattern, Range, are_equal, can_match, fits, is_bounded, is_same_value,
+  Condition, Pattern, Range, are_equal, can_match, fits, is_bounded, is_same_value, named_values,
   quoted_among_numbers,
 }
 import ./rounding { Money }
@@ -66,19 +66,24 @@ pub Contents is Json
 
 // Every calculation that a quote can ask for starts once.
 pub spec fn Contents.has_starts(self) -> Bool {
-  @starts_each(@steps, true)
-    and (if @record is some(rules) { @starts_each(rules.points, false) })
-    and @starts_each(@assignment.driver_score, false)
-    and @starts_each(@assignment.car_score, @assignment.car_score_per_coverage)
-    and (if @assignment.driver_tie_break is some(steps) { @starts_each(steps, false) })
-    and if @assignment.car_tie_break is some(steps) {
-      @starts_each(steps, @assignment.car_score_per_coverage)
-    }
+  @starts_each_coverage(@steps)
+    and (if @record is some(rules) { starts_once(rules.points, none) })
+    and starts_once(@assignment.driver_score, none)
+    and @starts_car_score(@assignment.car_score)
+    and (if @assignment.driver_tie_break is some(steps) { starts_once(steps, none) })
+    and if @assignment.car_tie_break is some(steps) { @starts_car_score(steps) }
 }
 
-pub spec fn Contents.starts_each(self, steps: [Step], is_per_coverage: Bool) -> Bool {
-  if not is_per_coverage { return starts_once(steps, none) }
+pub spec fn Contents.starts_each_coverage(self, steps: [Step]) -> Bool {
   every coverage in @coverages { starts_once(steps, coverage) }
+}
+
+pub spec fn Contents.starts_car_score(self, steps: [Step]) -> Bool {
+  if @assignment.car_score_per_coverage {
+    @starts_each_coverage(steps)
+  } else {
+    starts_once(steps, none)
+  }
 }
 
 // Nothing is passed over in silence for having a pattern that no quote can match.
@@ -124,7 +129,7 @@ pub spec fn Contents.can_take(self, steps: [Step]) -> Bool {
 // Unlike a table's row, a condition can't have a range that every number meets.
 pub spec fn Contents.can_meet(self, condition: Condition) -> Bool {
   every fact, pattern in condition {
-    can_match(pattern, fact, @coverages) and is_bounded(pattern) and @allows(pattern, fact, false)
+    can_match(pattern, fact, @coverages) and is_bounded(pattern) and @allows(pattern, fact)
   }
 }
 
@@ -137,27 +142,28 @@ pub spec fn Contents.can_match_rows(self, factors: Table) -> Bool {
 }
 
 pub spec fn Contents.allows_rows(self, factors: Table) -> Bool {
+  every key in 0..factors.keys.size { @allows_key(factors, key) }
+}
+
+// Any number may be interpolated on, since a line can run to a point that no household may give.
+pub spec fn Contents.allows_key(self, factors: Table, key: Int) -> Bool {
+  fact = factors.keys.get(key) else return false
+  is_interpolated = factors.interpolate is not none and key == factors.keys.size - 1
   every row in factors.rows {
-    every i, fact in factors.keys {
-      is_interpolated = factors.interpolate is not none and i == factors.keys.size - 1
-      row.patterns.get(i) is some(pattern) and @allows(pattern, fact, is_interpolated)
+    row.patterns.get(key) is some(pattern) and every value in named_values(pattern) {
+      @may_name(value, fact) or (is_interpolated and value is :number(_))
     }
   }
 }
 
-// Each value that the pattern names is allowed for the fact, or is exempt.
-pub spec fn Contents.allows(self, pattern: Pattern, fact: Fact, is_interpolated: Bool) -> Bool {
-  match pattern {
-    :exactly(value) => @may_name(value, fact, is_interpolated)
-    :one_of(values) => every value in values { @may_name(value, fact, is_interpolated) }
-    :within(_) => true
-  }
+pub spec fn Contents.allows(self, pattern: Pattern, fact: Fact) -> Bool {
+  every value in named_values(pattern) { @may_name(value, fact) }
 }
 
-pub spec fn Contents.may_name(self, value: Value, fact: Fact, is_interpolated: Bool) -> Bool {
+// The value is allowed for the fact, or is the spare car's own.
+pub spec fn Contents.may_name(self, value: Value, fact: Fact) -> Bool {
   pattern = @allowed.get(fact) else return true
   fits(value, pattern)
-    or (is_interpolated and value is :number(_))
     or (fact is :driver(name)
       and @assignment.spare_car.get(name) is some(own)
       and is_same_value(value, own))
@@ -194,7 +200,7 @@ pub fn Manual.new(take contents: Contents) -> Manual fails Mistake {
   contents.check_allowed()
   draft = Draft { allowed: AllowedIndex.new(contents.allowed), contents }
   draft.check_record()
-  draft.check_steps("steps", draft.contents.steps, true)
+  draft.check_steps("steps", draft.contents.steps, :per_coverage)
   draft.check_assignment()
   draft.check_fees()
   draft.check_tables()
@@ -225,18 +231,16 @@ fn Contents.check_allowed(self) fails Mistake {
 fn Draft.check_record(self) fails Mistake {
   record = @contents.record else return
   @check_operand("record.months", record.months)
-  @check_steps("record.points", record.points, false)
+  @check_steps("record.points", record.points, :once)
 }
 
 fn Draft.check_assignment(self) fails Mistake {
   rules = @contents.assignment
-  @check_steps("driver_score", rules.driver_score, false)
-  @check_steps("car_score", rules.car_score, rules.car_score_per_coverage)
-  if rules.driver_tie_break is some(steps) { @check_steps("driver_tie_break", steps, false) }
-  if rules.car_tie_break is some(steps) {
-    @check_steps("car_tie_break", steps, rules.car_score_per_coverage)
-  }
-
+  car_scope: Scope = if rules.car_score_per_coverage { :per_coverage } else { :once }
+  @check_steps("driver_score", rules.driver_score, :once)
+  @check_steps("car_score", rules.car_score, car_scope)
+  if rules.driver_tie_break is some(steps) { @check_steps("driver_tie_break", steps, :once) }
+  if rules.car_tie_break is some(steps) { @check_steps("car_tie_break", steps, car_scope) }
   if rules.principals_first is some(condition) { @check_condition("principals_first", condition) }
   if rules.stored is some(condition) { @check_condition("stored", condition) }
 }
@@ -265,12 +269,16 @@ fn Draft.check_tables(self) fails Mistake {
     place = "table {json.quote(name)}"
     check_lists(place, factors)
     if factors.interpolate is not none { @contents.check_rows(place, factors) }
-    @check_row_values(place, factors)
+    for key in 0..factors.keys.size { @check_key_is_allowed(place, factors, key) }
   }
 }
 
-fn Draft.check_steps(self, section: Str, steps: [Step], is_per_coverage: Bool) fails Mistake {
-  claim if succeeds { @contents.starts_each(steps, is_per_coverage) }
+// Whether a list of steps is worked once, or once for each coverage.
+type Scope = once | per_coverage
+
+fn Draft.check_steps(self, section: Str, steps: [Step], scope: Scope) fails Mistake {
+  claim if succeeds and scope is :once { starts_once(steps, none) }
+  claim if succeeds and scope is :per_coverage { @contents.starts_each_coverage(steps) }
   claim if succeeds { @contents.can_take(steps) }
 
   for at, step in steps {
@@ -282,7 +290,7 @@ fn Draft.check_steps(self, section: Str, steps: [Step], is_per_coverage: Bool) f
 
     // Otherwise a misspelled coverage would go without its step, and nothing would say so.
     names = step.coverages else continue
-    if not is_per_coverage {
+    if scope is :once {
       fail Mistake { message: "{place}: these steps aren't by coverage" }
     }
 
@@ -297,7 +305,7 @@ fn Draft.check_steps(self, section: Str, steps: [Step], is_per_coverage: Bool) f
     check_own_coverages(place, step.when, names)
   }
 
-  if not is_per_coverage { return check_start(section, steps) }
+  if scope is :once { return check_start(section, steps) }
   for coverage in @contents.coverages {
     check_start("{section} for {json.quote(coverage)}", steps.filter(step => step.is_for(coverage)))
   }
@@ -330,7 +338,8 @@ fn Draft.check_condition(self, place: Str, condition: Condition) fails Mistake {
   for fact, pattern in condition {
     @contents.check_patterns(place, fact, [pattern])
     check_ends(place, fact, pattern)
-    @check_named_values(place, fact, [pattern], false)
+    if not @allowed.restricts(fact) { continue }
+    for value in pattern.listed() { @check_value_is_allowed(place, fact, value) }
   }
 }
 
@@ -386,34 +395,27 @@ fn Contents.check_patterns(self, place: Str, fact: Fact, patterns: [Pattern]) fa
   }
 }
 
-fn Draft.check_row_values(self, place: Str, factors: Table) fails Mistake {
-  claim succeeds == @contents.allows_rows(factors)
+// `key` is a position among the table's keys.
+fn Draft.check_key_is_allowed(self, place: Str, factors: Table, key: Size) fails Mistake {
+  require key < factors.keys.size
+  claim succeeds == @contents.allows_key(factors, key)
 
-  for i, fact in factors.keys {
-    if not @allowed.restricts(fact) { continue }
-    is_interpolated = factors.interpolate is not none and i == factors.keys.size - 1
-    @check_named_values(place, fact, factors.rows.map(row => row.patterns[i]), is_interpolated)
+  fact = factors.keys[key]
+  if not @allowed.restricts(fact) { return }
+  is_interpolated = factors.interpolate is not none and key == factors.keys.size - 1
+  for row in factors.rows {
+    for value in row.patterns[key].listed() {
+      if is_interpolated and value is :number(_) { continue }
+      @check_value_is_allowed(place, fact, value)
+    }
   }
 }
 
-// Any number may be interpolated on, since a line can run to a point that no household may give.
-fn Draft.check_named_values(
-  self,
-  place: Str,
-  fact: Fact,
-  patterns: [Pattern],
-  is_interpolated: Bool,
-) fails Mistake {
-  claim succeeds == every pattern in patterns { @contents.allows(pattern, fact, is_interpolated) }
+fn Draft.check_value_is_allowed(self, place: Str, fact: Fact, value: Value) fails Mistake {
+  claim succeeds == @contents.may_name(value, fact)
 
-  if not @allowed.restricts(fact) { return }
-  for pattern in patterns {
-    for value in pattern.listed() {
-      is_exempt = (is_interpolated and value is :number(_)) or @contents.is_spare_value(value, fact)
-      if not (is_exempt or @allowed.admits(fact, value)) {
-        fail Mistake { message: "{place}: the manual doesn't allow {fact} = {value}" }
-      }
-    }
+  if not (@contents.is_spare_value(value, fact) or @allowed.admits(fact, value)) {
+    fail Mistake { message: "{place}: the manual doesn't allow {fact} = {value}" }
   }
 }
 

@@ -184,7 +184,18 @@ fn Pattern.has_numbers(self) -> Bool {
   self is :within(_) or @listed().any(value => value is :number(_))
 }
 
+// A range names no value.
+pub spec fn named_values(pattern: Pattern) -> [Value] {
+  match pattern {
+    :exactly(value) => [value]
+    :one_of(values) => values
+    :within(_) => []
+  }
+}
+
 internal fn Pattern.listed(self) -> List<Value> {
+  claim result == named_values(self)
+
   match self {
     :exactly(value) => [value]
     :one_of(values) => values
