@@ -4,8 +4,8 @@ import ./allowed { Allowed, AllowedIndex }
 import ./facts { Fact }
 import ./household { Facts, Value, are_distinct, has_no_repeats }
 import ./patterns {
-  Condition, Pattern, Range, are_equal, can_match, fits, is_bounded, is_same_value, named_values,
-  quoted_among_numbers,
+  Condition, Pattern, Range, are_equal, can_match, fits, is_bounded, is_empty_list, is_same_value,
+  named_values, quoted_among_numbers,
 }
 import ./rounding { Money }
 import ./steps { Operand, Step, Tables, has_one_start, starts_once }
@@ -86,18 +86,19 @@ pub spec fn Contents.starts_car_score(self, steps: [Step]) -> Bool {
   }
 }
 
-// Nothing is passed over in silence for having a pattern that no quote can match.
-pub spec fn Contents.can_match_all(self) -> Bool {
-  @can_meet(@allowed)
-    and @can_take(@steps)
-    and (if @record is some(rules) { @can_take(rules.points) })
-    and @can_take(@assignment.driver_score)
-    and @can_take(@assignment.car_score)
-    and (if @assignment.driver_tie_break is some(steps) { @can_take(steps) })
-    and (if @assignment.car_tie_break is some(steps) { @can_take(steps) })
-    and (if @assignment.principals_first is some(condition) { @can_meet(condition) })
-    and (if @assignment.stored is some(condition) { @can_meet(condition) })
-    and (every fee in @fees { @can_meet(fee.when) })
+// Nothing is passed over in silence for a pattern that no quote can match, and no condition is
+// met by every number for a range that was left blank.
+pub spec fn Contents.has_sound_patterns(self) -> Bool {
+  @is_sound_condition(@allowed)
+    and @are_sound_steps(@steps)
+    and (if @record is some(rules) { @are_sound_steps(rules.points) })
+    and @are_sound_steps(@assignment.driver_score)
+    and @are_sound_steps(@assignment.car_score)
+    and (if @assignment.driver_tie_break is some(steps) { @are_sound_steps(steps) })
+    and (if @assignment.car_tie_break is some(steps) { @are_sound_steps(steps) })
+    and (if @assignment.principals_first is some(condition) { @is_sound_condition(condition) })
+    and (if @assignment.stored is some(condition) { @is_sound_condition(condition) })
+    and (every fee in @fees { @is_sound_condition(fee.when) })
     and every _, factors in @tables { @is_sound_table(factors) }
 }
 
@@ -110,15 +111,15 @@ pub spec fn Contents.is_sound_table(self, factors: Table) -> Bool {
 // Even a table that doesn't interpolate has no empty list for a pattern.
 pub spec fn has_no_empty_list(factors: Table) -> Bool {
   every row in factors.rows {
-    every pattern in row.patterns { not (pattern is :one_of(values) and values.size == 0) }
+    every pattern in row.patterns { not is_empty_list(pattern) }
   }
 }
 
-// Each step's condition can be met, and any list of coverages has one that's offered, and all
+// Each step's condition is sound, and any list of coverages has one that's offered, and all
 // that the condition names.
-pub spec fn Contents.can_take(self, steps: [Step]) -> Bool {
+pub spec fn Contents.are_sound_steps(self, steps: [Step]) -> Bool {
   every step in steps {
-    @can_meet(step.when)
+    @is_sound_condition(step.when)
       and if step.coverages is some(names) {
         (any name in names { @coverages.has(name) })
           and if step.when.get(:coverage) is some(pattern) { can_match(pattern, :coverage, names) }
@@ -126,11 +127,13 @@ pub spec fn Contents.can_take(self, steps: [Step]) -> Bool {
   }
 }
 
+pub spec fn Contents.is_sound_condition(self, condition: Condition) -> Bool {
+  every fact, pattern in condition { @is_sound_pattern(pattern, fact) and @allows(pattern, fact) }
+}
+
 // Unlike a table's row, a condition can't have a range that every number meets.
-pub spec fn Contents.can_meet(self, condition: Condition) -> Bool {
-  every fact, pattern in condition {
-    can_match(pattern, fact, @coverages) and is_bounded(pattern) and @allows(pattern, fact)
-  }
+pub spec fn Contents.is_sound_pattern(self, pattern: Pattern, fact: Fact) -> Bool {
+  not is_empty_list(pattern) and can_match(pattern, fact, @coverages) and is_bounded(pattern)
 }
 
 pub spec fn Contents.can_match_rows(self, factors: Table) -> Bool {
@@ -173,7 +176,7 @@ pub spec fn Contents.may_name(self, value: Value, fact: Fact) -> Bool {
 pub type Manual { pub readonly contents: Contents, internal readonly allowed: AllowedIndex }
   claim identical(@allowed.patterns, @contents.allowed)
   claim has_no_repeats(@contents.coverages) and @contents.has_starts()
-  claim @contents.can_match_all()
+  claim @contents.has_sound_patterns()
   claim every _, factors in @contents.tables { has_no_empty_list(factors) }
   claim @contents.minimum_premium >= 0
 
@@ -216,15 +219,14 @@ type Draft { contents: Contents, allowed: AllowedIndex }
   claim identical(@allowed.patterns, @contents.allowed)
 
 fn Contents.check_allowed(self) fails Mistake {
-  claim if succeeds { @can_meet(@allowed) }
+  claim if succeeds { @is_sound_condition(@allowed) }
 
   for fact, pattern in @allowed {
     if fact.is_supplied() {
       fail Mistake { message: "allowed: {fact} is supplied by the library, and not by a household" }
     }
 
-    @check_patterns("allowed", fact, [pattern])
-    check_ends("allowed", fact, pattern)
+    @check_condition_pattern("allowed", fact, pattern)
   }
 }
 
@@ -247,7 +249,7 @@ fn Draft.check_assignment(self) fails Mistake {
 
 fn Draft.check_fees(self) fails Mistake {
   claim if succeeds {
-    every fee in @contents.fees { @contents.can_meet(fee.when) }
+    every fee in @contents.fees { @contents.is_sound_condition(fee.when) }
   }
 
   for fee in @contents.fees {
@@ -257,7 +259,6 @@ fn Draft.check_fees(self) fails Mistake {
   }
 }
 
-// A table's gaps and overlaps aren't looked for. Each stops only the quotes that meet it.
 fn Draft.check_tables(self) fails Mistake {
   claim if succeeds {
     every _, factors in @contents.tables {
@@ -265,12 +266,7 @@ fn Draft.check_tables(self) fails Mistake {
     }
   }
 
-  for name, factors in @contents.tables {
-    place = "table {json.quote(name)}"
-    check_lists(place, factors)
-    if factors.interpolate is not none { @contents.check_rows(place, factors) }
-    for key in 0..factors.keys.size { @check_key_is_allowed(place, factors, key) }
-  }
+  for name, factors in @contents.tables { @check_table("table {json.quote(name)}", factors) }
 }
 
 // Whether a list of steps is worked once, or once for each coverage.
@@ -279,10 +275,10 @@ type Scope = once | per_coverage
 fn Draft.check_steps(self, section: Str, steps: [Step], scope: Scope) fails Mistake {
   claim if succeeds and scope is :once { starts_once(steps, none) }
   claim if succeeds and scope is :per_coverage { @contents.starts_each_coverage(steps) }
-  claim if succeeds { @contents.can_take(steps) }
+  claim if succeeds { @contents.are_sound_steps(steps) }
 
   for at, step in steps {
-    invariant @contents.can_take(steps[..at])
+    invariant @contents.are_sound_steps(steps[..at])
 
     place = "{section}, step {json.quote(step.name)}"
     if step.instruction is :apply(_, operand) { @check_operand(place, operand) }
@@ -311,6 +307,21 @@ fn Draft.check_steps(self, section: Str, steps: [Step], scope: Scope) fails Mist
   }
 }
 
+// A second start would throw away all that came before it.
+fn check_start(place: Str, steps: [Step]) fails Mistake {
+  claim succeeds == has_one_start(steps)
+
+  if not (steps.first() is some(first) and is_start(first) and first.when.is_empty()) {
+    fail Mistake { message: "{place}: the first step has to be a start that always applies" }
+  }
+
+  if steps[1..].first_where(is_start) is some(step) {
+    fail Mistake { message: "{place}: step {json.quote(step.name)} is a second start" }
+  }
+}
+
+fn is_start(step: Step) -> Bool { step.instruction is :apply(:start, _) }
+
 // A step's condition is only read for the step's own coverages, so it could never hold for another.
 fn check_own_coverages(place: Str, condition: Condition, names: [Text]) fails Mistake {
   claim if fails {
@@ -333,18 +344,25 @@ fn Draft.check_operand(self, place: Str, operand: Operand) fails Mistake {
 }
 
 fn Draft.check_condition(self, place: Str, condition: Condition) fails Mistake {
-  claim if succeeds { @contents.can_meet(condition) }
+  claim if succeeds { @contents.is_sound_condition(condition) }
 
   for fact, pattern in condition {
-    @contents.check_patterns(place, fact, [pattern])
-    check_ends(place, fact, pattern)
-    if not @allowed.restricts(fact) { continue }
-    for value in pattern.listed() { @check_value_is_allowed(place, fact, value) }
+    @contents.check_condition_pattern(place, fact, pattern)
+    @check_condition_is_allowed(place, fact, pattern)
   }
 }
 
+// The patterns in `allowed` are checked by this too.
+fn Contents.check_condition_pattern(self, place: Str, fact: Fact, pattern: Pattern) fails Mistake {
+  claim if succeeds { @is_sound_pattern(pattern, fact) }
+
+  if empty_list_flaw(pattern, fact) is some(flaw) { fail Mistake { message: "{place}: {flaw}" } }
+  @check_can_match(place, fact, [pattern])
+  check_range_has_end(place, fact, pattern)
+}
+
 // A threshold that's left blank would be met by every number.
-fn check_ends(place: Str, fact: Fact, pattern: Pattern) fails Mistake {
+fn check_range_has_end(place: Str, fact: Fact, pattern: Pattern) fails Mistake {
   claim succeeds == is_bounded(pattern)
 
   if pattern is :within(Range { from: none, to: none, below: none }) {
@@ -352,31 +370,75 @@ fn check_ends(place: Str, fact: Fact, pattern: Pattern) fails Mistake {
   }
 }
 
-fn check_lists(place: Str, factors: Table) fails Mistake {
+fn Draft.check_condition_is_allowed(self, place: Str, fact: Fact, pattern: Pattern) fails Mistake {
+  claim succeeds == @contents.allows(pattern, fact)
+
+  if not @allowed.restricts(fact) { return }
+  for value in pattern.listed() { @check_value_is_allowed(place, fact, value) }
+}
+
+// A table's gaps and overlaps aren't looked for. Each stops only the quotes that meet it.
+fn Draft.check_table(self, place: Str, factors: Table) fails Mistake {
+  claim if succeeds {
+    has_no_empty_list(factors) and @contents.is_sound_table(factors)
+  }
+
+  check_table_has_no_empty_list(place, factors)
+  if factors.interpolate is not none { @contents.check_interpolating_table(place, factors) }
+  for key in 0..factors.keys.size { @check_table_key_is_allowed(place, factors, key) }
+}
+
+fn check_table_has_no_empty_list(place: Str, factors: Table) fails Mistake {
   claim succeeds == has_no_empty_list(factors)
 
   for at, row in factors.rows {
     for i, pattern in row.patterns {
-      if pattern is :one_of(values) and values.is_empty() {
-        fail Mistake {
-          message: "{place}, row {at + 1}: the list of values for {factors.keys[i]} is empty",
-        }
+      if empty_list_flaw(pattern, factors.keys[i]) is some(flaw) {
+        fail Mistake { message: "{place}, row {at + 1}: {flaw}" }
       }
     }
   }
 }
 
 // A line would be drawn past a row that nothing matches, as if it weren't there.
-fn Contents.check_rows(self, place: Str, factors: Table) fails Mistake {
+fn Contents.check_interpolating_table(self, place: Str, factors: Table) fails Mistake {
   claim if succeeds { @can_match_rows(factors) }
 
   for i, fact in factors.keys {
-    @check_patterns(place, fact, factors.rows.map(row => row.patterns[i]))
+    @check_can_match(place, fact, factors.rows.map(row => row.patterns[i]))
   }
 }
 
-// `patterns` are all that one condition or table has for the fact.
-fn Contents.check_patterns(self, place: Str, fact: Fact, patterns: [Pattern]) fails Mistake {
+// `key` is a position among the table's keys.
+fn Draft.check_table_key_is_allowed(self, place: Str, factors: Table, key: Size) fails Mistake {
+  require key < factors.keys.size
+  claim succeeds == @contents.allows_key(factors, key)
+
+  fact = factors.keys[key]
+  if not @allowed.restricts(fact) { return }
+  is_interpolated = factors.interpolate is not none and key == factors.keys.size - 1
+  for row in factors.rows {
+    for value in row.patterns[key].listed() {
+      if is_interpolated and value is :number(_) { continue }
+      @check_value_is_allowed(place, fact, value)
+    }
+  }
+}
+
+// The rest of these checks serve both conditions and tables.
+
+fn empty_list_flaw(pattern: Pattern, fact: Fact) -> Text? {
+  claim (result is not none) == is_empty_list(pattern)
+
+  if pattern is :one_of(values) and values.is_empty() {
+    "the list of values for {fact} is empty"
+  } else {
+    none
+  }
+}
+
+// `patterns` are all that one condition, or one table that interpolates, has for the fact.
+fn Contents.check_can_match(self, place: Str, fact: Fact, patterns: [Pattern]) fails Mistake {
   claim if succeeds {
     every pattern in patterns { can_match(pattern, fact, @coverages) }
   }
@@ -395,22 +457,6 @@ fn Contents.check_patterns(self, place: Str, fact: Fact, patterns: [Pattern]) fa
   }
 }
 
-// `key` is a position among the table's keys.
-fn Draft.check_key_is_allowed(self, place: Str, factors: Table, key: Size) fails Mistake {
-  require key < factors.keys.size
-  claim succeeds == @contents.allows_key(factors, key)
-
-  fact = factors.keys[key]
-  if not @allowed.restricts(fact) { return }
-  is_interpolated = factors.interpolate is not none and key == factors.keys.size - 1
-  for row in factors.rows {
-    for value in row.patterns[key].listed() {
-      if is_interpolated and value is :number(_) { continue }
-      @check_value_is_allowed(place, fact, value)
-    }
-  }
-}
-
 fn Draft.check_value_is_allowed(self, place: Str, fact: Fact, value: Value) fails Mistake {
   claim succeeds == @contents.may_name(value, fact)
 
@@ -422,18 +468,3 @@ fn Draft.check_value_is_allowed(self, place: Str, fact: Fact, value: Value) fail
 fn Contents.is_spare_value(self, value: Value, fact: Fact) -> Bool {
   fact is :driver(name) and @assignment.spare_car.get(name) is some(own) and are_equal(value, own)
 }
-
-// A second start would throw away all that came before it.
-fn check_start(place: Str, steps: [Step]) fails Mistake {
-  claim succeeds == has_one_start(steps)
-
-  if not (steps.first() is some(first) and is_start(first) and first.when.is_empty()) {
-    fail Mistake { message: "{place}: the first step has to be a start that always applies" }
-  }
-
-  if steps[1..].first_where(is_start) is some(step) {
-    fail Mistake { message: "{place}: step {json.quote(step.name)} is a second start" }
-  }
-}
-
-fn is_start(step: Step) -> Bool { step.instruction is :apply(:start, _) }

@@ -71,11 +71,11 @@ fn Range.has(self, number: Number) -> Bool {
 }
 
 // A quote can match each part of the pattern: it's of the fact's kind, it names only these
-// coverages, a list isn't empty, and a range that has a start has that number in it.
+// coverages, and a range that has a start has that number in it.
 pub spec fn can_match(pattern: Pattern, fact: Fact, coverages: [Text]) -> Bool {
   match pattern {
     :exactly(value) => can_be(value, fact, coverages)
-    :one_of(values) => values.size > 0 and every value in values { can_be(value, fact, coverages) }
+    :one_of(values) => every value in values { can_be(value, fact, coverages) }
     :within(range) => fact is not :coverage | :spare_car
       and if range.from is some(start) { fits(:number(start), pattern) }
   }
@@ -84,6 +84,11 @@ pub spec fn can_match(pattern: Pattern, fact: Fact, coverages: [Text]) -> Bool {
 pub spec fn can_be(value: Value, fact: Fact, coverages: [Text]) -> Bool {
   is_kind_for(value, fact)
     and (fact is not :coverage or (value is :text(name) and coverages.has(name)))
+}
+
+// An empty list has no part that's flawed, but nothing matches it.
+pub spec fn is_empty_list(pattern: Pattern) -> Bool {
+  pattern is :one_of(values) and values.size == 0
 }
 
 // If it's a range, it has an end, and so there are numbers that it leaves out.
@@ -99,7 +104,6 @@ internal fn Pattern.flaw(self, fact: Fact, coverages: [Text]) -> Text? {
 
   match self {
     :exactly(value) => value_flaw(value, fact, coverages)
-    :one_of(values) if values.is_empty() => "the list of values for {fact} is empty"
     :one_of(values) => values.filter_map(value => value_flaw(value, fact, coverages)).first()
     :within(_) if fact is :coverage => "a range can't match a coverage"
     :within(range) if fact is :spare_car =>
