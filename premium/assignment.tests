@@ -1,5 +1,5 @@
-import premium { edited }
-import ./helpers { num, parsed }
+import premium { Facts, edited }
+import ./helpers { first_example, maria, parsed, section, theo }
 import ./manual { AssignmentRules }
 
 // Ann is the riskiest driver. The van is worth more, but the coupe has two coverages.
@@ -44,21 +44,6 @@ test "a car's score may be added up over its coverages" {
   expect drivers_under(down + `, "car_score_per_coverage": true`) == "ann spare bo"
 }
 
-test "a car's score for a coverage reads that coverage's choices" {
-  assignment = parsed<AssignmentRules>("""
-    \{"driver_score": [], "direction": "highest_to_highest", "spare_car": \{\},
-     "car_score": [\{"name": "limit", "start": \{"fact": "choice.limit"\}\}],
-     "car_score_per_coverage": true\}
-    """)
-  manual = Contents { name: "test", coverages: ["BI", "COLL", "PD"], assignment, steps: [] }
-  members = edited(family, `{"BI": {}, "COLL": {}}`, `{"PD": {"limit": 5}, "BI": {"limit": 20}}`)
-  household = parsed<Household>(members)
-  score = score_car(manual, household, household.cars[0], assignment.car_score)
-  expect score.parts.map(part => "{part.coverage else "all"} {part.calculation.amount()}")
-    == ["BI 20", "PD 5"]
-  expect score.total == num("25")
-}
-
 test "only the drivers that the manual picks get their principal cars first" {
   expect drivers_under(down + `, "principals_first": {"driver.age": {"below": 25}}`)
     == "ann spare bo"
@@ -77,9 +62,41 @@ test "a problem says who was being ranked or assigned" {
     == `assigning driver "bo": driver.new isn't given`
 }
 
-test "nobody is ranked above someone with a higher score" (tenths: List<i8>) {
-  // Whole scores are written without a point, so that the numbers differ in their places.
-  totals = tenths.map(n => num(if n % 10 == 0 { "{n / 10}" } else { "{n}e-1" }))
-  ranking = rank(totals.map(total => Score { id: "same", parts: [], total }), [])
-  expect ranking.order.map(at => tenths[at]) == tenths.sorted().reversed()
+const principals_first = first_example.with_rules(`"principals_first": {}`)
+
+test "naming a principal driver doesn't hide the riskiest one" {
+  drivers: List<Driver> = [Driver { ..maria(), principal_car: "wagon" }, theo()]
+  sheet = principals_first.with_drivers(drivers).keeping(["wagon"]).quoted()
+  expect sheet.premium == 1567.88
+  expect section(sheet, "Assignment") == ["wagon Theo by rank", "(no car) Maria not rated"]
+}
+
+test "only a driver who is rated has first call on a car" {
+  others: List<Driver> = [Driver { ..maria(), principal_car: "hatchback" }, theo()]
+  sam = Driver {
+    id: "Sam",
+    facts: parsed<Facts>(`{"age": 45, "points": 6, "good_student": false}`),
+  }
+
+  two_cars = principals_first.keeping(["wagon", "hatchback"])
+
+  by_rank = two_cars.with_drivers(others + [sam]).quoted()
+  expect by_rank.premium == 1997.76
+  expect section(by_rank, "Assignment")
+    == ["wagon Theo by rank", "hatchback Sam by rank", "(no car) Maria not rated"]
+
+  called = two_cars.with_drivers(others + [Driver { ..sam, principal_car: "wagon" }]).quoted()
+  expect called.premium == 1899.76
+  expect section(called, "Assignment")
+    == ["wagon Sam principal driver", "hatchback Theo by rank", "(no car) Maria not rated"]
+}
+
+test "principals_first is still read for a driver who isn't rated" {
+  drivers: List<Driver> = [Driver { ..maria(), principal_car: "wagon" }, theo()]
+  owners_first = first_example.with_rules(`"principals_first": {"driver.owner": true}`)
+  example = owners_first.with_drivers(drivers).keeping(["wagon"])
+  expect example.quoted() fails Refusal {
+    place: `assigning driver "Maria"`,
+    problem: :missing_fact(_),
+  }
 }

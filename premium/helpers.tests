@@ -60,6 +60,9 @@ pub fn Example.with_sam(self) -> Example {
 
 pub fn Example.family(self) -> Household { parsed<Household>(@household) }
 
+pub fn maria() -> Driver { first_example.family().drivers[0] }
+pub fn theo() -> Driver { first_example.family().drivers[1] }
+
 // These three write the household out again with other spacing, so edit its text before them.
 pub fn Example.with_drivers(self, take drivers: List<Driver>) -> Example {
   Example { ..self, household: json.encode(Household { ..@family(), drivers }) }

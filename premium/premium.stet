@@ -19,6 +19,7 @@ import ./pairing
 import ./patterns
 import ./printing
 import ./problems
+import ./ranking
 import ./rating
 import ./records
 import ./rounding
@@ -69,9 +70,9 @@ pub type CarPoints = car_points.CarPoints
 pub type Share = car_points.Share
 pub type Charge = worksheet.Charge
 pub type Assignment = assignment.Assignment
-pub type Ranking = assignment.Ranking
-pub type Score = assignment.Score
-pub type ScorePart = assignment.ScorePart
+pub type Ranking = ranking.Ranking
+pub type Score = ranking.Score
+pub type ScorePart = ranking.ScorePart
 pub type Pairing = pairing.Pairing
 pub type Calculation = calculation.Calculation
 pub type Line = calculation.Line

@@ -1,11 +1,11 @@
 // Writes a worksheet as text that an underwriter can check by hand.
 import unicode
-import ./assignment { Ranking, Score }
 import ./calculation { Action, Calculation, Operator, Source }
 import ./car_points { CarPoints }
 import ./facts { cite }
 import ./incidents { RatedIncident }
 import ./number { Number }
+import ./ranking { Ranking, Score }
 import ./records { DrivingRecord }
 import ./tables { Point }
 import ./worksheet { Charge, Worksheet }

@@ -1,49 +1,30 @@
-// Who is rated on which car under the example manual, and what the household then pays.
-import premium { Car, Driver, Facts, Worksheet }
-import ./helpers { first_example, parsed, section }
+import premium { AssignmentRules, Facts, Worksheet }
+import ./helpers { first_example, maria, num, parsed, section, theo }
 
-fn maria() -> Driver { first_example.family().drivers[0] }
-fn theo() -> Driver { first_example.family().drivers[1] }
+test "a car's score for a coverage reads that coverage's choices" {
+  assignment = parsed<AssignmentRules>("""
+    \{"driver_score": [], "direction": "highest_to_highest", "spare_car": \{\},
+     "car_score": [\{"name": "limit", "start": \{"fact": "choice.limit"\}\}],
+     "car_score_per_coverage": true\}
+    """)
+  manual = Contents { name: "test", coverages: ["BI", "COLL", "PD"], assignment, steps: [] }
+  choices = parsed<Map<Text, Facts>>(`{"PD": {"limit": 5}, "BI": {"limit": 20}}`)
+  coupe = Car { id: "coupe", coverages: choices }
+  household = Household { drivers: [maria()], cars: [coupe] }
+  score = score_car(manual, household, coupe, assignment.car_score)
+  expect score.parts.map(part => "{part.coverage else "all"} {part.calculation.amount()}")
+    == ["BI 20", "PD 5"]
+  expect score.total == num("25")
+}
+
+test "nobody is ranked above someone with a higher score" (tenths: List<i8>) {
+  // Whole scores are written without a point, so that the numbers differ in their places.
+  totals = tenths.map(n => num(if n % 10 == 0 { "{n / 10}" } else { "{n}e-1" }))
+  ranking = rank(totals.map(total => Score { id: "same", parts: [], total }), [])
+  expect ranking.order.map(at => tenths[at]) == tenths.sorted().reversed()
+}
+
 fn wagon() -> Car { first_example.family().cars[1] }
-
-const principals_first = first_example.with_rules(`"principals_first": {}`)
-
-test "naming a principal driver doesn't hide the riskiest one" {
-  drivers: List<Driver> = [Driver { ..maria(), principal_car: "wagon" }, theo()]
-  sheet = principals_first.with_drivers(drivers).keeping(["wagon"]).quoted()
-  expect sheet.premium == 1567.88
-  expect section(sheet, "Assignment") == ["wagon Theo by rank", "(no car) Maria not rated"]
-}
-
-test "only a driver who is rated has first call on a car" {
-  others: List<Driver> = [Driver { ..maria(), principal_car: "hatchback" }, theo()]
-  sam = Driver {
-    id: "Sam",
-    facts: parsed<Facts>(`{"age": 45, "points": 6, "good_student": false}`),
-  }
-
-  two_cars = principals_first.keeping(["wagon", "hatchback"])
-
-  by_rank = two_cars.with_drivers(others + [sam]).quoted()
-  expect by_rank.premium == 1997.76
-  expect section(by_rank, "Assignment")
-    == ["wagon Theo by rank", "hatchback Sam by rank", "(no car) Maria not rated"]
-
-  called = two_cars.with_drivers(others + [Driver { ..sam, principal_car: "wagon" }]).quoted()
-  expect called.premium == 1899.76
-  expect section(called, "Assignment")
-    == ["wagon Sam principal driver", "hatchback Theo by rank", "(no car) Maria not rated"]
-}
-
-test "principals_first is still read for a driver who isn't rated" {
-  drivers: List<Driver> = [Driver { ..maria(), principal_car: "wagon" }, theo()]
-  owners_first = first_example.with_rules(`"principals_first": {"driver.owner": true}`)
-  example = owners_first.with_drivers(drivers).keeping(["wagon"])
-  expect example.quoted() fails premium.Refusal {
-    place: `assigning driver "Maria"`,
-    problem: :missing_fact(_),
-  }
-}
 
 // Returns the line that opens each driver's or car's part of a ranking.
 fn ranks(sheet: Worksheet, title: Str) -> List<Text> {
@@ -121,7 +102,7 @@ test "a car's tie-break is added up over its coverages, even if it isn't tied" {
 test "an entry that a tie-break lacks stops the quote, tied or not" {
   other = if each(true, false) { with_limit("a", "25/50") } else { wagon() }
   cars: List<Car> = [other, with_limit("b", "250/500")]
-  expect car_tie_break.with_cars(cars).quoted() fails premium.Refusal { place, problem }
+  expect car_tie_break.with_cars(cars).quoted() fails Refusal { place, problem }
     and place == `ranking car "b", tie-break, BI, step "Limit"`
     and "{problem}" == `table "limits" has no entry for coverage = "BI", choice.limit = "250/500"`
 }
