@@ -71,6 +71,10 @@ pub type Calculation { pub readonly lines: List<Line> }
     follows(@lines[i - 1].amount, @lines[i].action, @lines[i].amount)
   }
 
+pub spec fn last_amount(worked: Calculation) -> Number {
+  worked.lines[worked.lines.size - 1].amount
+}
+
 internal fn Calculation.start(name: Str, figure: Figure) -> Calculation {
   Calculation { lines: [Line { name, action: :apply(:start, figure), amount: figure.value }] }
 }

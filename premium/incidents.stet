@@ -1,6 +1,6 @@
 // Works out which of a driver's incidents count, and for how many points.
 import time { Date }
-import ./calculation { Calculation, Figure }
+import ./calculation { Calculation, Figure, last_amount }
 import ./facts { Subject }
 import ./fractions { is_total }
 import ./household { Driver, Incident }
@@ -91,10 +91,6 @@ internal spec fn RatedIncident.is_for(
         prior_incidents: @prior_incidents,
       }) and last_amount(worked).numerator() >= 0
     }
-}
-
-pub spec fn last_amount(worked: Calculation) -> Number {
-  worked.lines[worked.lines.size - 1].amount
 }
 
 // Nothing displaces an incident that's counted, and one that's counted displaces each of the rest.

@@ -1,12 +1,12 @@
 // Scores a household's drivers and cars by the manual's steps, and ranks each by risk.
 import big { Integer }
 import json
-import ./calculation { Calculation }
+import ./calculation { Calculation, last_amount }
 import ./facts { Subject }
-import ./fractions { Fraction, are_same, fraction }
+import ./fractions { is_total }
 import ./household { Car, Driver, Household }
 import ./manual { Contents }
-import ./number { Number, in_common_units, is_less }
+import ./number { Number, in_common_units, is_less, total_of }
 import ./pairing { is_order }
 import ./problems { Refusal }
 import ./steps { Step, calculate, found_all, is_cause, is_worked, starts_once }
@@ -145,14 +145,7 @@ pub spec fn is_car_part(
 }
 
 pub spec fn Score.is_total_for(self, id: Str) -> Bool {
-  @id == id and are_same(fraction(@total), sum_of(@parts))
-}
-
-// Adds up the parts' last lines.
-pub spec fn sum_of(parts: [ScorePart]) -> Fraction {
-  last = parts.last() else return Fraction { top: 0, bottom: 1 }
-  lines = last.calculation.lines
-  sum_of(parts[..parts.size - 1]).plus(fraction(lines[lines.size - 1].amount))
+  @id == id and is_total(@total, @parts.map(part => last_amount(part.calculation)))
 }
 
 pub fn rank_drivers(manual: Contents, household: Household) -> Ranking fails Refusal {
@@ -309,18 +302,7 @@ fn score_car(
 fn add_up(id: Str, take parts: List<ScorePart>) -> Score {
   claim result.is_total_for(id) and identical(result.parts, old parts)
 
-  var total = Number.whole(0)
-  for at, part in parts {
-    // The total so far is exact.
-    invariant are_same(fraction(total), sum_of(parts[..at]))
-
-    amount = part.calculation.amount()
-    sum = total.plus(amount)
-    proof fractions.same_sum(sum, total, amount, sum_of(parts[..at]), fraction(amount))
-    total = sum
-  }
-
-  Score { id, parts, total }
+  Score { id, total: total_of(parts.map(part => part.calculation.amount())), parts }
 }
 
 pub proof fn first_are_not_outranked(ranking: Ranking, count: Int) {
