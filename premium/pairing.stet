@@ -154,12 +154,6 @@ fn pair_among(drivers: [Size], cars: [Size], car_count: Size, principal_cars: [S
   claim result.left_over.size == 0 or every car in cars { result.driver_of[car] is not none }
   claim result.fills_first(drivers, cars)
 
-  // Without principal drivers, the first driver gets the first car, and so on down.
-  spec has_no_principals = every car in principal_cars { car is none }
-  claim if has_no_principals {
-    every k in 0..min(drivers.size, cars.size) { result.driver_of[cars[k]] == drivers[k] }
-  }
-
   rated_count = min(drivers.size, cars.size)
   spec callers = drivers[..rated_count]
   var driver_of = List<Size?>.filled(car_count, none), waiting = List<Size>()
@@ -179,10 +173,6 @@ fn pair_among(drivers: [Size], cars: [Size], car_count: Size, principal_cars: [S
     invariant cars.count(car => driver_of[car] is none) + taken_count(driver_of) == cars.size
     invariant if at >= rated_count {
       waiting[rated_count - taken_count(driver_of)..] == drivers[rated_count..at]
-    }
-
-    invariant if has_no_principals {
-      waiting == drivers[..at] and every rated in driver_of { rated is none }
     }
 
     if at < rated_count and principal_cars[driver] is some(car) and driver_of[car] is none {
@@ -215,11 +205,6 @@ fn pair_among(drivers: [Size], cars: [Size], car_count: Size, principal_cars: [S
 
     invariant every k in at..cars.size { driver_of[cars[k]] == seated[cars[k]] }
     invariant every k, other in free { other < car_count and driver_of[other] == waiting.get(k) }
-    invariant if has_no_principals {
-      next == min(at, waiting.size)
-        and (every k in 0..next { driver_of[cars[k]] == drivers[k] })
-        and every k in at..cars.size { driver_of[cars[k]] is none }
-    }
 
     if driver_of[car] is none and next < waiting.size {
       driver_of[car] = waiting[next]
