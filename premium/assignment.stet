@@ -11,7 +11,8 @@ import ./ranking { Ranking, first_are_not_outranked, rank_cars, rank_drivers }
 import ./steps { found_all, is_cause }
 
 // `principal_cars` has the car, if any, that each driver has first call on if they're rated on a
-// car in use.
+// car in use. So it's none for a driver whose principal car is stored, or who doesn't meet
+// `principals_first`.
 pub data Assignment {
   drivers: Ranking,
   cars: Ranking,
@@ -35,13 +36,20 @@ pub spec fn Assignment.follows(self, manual: Contents, household: Household) -> 
 }
 
 pub spec fn Assignment.is_paired(self, direction: Direction) -> Bool {
-  car_order = if direction is :highest_to_highest { @cars.order } else { @cars.order.reversed() }
-
-  in_use = car_order.filter(car => not @stores(car))
-  stored = car_order.filter(car => @stores(car))
+  stored = @cars.order.filter(car => @stores(car))
   @in_use == @cars.order.filter(car => not @stores(car))
-    and @pairing.is_in_order(@drivers.order, in_use, stored, @principal_cars)
-    and @pairing.left_over == @drivers.order[min(@drivers.order.size, car_order.size)..]
+    and @pairing.is_in_order(
+      @drivers.order,
+      directed(@in_use, direction),
+      directed(stored, direction),
+      @principal_cars,
+    )
+    and @pairing.left_over == @drivers.order[min(@drivers.order.size, @cars.order.size)..]
+}
+
+// `cars` are riskiest first, and the result is the order in which they get their drivers.
+pub spec fn directed(cars: [Size], direction: Direction) -> [Size] {
+  if direction is :highest_to_highest { cars } else { cars.reversed() }
 }
 
 pub spec fn Assignment.stores(self, car: Int) -> Bool { @is_stored.get(car) == true }
@@ -104,9 +112,8 @@ pub fn assign(manual: Contents, household: Household) -> Assignment fails Refusa
   drivers = rank_drivers(manual, household)
   cars = rank_cars(manual, household)
   is_stored = household.cars.map(car => is_car_stored(manual, household, car))
-  principal_cars =
-    household.drivers.map(driver => principal_car(manual, household, driver, is_stored))
-  pair_ranked(manual.assignment.direction, drivers, cars, is_stored, principal_cars)
+  first_calls = household.drivers.map(driver => first_call(manual, household, driver, is_stored))
+  pair_ranked(manual.assignment.direction, drivers, cars, is_stored, first_calls)
 }
 
 fn pair_ranked(
@@ -114,40 +121,46 @@ fn pair_ranked(
   take drivers: Ranking,
   take cars: Ranking,
   take is_stored: List<Bool>,
-  take principal_cars: List<Size?>,
+  take first_calls: List<Size?>,
 ) -> Assignment {
   proved require is_order(drivers.order) and is_order(cars.order)
   proved require is_stored.size == cars.order.size
-  proved require every call in principal_cars {
+  proved require every call in first_calls {
     if call is some(car) { is_stored.get(car) == false }
   }
 
   claim identical(result.drivers, old drivers) and identical(result.cars, old cars)
-  claim result.is_stored == old is_stored and result.principal_cars == old principal_cars
+  claim result.is_stored == old is_stored and result.principal_cars == old first_calls
   claim result.pairing.is_complete(result.drivers.order.size, result.cars.order.size)
   claim result.is_paired(direction)
   claim result.pairing.skips_nobody(result.drivers.order)
   claim result.fills_cars_in_use()
 
-  car_order = match direction {
-    :highest_to_highest => cars.order
-    :highest_to_lowest => cars.order.reversed()
-  }
-
-  first = car_order.filter(car => not is_stored[car])
-  last = car_order.filter(car => is_stored[car])
   in_use = cars.order.filter(car => not is_stored[car])
+  stored = cars.order.filter(car => is_stored[car])
   proof {
-    still_an_order(car_order, cars.order)
-    permutation_partition(car_order, car => not is_stored[car], car => is_stored[car])
-    still_an_order(first + last, car_order)
-    permutation_filter(car_order, cars.order, car => not is_stored[car])
-    keeps_those_in_use(car_order, is_stored)
+    permutation_partition(cars.order, car => not is_stored[car], car => is_stored[car])
+    still_an_order(in_use + stored, cars.order)
+    still_an_order(directed(in_use, direction) + directed(stored, direction), in_use + stored)
     keeps_those_in_use(cars.order, is_stored)
   }
 
-  pairing = pair(drivers.order, first, last, principal_cars)
-  Assignment { drivers, cars, is_stored, in_use, principal_cars, pairing }
+  pairing = pair(
+    drivers.order,
+    in_direction(in_use, direction),
+    in_direction(stored, direction),
+    first_calls,
+  )
+  Assignment { drivers, cars, is_stored, in_use, principal_cars: first_calls, pairing }
+}
+
+fn in_direction(cars: [Size], direction: Direction) -> List<Size> {
+  claim result == directed(cars, direction)
+
+  match direction {
+    :highest_to_highest => copy cars
+    :highest_to_lowest => cars.reversed()
+  }
 }
 
 fn is_car_stored(manual: Contents, household: Household, car: Car) -> Bool fails Refusal {
@@ -164,7 +177,7 @@ fn is_car_stored(manual: Contents, household: Household, car: Car) -> Bool fails
 
 // Returns the position of the driver's principal car, if it's in use and they meet the condition
 // for first call.
-fn principal_car(manual: Contents, household: Household, driver: Driver, is_stored: [Bool]) -> Size?
+fn first_call(manual: Contents, household: Household, driver: Driver, is_stored: [Bool]) -> Size?
     fails Refusal {
   proved require is_stored.size == household.cars.size
     and every i, car in household.cars { is_stored[i] == meets_stored(car, manual, household) }

@@ -59,63 +59,62 @@ pub spec fn is_among(car: Int, cars: [Size]) -> Bool {
   any other in cars { other == car }
 }
 
-// `cars` are those in use. Only the first drivers have first call, as many as there are of those,
-// and a car goes to the first of them who calls it. The other cars in use go in order to the other
-// drivers in order. Whoever remains gets the next stored car, or else is left over.
+// Only the first drivers have first call, as many as there are cars in use, and a car goes to the
+// first of them who calls it. The other cars in use go in order to the other drivers in order.
+// Whoever remains gets the next stored car, or else is left over.
 pub spec fn Pairing.is_in_order(
   self,
   drivers: [Size],
-  cars: [Size],
+  in_use: [Size],
   stored: [Size],
-  principal_cars: [Size?],
+  first_calls: [Size?],
 ) -> Bool {
-  callers = drivers[..min(drivers.size, cars.size)]
-  waiting = drivers.filter(driver => not keeps_car(driver, callers, principal_cars))
-  free = cars.filter(car => first_caller(car, callers, principal_cars) is none)
+  callers = drivers[..min(drivers.size, in_use.size)]
+  waiting = drivers.filter(driver => not keeps_car(driver, callers, first_calls))
+  free = in_use.filter(car => first_caller(car, callers, first_calls) is none)
   rest = waiting[min(free.size, waiting.size)..]
   (every car, rated in @driver_of {
-    if first_caller(car, callers, principal_cars) is some(driver) { rated == driver }
+    if first_caller(car, callers, first_calls) is some(driver) { rated == driver }
   })
     and (every k, car in free { car < @driver_of.size and @driver_of[car] == waiting.get(k) })
     and (every k, car in stored { car < @driver_of.size and @driver_of[car] == rest.get(k) })
     and @left_over == rest[min(stored.size, rest.size)..]
 }
 
-pub spec fn first_caller(car: Int, drivers: [Size], principal_cars: [Size?]) -> Size? {
+pub spec fn first_caller(car: Int, drivers: [Size], first_calls: [Size?]) -> Size? {
   at = drivers.find_where(
-    driver => called_car(driver, principal_cars) is some(called) and called == car
+    driver => called_car(driver, first_calls) is some(called) and called == car
   ) else return none
   drivers[at]
 }
 
-pub spec fn called_car(driver: Size, principal_cars: [Size?]) -> Size? {
-  if driver < principal_cars.size { principal_cars[driver] } else { none }
+pub spec fn called_car(driver: Size, first_calls: [Size?]) -> Size? {
+  if driver < first_calls.size { first_calls[driver] } else { none }
 }
 
-pub spec fn keeps_car(driver: Size, drivers: [Size], principal_cars: [Size?]) -> Bool {
-  called_car(driver, principal_cars) is some(car)
-    and first_caller(car, drivers, principal_cars) == driver
+pub spec fn keeps_car(driver: Size, drivers: [Size], first_calls: [Size?]) -> Bool {
+  called_car(driver, first_calls) is some(car) and first_caller(car, drivers, first_calls) == driver
 }
 
 // `drivers`, `in_use` and `stored` are each in the order in which they're paired. The cars in use
 // are paired as if there were no others, and the stored cars get the drivers who remain.
-pub fn pair(drivers: [Size], in_use: [Size], stored: [Size], principal_cars: [Size?]) -> Pairing {
+pub fn pair(drivers: [Size], in_use: [Size], stored: [Size], first_calls: [Size?]) -> Pairing {
   proved require is_order(drivers) and is_order(in_use + stored)
-  proved require every call in principal_cars {
+  proved require every call in first_calls {
     if call is some(car) { in_use.has(car) }
   }
 
-  require principal_cars.size == drivers.size
+  require first_calls.size == drivers.size
   claim result.is_complete(drivers.size, in_use.size + stored.size)
-  claim result.is_in_order(drivers, in_use, stored, principal_cars)
+  claim result.is_in_order(drivers, in_use, stored, first_calls)
   claim result.left_over == drivers[min(drivers.size, in_use.size + stored.size)..]
   claim result.skips_nobody(drivers)
   claim result.fills_first(drivers, in_use)
 
   proof parts_of_order(in_use, stored)
-  first = pair_among(drivers, in_use, in_use.size + stored.size, principal_cars)
-  rest = first.left_over
-  var driver_of = first.driver_of
+  partial = pair_among(drivers, in_use, in_use.size + stored.size, first_calls)
+  rest = partial.left_over
+  var driver_of = partial.driver_of
   spec seated = driver_of
   for at, car in stored {
     invariant every other in in_use { driver_of[other] == seated[other] }
@@ -133,28 +132,28 @@ pub fn pair(drivers: [Size], in_use: [Size], stored: [Size], principal_cars: [Si
   Pairing { driver_of, left_over: rest[min(stored.size, rest.size)..] }
 }
 
-// `cars` are some of a household's `car_count`, and the others get no driver. Only the first
-// drivers get a car, as many as there are in `cars`. Each of those who has an item in
-// `principal_cars` gets that car, unless an earlier driver already has it.
-fn pair_among(drivers: [Size], cars: [Size], car_count: Size, principal_cars: [Size?]) -> Pairing {
+// `in_use` are some of a household's `car_count` cars, and the others get no driver. Only the first
+// drivers get a car, as many as there are in use. Each of those who has an item in `first_calls`
+// gets that car, unless an earlier driver already has it.
+fn pair_among(drivers: [Size], in_use: [Size], car_count: Size, first_calls: [Size?]) -> Pairing {
   proved require is_order(drivers)
-  proved require every j, car in cars {
-    car < car_count and every i in 0..j { cars[i] != car }
+  proved require every j, car in in_use {
+    car < car_count and every i in 0..j { in_use[i] != car }
   }
 
-  proved require every call in principal_cars {
-    if call is some(car) { cars.has(car) }
+  proved require every call in first_calls {
+    if call is some(car) { in_use.has(car) }
   }
 
-  require principal_cars.size == drivers.size
+  require first_calls.size == drivers.size
   claim result.places_everyone(drivers.size, car_count)
-  claim result.is_in_order(drivers, cars, [], principal_cars)
-  claim result.left_over == drivers[min(drivers.size, cars.size)..]
-  claim every car, rated in result.driver_of { rated is none or is_among(car, cars) }
-  claim result.left_over.size == 0 or every car in cars { result.driver_of[car] is not none }
-  claim result.fills_first(drivers, cars)
+  claim result.is_in_order(drivers, in_use, [], first_calls)
+  claim result.left_over == drivers[min(drivers.size, in_use.size)..]
+  claim every car, rated in result.driver_of { rated is none or is_among(car, in_use) }
+  claim result.left_over.size == 0 or every car in in_use { result.driver_of[car] is not none }
+  claim result.fills_first(drivers, in_use)
 
-  rated_count = min(drivers.size, cars.size)
+  rated_count = min(drivers.size, in_use.size)
   spec callers = drivers[..rated_count]
   var driver_of = List<Size?>.filled(car_count, none), waiting = List<Size>()
   for at, driver in drivers {
@@ -164,19 +163,18 @@ fn pair_among(drivers: [Size], cars: [Size], car_count: Size, principal_cars: [S
     }
 
     invariant every car, rated in driver_of {
-      rated == first_caller(car, drivers[..min(at, rated_count)], principal_cars)
+      rated == first_caller(car, drivers[..min(at, rated_count)], first_calls)
     }
 
-    invariant waiting
-      == drivers[..at].filter(other => not keeps_car(other, callers, principal_cars))
+    invariant waiting == drivers[..at].filter(other => not keeps_car(other, callers, first_calls))
     invariant taken_count(driver_of) + waiting.size == at
-    invariant cars.count(car => driver_of[car] is none) + taken_count(driver_of) == cars.size
+    invariant in_use.count(car => driver_of[car] is none) + taken_count(driver_of) == in_use.size
     invariant if at >= rated_count {
       waiting[rated_count - taken_count(driver_of)..] == drivers[rated_count..at]
     }
 
-    if at < rated_count and principal_cars[driver] is some(car) and driver_of[car] is none {
-      proof one_less_free(cars, driver_of, car, driver)
+    if at < rated_count and first_calls[driver] is some(car) and driver_of[car] is none {
+      proof one_less_free(in_use, driver_of, car, driver)
       driver_of[car] = driver
     } else {
       waiting.push(driver)
@@ -185,25 +183,25 @@ fn pair_among(drivers: [Size], cars: [Size], car_count: Size, principal_cars: [S
 
   spec seated = driver_of
   proof count_same(
-    cars,
+    in_use,
     car => seated[car] is none,
-    car => first_caller(car, callers, principal_cars) is none,
+    car => first_caller(car, callers, first_calls) is none,
   )
   var next = 0
-  for at, car in cars {
+  for at, car in in_use {
     invariant every rated in driver_of {
       if rated is some(other) { other < drivers.size }
     }
 
     invariant every other in 0..drivers.size { appearances(driver_of, waiting[next..], other) == 1 }
-    invariant next == waiting.size or every done in cars[..at] { driver_of[done] is not none }
+    invariant next == waiting.size or every done in in_use[..at] { driver_of[done] is not none }
 
-    spec free = cars[..at].filter(other => first_caller(other, callers, principal_cars) is none)
+    spec free = in_use[..at].filter(other => first_caller(other, callers, first_calls) is none)
 
     invariant next == min(free.size, waiting.size)
     invariant taken_count(driver_of) == taken_count(seated) + next
 
-    invariant every k in at..cars.size { driver_of[cars[k]] == seated[cars[k]] }
+    invariant every k in at..in_use.size { driver_of[in_use[k]] == seated[in_use[k]] }
     invariant every k, other in free { other < car_count and driver_of[other] == waiting.get(k) }
 
     if driver_of[car] is none and next < waiting.size {
