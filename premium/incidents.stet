@@ -235,7 +235,8 @@ fn rate_alone(
 
   if Number.whole(months_ago).compare(months.value) >= 0 { return too_old }
 
-  calculation = calculate(rules.points, tables, Subject { ..dated, prior_incidents }, place)
+  calculation =
+    calculate(:points, rules.points, tables, Subject { ..dated, prior_incidents }, place)
   if calculation.amount().is_negative() {
     fail Refusal { place, problem: :negative_points(calculation.amount()) }
   }

@@ -266,7 +266,7 @@ fn score_driver(
 
   subject = Subject { household, driver: driver.facts }
   place = "ranking driver {json.quote(driver.id)}{suffix}"
-  calculation = calculate(steps, manual.tables, subject, place)
+  calculation = calculate(:score, steps, manual.tables, subject, place)
   add_up(driver.id, [ScorePart { coverage: none, calculation }])
 }
 
@@ -284,7 +284,7 @@ fn score_car(
   subject = Subject { household, car: car.facts }
   place = "ranking car {json.quote(car.id)}{suffix}"
   if not manual.assignment.car_score_per_coverage {
-    calculation = calculate(steps, manual.tables, subject, place)
+    calculation = calculate(:score, steps, manual.tables, subject, place)
     return add_up(car.id, [ScorePart { coverage: none, calculation }])
   }
 
@@ -292,7 +292,7 @@ fn score_car(
   for coverage in manual.coverages {
     choices = car.coverages.get(coverage) else continue
     covered = Subject { ..subject, coverage, choices }
-    calculation = calculate(steps, manual.tables, covered, "{place}, {coverage}")
+    calculation = calculate(:score, steps, manual.tables, covered, "{place}, {coverage}")
     parts.push(ScorePart { coverage, calculation })
   }
 

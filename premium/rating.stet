@@ -298,7 +298,7 @@ fn rate_car(
     choices = car.coverages.get(coverage) else continue
     place = "car {json.quote(car.id)} ({rated_as}), {coverage}"
     covered = Subject { ..subject, coverage, choices }
-    calculation = calculate(manual.steps, manual.tables, covered, place, is_price: true)
+    calculation = calculate(:price, manual.steps, manual.tables, covered, place)
     coverages.push(Charge.new(coverage, calculation) catch problem {
       fail Refusal { place, problem }
     })

@@ -171,28 +171,35 @@ internal fn Step.is_for(self, coverage: Str?) -> Bool {
   coverage is some(name) and names.has(name)
 }
 
+// What a calculation is for. A price can't start below zero, since a later minimum would hide the
+// slip.
+pub table Purpose | may_start_below_zero: Bool {
+  price           | false
+  score           | true
+  points          | true
+}
+
 // Works through the steps for the subject's coverage. They have to be from a checked manual.
-// `place` says what's being rated, in case there's a problem. A score or an incident's points may
-// start below zero, but a price may not, since a later minimum would hide the slip.
+// `place` says what's being rated, in case there's a problem.
 pub fn calculate(
+  purpose: Purpose,
   steps: [Step],
   tables: Tables,
   subject: Subject,
   place: Str,
-  is_price: Bool = false,
 ) -> Calculation fails Refusal {
   proved require starts_once(steps, subject.coverage)
 
   // No step is left out, repeated, moved or changed.
   claim if succeeds { is_worked(result.lines, steps, tables, subject) }
-  claim if succeeds and is_price { result.lines[0].amount.numerator() >= 0 }
+  claim if succeeds and purpose is :price { result.lines[0].amount.numerator() >= 0 }
   claim if fails refusal { is_cause(refusal.problem, tables) } else { found_all() }
 
   own = steps.filter(step => step.is_for(subject.coverage))
   first = own.first() else panic("a checked manual has steps for each coverage")
   opening = first.action_for(tables, subject) catch problem { fail first.refusal(place, problem) }
   :apply(:start, figure) = opening else panic("a checked manual's first step is a start")
-  if is_price and figure.value.is_negative() {
+  if figure.value.is_negative() and not purpose.may_start_below_zero {
     fail first.refusal(place, :negative_start(figure.value))
   }
 

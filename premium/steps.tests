@@ -19,6 +19,7 @@ fn amounts(coverage: Str, facts: Str) -> Text {
   household = household_with(facts)
   subject = Subject { household, coverage }
   calculation = calculate(
+    :price,
     parsed<List<Step>>(steps),
     parsed<Tables>(zones),
     subject,
