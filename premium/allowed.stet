@@ -1,10 +1,9 @@
 // The values that a manual allows its facts to have.
-import json
 import ./facts { Fact, Reading }
 import ./household { Driver, Facts, Household, Incident, Value }
 import ./number { Number }
 import ./patterns { Pattern, fits }
-import ./problems { Refusal, driver_place, incident_place }
+import ./problems { Refusal, car_place, driver_place, incident_place }
 import ./value_set { ValueSet }
 
 // A fact that has no pattern here may have any value.
@@ -89,15 +88,12 @@ pub fn check_values(allowed: AllowedIndex, household: Household) fails Refusal {
 
   for car in household.cars {
     if first_misfit(allowed, car.facts, name => :car(name)) is some(reading) {
-      fail Refusal { place: "car {json.quote(car.id)}", problem: :not_allowed(reading) }
+      fail Refusal { place: car_place(car), problem: :not_allowed(reading) }
     }
 
     for coverage, choices in car.coverages {
       if first_misfit(allowed, choices, name => :choice(name)) is some(reading) {
-        fail Refusal {
-          place: "car {json.quote(car.id)}, {coverage}",
-          problem: :not_allowed(reading),
-        }
+        fail Refusal { place: "{car_place(car)}, {coverage}", problem: :not_allowed(reading) }
       }
     }
   }

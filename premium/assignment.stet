@@ -1,12 +1,11 @@
 // Decides which cars are stored and who has first call on a car, and then pairs the ranked drivers
 // and cars as the manual directs.
-import json
 import ./facts { Subject }
 import ./household { Car, Driver, Household }
 import ./manual { Contents, Direction }
 import ./pairing { Pairing, is_among, is_order, pair, still_an_order }
 import ./patterns { first_unmet, holds }
-import ./problems { Refusal }
+import ./problems { Refusal, car_place, driver_place }
 import ./ranking { Ranking, first_are_not_outranked, rank_cars, rank_drivers }
 import ./steps { found_all, is_cause }
 
@@ -169,7 +168,7 @@ fn is_car_stored(manual: Contents, household: Household, car: Car) -> Bool fails
 
   condition = manual.assignment.stored else return false
   unmet = first_unmet(condition, Subject { household, car: car.facts }) catch problem {
-    fail Refusal { place: "deciding whether car {json.quote(car.id)} is stored", problem }
+    fail Refusal { place: "deciding whether {car_place(car)} is stored", problem }
   }
 
   unmet is none
@@ -187,7 +186,7 @@ fn first_call(manual: Contents, household: Household, driver: Driver, is_stored:
   condition = try manual.assignment.principals_first
   car_id = try driver.principal_car
   unmet = first_unmet(condition, Subject { household, driver: driver.facts }) catch problem {
-    fail Refusal { place: "assigning driver {json.quote(driver.id)}", problem }
+    fail Refusal { place: "assigning {driver_place(driver)}", problem }
   }
 
   if unmet is not none { return none }

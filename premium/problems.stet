@@ -1,7 +1,7 @@
 // What can stop a quote.
 import json
 import ./facts { Fact, Reading, cite }
-import ./household { Driver, Incident }
+import ./household { Car, Driver, Incident }
 import ./number { Number }
 import ./rounding { NotMoney }
 
@@ -61,6 +61,8 @@ pub Refusal is Shown {
 }
 
 pub fn driver_place(driver: Driver) -> Text { "driver {json.quote(driver.id)}" }
+
+pub fn car_place(car: Car) -> Text { "car {json.quote(car.id)}" }
 
 pub fn incident_place(driver: Driver, incident: Incident) -> Text {
   "{driver_place(driver)}, incident on {incident.date}"

@@ -1,6 +1,5 @@
 // Scores a household's drivers and cars by the manual's steps, and ranks each by risk.
 import big { Integer }
-import json
 import ./calculation { Calculation, last_amount }
 import ./facts { Subject }
 import ./fractions { is_total }
@@ -8,7 +7,7 @@ import ./household { Car, Driver, Household }
 import ./manual { Contents }
 import ./number { Number, in_common_units, is_less, total_of }
 import ./pairing { is_order }
-import ./problems { Refusal }
+import ./problems { Refusal, car_place, driver_place }
 import ./steps { Step, calculate, found_all, is_cause, is_worked, starts_once }
 
 // `coverage` is none unless a car is scored for each of its coverages.
@@ -265,7 +264,7 @@ fn score_driver(
   claim if fails refusal { is_cause(refusal.problem, manual.tables) } else { found_all() }
 
   subject = Subject { household, driver: driver.facts }
-  place = "ranking driver {json.quote(driver.id)}{suffix}"
+  place = "ranking {driver_place(driver)}{suffix}"
   calculation = calculate(:score, steps, manual.tables, subject, place)
   add_up(driver.id, [ScorePart { coverage: none, calculation }])
 }
@@ -282,7 +281,7 @@ fn score_car(
   claim if fails refusal { is_cause(refusal.problem, manual.tables) } else { found_all() }
 
   subject = Subject { household, car: car.facts }
-  place = "ranking car {json.quote(car.id)}{suffix}"
+  place = "ranking {car_place(car)}{suffix}"
   if not manual.assignment.car_score_per_coverage {
     calculation = calculate(:score, steps, manual.tables, subject, place)
     return add_up(car.id, [ScorePart { coverage: none, calculation }])

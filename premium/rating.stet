@@ -1,5 +1,4 @@
 // Turns a manual and a household into a worksheet.
-import json
 import ./allowed { allows_all, allows_worked_out, check_values }
 import ./assignment { Assignment, all_are_in_use, assign, use_is_served_first }
 import ./car_points {
@@ -10,7 +9,7 @@ import ./fees { are_charged, charge_fees, dues }
 import ./household { Car, Household, has_no_repeats }
 import ./manual { Contents, Manual }
 import ./pairing { Pairing, is_order, nobody_has_two_cars }
-import ./problems { Refusal }
+import ./problems { Refusal, car_place, driver_place }
 import ./records { DrivingRecord, with_records, work_record }
 import ./steps { calculate, found_all, is_cause, is_worked }
 import ./worksheet { Charge, RatedCar, Worksheet, cents, cents_for_cars, is_shortfall }
@@ -260,7 +259,7 @@ fn check_coverages(manual: Contents, household: Household) fails Refusal {
   for car in household.cars {
     for name, _ in car.coverages {
       if not manual.coverages.has(name) {
-        fail Refusal { place: "car {json.quote(car.id)}", problem: :unknown_coverage(name) }
+        fail Refusal { place: car_place(car), problem: :unknown_coverage(name) }
       }
     }
   }
@@ -289,14 +288,14 @@ fn rate_car(
     car_points: points?.total,
   }
 
-  rated_as = if driver is some(rated) { "driver {json.quote(rated.id)}" } else { "spare" }
+  rated_as = if driver is some(rated) { driver_place(rated) } else { "spare" }
 
   var coverages = List<Charge>()
   for coverage in manual.coverages {
     invariant found_all()
 
     choices = car.coverages.get(coverage) else continue
-    place = "car {json.quote(car.id)} ({rated_as}), {coverage}"
+    place = "{car_place(car)} ({rated_as}), {coverage}"
     covered = Subject { ..subject, coverage, choices }
     calculation = calculate(:price, manual.steps, manual.tables, covered, place)
     coverages.push(Charge.new(coverage, calculation) catch problem {
