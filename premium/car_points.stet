@@ -3,6 +3,7 @@
 import ./assignment { Assignment }
 import ./fractions { is_total }
 import ./number { Number, total_of }
+import ./pairing { is_order, nobody_has_two_cars }
 import ./records { DrivingRecord }
 
 // `driver` is a position in the household.
@@ -89,4 +90,75 @@ fn drivers_on(car: Size, assignment: Assignment) -> List<Size> {
   }
 
   drivers
+}
+
+// A driver's points are on exactly one car. `cars` has each car's points, in the household's order.
+pub proof fn carried_once(
+  driver: Int,
+  cars: [CarPoints?],
+  assignment: Assignment,
+  records: [DrivingRecord],
+) {
+  require 0 <= driver < records.size, assignment.pairing.is_complete(records.size, cars.size)
+  require assignment.cars.order.size > 0, assignment.cars.order[0] < cars.size
+  require assignment.drivers.order.size == records.size, is_order(assignment.drivers.order)
+  require assignment.fills_cars_in_use()
+  require every i, car in cars {
+    car is some(points) and points.are_for(i, assignment, records)
+  }
+
+  claim cars.sum(car => shares_of(driver, car)) == 1
+
+  driver_of = assignment.pairing.driver_of
+  carried = carried_drivers(assignment).count(other => other == driver)
+  prove every i, car in cars { shares_of(driver, car) == share_count(driver, i, assignment) } by {
+    if car is some(points) {
+      shares_follow_pairing(driver, i, points, assignment, records)
+    }
+  }
+
+  if carried > 0 {
+    carrier = assignment.in_use.first() else assignment.cars.order[0]
+    prove carried == 1
+    prove every i in 0..cars.size { share_count(driver, i, assignment) == Int(i == carrier) }
+    on_one_car(driver, cars, carrier)
+  } else {
+    prove assignment.pairing.left_over.count(other => other == driver) == 0
+    nobody_has_two_cars(assignment.pairing, records.size, cars.size)
+    found = driver_of.find_where(rated => rated is some(other) and other == driver)
+    prove found is not none
+    if found is some(own) {
+      prove every i in 0..cars.size { share_count(driver, i, assignment) == Int(i == own) }
+      on_one_car(driver, cars, own)
+    }
+  }
+}
+
+spec fn share_count(driver: Int, car: Int, assignment: Assignment) -> Int {
+  is_own = assignment.pairing.driver_of.get(car) is some(some(rated)) and rated == driver
+  carried = carried_drivers(assignment).count(other => other == driver)
+  Int(is_own and not gives_up_points(car, assignment))
+    + if is_carrier(car, assignment) { carried } else { 0 }
+}
+
+proof fn shares_follow_pairing(
+  driver: Int,
+  car: Int,
+  points: CarPoints,
+  assignment: Assignment,
+  records: [DrivingRecord],
+) {
+  require points.are_for(car, assignment, records)
+  claim shares_of(driver, points) == share_count(driver, car, assignment)
+
+  prove shares_of(driver, points)
+    == points.shares.map(share => share.driver).count(other => other == driver)
+}
+
+// `cars` may be just the first few.
+proof fn on_one_car(driver: Int, cars: [CarPoints?], only: Int) {
+  require every i, car in cars { shares_of(driver, car) == Int(i == only) }
+  claim cars.sum(car => shares_of(driver, car)) == Int(0 <= only < cars.size)
+
+  if cars.size > 0 { on_one_car(driver, cars[..cars.size - 1], only) }
 }

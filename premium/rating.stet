@@ -1,14 +1,12 @@
 // Turns a manual and a household into a worksheet.
 import ./allowed { allows_all, allows_worked_out, check_values }
 import ./assignment { Assignment, all_are_in_use, assign, use_is_served_first }
-import ./car_points {
-  CarPoints, carried_drivers, gives_up_points, is_carrier, points_on, shares_of,
-}
+import ./car_points { CarPoints, carried_drivers, carried_once, points_on, shares_of }
 import ./facts { Subject }
 import ./fees { are_charged, charge_fees, dues }
 import ./household { Car, Household, has_no_repeats }
 import ./manual { Contents, Manual }
-import ./pairing { Pairing, is_order, nobody_has_two_cars }
+import ./pairing { Pairing, nobody_has_two_cars }
 import ./problems { Refusal, car_place, driver_place }
 import ./records { DrivingRecord, with_records, work_record }
 import ./steps { calculate, found_all, is_cause, is_worked }
@@ -146,7 +144,7 @@ pub fn quote(rules: Manual, members: Household) -> Worksheet fails Refusal {
       prove every driver in 0..members.drivers.size {
         cars.sum(car => shares_of(driver, car.points)) == 1
       } by {
-        carried_once(driver, cars, assignment, records)
+        carried_once(driver, cars.map(car => car.points), assignment, records)
       }
     }
 
@@ -327,72 +325,4 @@ proof fn charged_once(charges: [Charge], car: Car, offered: [Text]) {
   require has_no_repeats(offered), every name, _ in car.coverages { offered.has(name) }
   require charges.map(charge => charge.name) == offered.filter(name => car.coverages.has(name))
   claim every name, _ in car.coverages { charges.count(charge => charge.name == name) == 1 }
-}
-
-proof fn carried_once(
-  driver: Int,
-  cars: [RatedCar],
-  assignment: Assignment,
-  records: [DrivingRecord],
-) {
-  require 0 <= driver < records.size, assignment.pairing.is_complete(records.size, cars.size)
-  require assignment.cars.order.size > 0, assignment.cars.order[0] < cars.size
-  require assignment.drivers.order.size == records.size, is_order(assignment.drivers.order)
-  require assignment.fills_cars_in_use(), have_points(cars, assignment, records)
-  claim cars.sum(car => shares_of(driver, car.points)) == 1
-
-  driver_of = assignment.pairing.driver_of
-  carried = carried_drivers(assignment).count(other => other == driver)
-  prove every i, car in cars {
-    shares_of(driver, car.points) == share_count(driver, i, assignment)
-  } by {
-    if car.points is some(points) {
-      shares_follow_pairing(driver, i, points, assignment, records)
-    }
-  }
-
-  if carried > 0 {
-    carrier = assignment.in_use.first() else assignment.cars.order[0]
-    prove carried == 1
-    prove every i in 0..cars.size { share_count(driver, i, assignment) == Int(i == carrier) }
-    on_one_car(driver, cars, carrier)
-  } else {
-    prove assignment.pairing.left_over.count(other => other == driver) == 0
-    nobody_has_two_cars(assignment.pairing, records.size, cars.size)
-    found = driver_of.find_where(rated => rated is some(other) and other == driver)
-    prove found is not none
-    if found is some(own) {
-      prove every i in 0..cars.size { share_count(driver, i, assignment) == Int(i == own) }
-      on_one_car(driver, cars, own)
-    }
-  }
-}
-
-spec fn share_count(driver: Int, car: Int, assignment: Assignment) -> Int {
-  is_own = assignment.pairing.driver_of.get(car) is some(some(rated)) and rated == driver
-  carried = carried_drivers(assignment).count(other => other == driver)
-  Int(is_own and not gives_up_points(car, assignment))
-    + if is_carrier(car, assignment) { carried } else { 0 }
-}
-
-proof fn shares_follow_pairing(
-  driver: Int,
-  car: Int,
-  points: CarPoints,
-  assignment: Assignment,
-  records: [DrivingRecord],
-) {
-  require points.are_for(car, assignment, records)
-  claim shares_of(driver, points) == share_count(driver, car, assignment)
-
-  prove shares_of(driver, points)
-    == points.shares.map(share => share.driver).count(other => other == driver)
-}
-
-// `cars` may be just the first few.
-proof fn on_one_car(driver: Int, cars: [RatedCar], only: Int) {
-  require every i, car in cars { shares_of(driver, car.points) == Int(i == only) }
-  claim cars.sum(car => shares_of(driver, car.points)) == Int(0 <= only < cars.size)
-
-  if cars.size > 0 { on_one_car(driver, cars[..cars.size - 1], only) }
 }
