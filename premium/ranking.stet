@@ -288,7 +288,12 @@ fn score_car(
   }
 
   var parts = List<ScorePart>()
-  for coverage in manual.coverages {
+  for at, coverage in manual.coverages {
+    spec chosen = manual.coverages[..at].filter(name => car.coverages.has(name))
+
+    invariant every part in parts { is_car_part(part, car, steps, manual, household) }
+    invariant parts.size == chosen.size and every i, part in parts { part.coverage == chosen[i] }
+
     choices = car.coverages.get(coverage) else continue
     covered = Subject { ..subject, coverage, choices }
     calculation = calculate(:score, steps, manual.tables, covered, "{place}, {coverage}")
