@@ -20,6 +20,7 @@ None.
 11. A long `allowed` list adds little to a quote's time, however its numbers are written, and however many values are checked against it.
 
 ## Other rules
+These are the ones that SPEC.md, README.md and its reference, FORMATS.md, don't give.
 - A name that the file formats don't have is refused, since it's probably a misspelling. Facts and choices that the manual never names are ignored.
 - A number in a file may have up to 5,000 digits. Money is limited to 2^63 - 1 cents.
 - A household needs a driver and a car, and each car needs a coverage. Drivers' ids have to differ, and so do cars'.

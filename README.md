@@ -1,13 +1,29 @@
 # Household Auto Premium
 
-A library that assigns a household's drivers to its cars, and builds each coverage's premium through an insurer's ordered factor tables. The result is a worksheet that an underwriter can check by hand. The library is in premium/, and a small command in src/ drives it.
+This library works out what a household pays for its car insurance. It's for programmers who build an insurer's quoting or billing tools, and for the underwriters who check their prices.
 
-## The command
+You give it two JSON files. The **manual** has the insurer's rules: which numbers to multiply, and where to round. The **household** has the drivers, the cars and the coverages that they chose. The library ranks the drivers and the cars by risk, pairs them, and prices each coverage. You get a **worksheet**, which shows every step, so that anyone can check the premium by hand.
+
+The library is in premium/, and a small command in src/ drives it. Both are written in Stet.
+
+## The words that it uses
+
+- A **coverage** is one kind of insurance on one car. Each manual names its own. The examples have BI (bodily injury to others), PD (damage to their property), COLL (collision), and COMP (comprehensive, which is for theft, fire and weather).
+- A **fact** is something that a price depends on, such as a driver's age or a car's value.
+- A car's **rated driver** is the one whose facts set its price. If drivers outnumber cars, the least risky of them aren't rated.
+- A **spare car** is one that's left without a driver. The manual gives facts that stand in for a driver's, which are called the spare-car rating.
+- A driver's **principal car** is the one that they drive most. A manual may give them **first call** on it, so that they get it before the other drivers are paired by rank.
+- A **stored car** is laid up, and the others are **in use**. The cars in use get their drivers first.
+- An **incident** is an accident or a ticket on a driver's record. It earns **points**, which a manual may charge for.
+
+## Get a quote from the command
+
+Run this at the top of the project:
 
     stet build
     tmp/main premium/examples/manual.json premium/examples/household.json
 
-It prints [this worksheet](premium/examples/worksheet.txt), which has the rankings, the assignment, a summary, and each coverage's steps:
+It quotes a family of two drivers and three cars, and prints [this worksheet](premium/examples/worksheet.txt), which ends with a premium of **1954.64**. Here is how it prices one coverage. The columns are the step, what it did, the amount so far, and where its number came from.
 
       COMP
         Base rate     start 74      74.00     base rates, row 4: coverage = "COMP", household.territory = "01"
@@ -18,232 +34,84 @@ It prints [this worksheet](premium/examples/worksheet.txt), which has the rankin
         Dollars       round         24.00     to 1, half up
         Minimum       at least 35   35.00
 
-It exits with 1 if the manual can't rate the household, with 2 if the command line or a file is wrong, and with 3 if its output was lost. A missing entry looks like this:
+The program never guesses. If the wagon were worth more than the manual's table covers, it would print only this:
 
     quote: ranking car "wagon", COLL, step "Car value": table "car values" has no entry for car.value = 90000
 
-## The library
+It exits with 1 if the manual can't rate the household, with 2 if the command line or a file is wrong, and with 3 if its output was lost.
+
+## Get a quote from the library
+
+Save this as example.stet at the top of the project, and run `stet run example.stet`.
 
 ```stet
 import io
 import premium { Household, Manual }
 
 fn main() {
-  manual = Manual.from_json(io.read("manual.json"))
-  household = Household.from_json(io.read("household.json"))
+  manual = Manual.from_json(io.read("premium/examples/manual.json"))
+  household = Household.from_json(io.read("premium/examples/household.json"))
   sheet = premium.quote(manual, household)
   for car in sheet.cars { Console.print("{car.id}: {car.driver else "spare"}") }
-  Console.print("{sheet.premium}")
+  Console.print("premium: {sheet.premium}")
 }
 ```
 
-To use it in another project, copy in premium/ and add the line `folder premium restricted` to package.stet. It uses no files, clock or network. A quote that stops fails with a `Refusal`, which has the problem as data. [premium.stet](premium/premium.stet) lists the types.
+It prints each car's rated driver, and then the premium:
 
-## A household
+    pickup: spare
+    wagon: Theo
+    hatchback: Maria
+    premium: 1954.64
 
-See [the example](premium/examples/household.json). It has `facts`, `drivers` and `cars`, and may have an `effective_date`.
-- A driver has an `id` and `facts`. They may have a `principal_car`, which is a car's id, `born`, and `incidents`, a list in which each has a `date` and `facts`.
-- A car has an `id`, `facts`, and `coverages`, each with its choices, such as a limit.
-- A fact or a choice is text, a number, true or false. The manual decides which are needed. `500` equals `500.00`, but not `"500"`.
+A quote that stops fails with a `Refusal`, which has the problem as data. `from_json` and `Manual.new` fail with the reason too. But a `Household`, `Driver`, `Car`, `Table` or `Rounding` that's built in code panics if it breaks its rules, so read what a user has typed with `from_json`. [premium.stet](premium/premium.stet) lists the types.
 
-**Dates** are real days, written YYYY-MM-DD. A household is refused if a date is bad, is after the effective date, or is given without one, or if an incident is dated before its driver's `born`. So is a driver who gives both `born` and the fact `age`, or both `incidents` and the fact `points`.
+To use the library in another project, copy in premium/ and add the line `folder premium restricted` to package.stet. It uses no files, clock or network.
 
-Time is counted in whole months to the effective date. A month is complete on the original day of the month, or on the first of the next if it lacks that day. `born` gives `driver.age`, in whole years, under any manual. So someone born on 2008-02-29 turns 21 on 2029-03-01.
+## Write your own files
 
-## A manual
+Start from [the example's manual](premium/examples/manual.json) and [its household](premium/examples/household.json). [FORMATS.md](FORMATS.md) describes both files and the rules for rating them, with a second example that has driving records. [NOTES.md](NOTES.md) has the fine points.
 
-See [the example](premium/examples/manual.json). It has a `name`, the `coverages` that it offers, `tables`, `steps` and an `assignment`, and may have `allowed`, a [`record`](#driving-records), a `minimum_premium` and `fees`.
+Large files are quick to rate. A quote of 200 cars through 63 steps and a table of 42,000 rows takes about half a second. One of 20,000 cars, 25,000 drivers and 100,000 incidents takes about two seconds. A list of 42,000 allowed ZIP codes adds about a tenth of a second, even if a table has four rows for each of them.
 
-**Facts** are named `household.NAME`, `driver.NAME`, `car.NAME` and `choice.NAME`. The library supplies `coverage`, `car_count`, `driver_count` and `spare_car`, which is true or false. A `record` adds `incident.NAME`, and the library then also supplies `months_ago`, `prior_incidents` and `car_points`.
+## What's proved
 
-**A pattern** is a value, a list of values, or a range such as `{"from": 16, "below": 21}`. `from` and `to` are inside a range, and `below` isn't. An end that's left out or null is open. An empty list refuses the manual, and so does a range with no ends, except in a table's row, where it fits every number. **A condition** gives a pattern for some facts, as in `{"driver.good_student": true}`, and all of them have to match. So an empty one always holds.
+Stet's compiler proves these of every quote, for every manual and household.
 
-The manual is refused if a condition, or a row of a table that interpolates, gives a supplied fact a pattern of the wrong kind, alone or in a list. `spare_car` is true or false, and `car_count`, `driver_count`, `car_points`, `months_ago` and `prior_incidents` are numbers. It's also refused if a step's `when` names a coverage that its own `coverages` leaves out. Other conditions that can never hold, such as a `car_count` of 0, aren't found.
+1. **Every car gets exactly one rated driver or the spare-car rating.** No driver is on two cars, no car is spare while a driver is left over, and nobody goes unrated while a lower-ranked driver is rated.
+2. **Each step follows exactly from the one before.** Every coverage that was chosen is charged once, and no other is. It goes through the manual's steps in order, with the facts of that car and its rated driver, and what's charged is its last line.
+3. **The coverages and fees sum exactly to the premium.** None is negative, and no coverage starts below zero. Nobody pays less than the manual's minimum, and its fees come on top of that.
+4. **A missing table entry stops the quote, and is named.** So does a missing fact, when it's read. A table's number is from the only row that fits, or from the line between the nearest two points, and what a refusal says of a table's rows is true.
+5. **No household is priced with a value that the manual doesn't allow.** That includes an age or points that were worked out, and this check refuses no other household.
 
-**`allowed`** gives a pattern for some facts, as in `{"car.use": ["pleasure", "business"], "driver.age": {"from": 16}}`. Its patterns are checked as a condition's are, and it can't name a fact that the library supplies.
-- Every value that a household gives for such a fact or choice has to fit, even if no step reads it or its driver isn't rated. Otherwise the quote stops before ranking, as in `car "wagon": the manual doesn't allow car.use = "Business"`.
-- So do every incident's facts, however old it is, and an age or points that the library works out.
-- A fact that's left out matters only when it's asked for. The spare-car facts needn't fit.
-- The manual is refused if a condition or a table's row names a value that doesn't fit, alone or in a list. Three things are exempt: a range, the spare car's own value for that driver fact, and a number in an interpolating table's last key.
-- A fact outside `allowed` can still be mistyped, in either file, and change a price with no warning.
+These parts of a quote are also proved to follow the rules in FORMATS.md:
 
-**A table** has `keys`, which are facts, and `rows`. A row has a pattern for each key, and then its number. Exactly one row has to fit. With `"interpolate": {"to": 0.001}`, a last key that no row fits may lie between two rows that each give a single number for it. The result is on the straight line between the nearest two, and is rounded as given. If a row with a range or a list comes between those two, there's no line, and the entry is missing. If two rows give one of those points, the quote stops, and says that they repeat it. A library caller gets `:repeated_point` for that, and `:two_entries` for two rows that fit.
+- The scores, the rankings, their marks for ties, the first calls and the pairs are the ones that the manual directs.
+- A car is stored just when the manual says so, and then never takes a driver, or any `car_points`, away from a car in use.
+- Every incident is on the worksheet once, and is rightly marked as counted, too old or same day. A driver's points are the sum of those that are counted, and are in exactly one car's `car_points`. The rest of the quote sees that age and those points as the driver's own facts.
+- The fees are just those whose conditions hold, with the amounts that the manual gives.
 
-**Steps** are taken in order. Each has a `name` and one instruction. It's for every coverage unless it lists `coverages`, and an empty list refuses the manual. It's skipped if it has a `when` condition that doesn't hold. A figure is a number, `{"table": "ages"}` or `{"fact": "car.value"}`.
+A manual and a household are **checked for slips** as they're read or built. It's proved that none of these gets past those checks:
 
-| Instruction | What it does |
-|-|-|
-| `"start": figure` | Begins the amount. Each coverage has one, as its first step, with no `when` |
-| `"times": figure` | Multiplies by a factor of 0 or more |
-| `"add": figure`, `"subtract": figure` | Adds or subtracts |
-| `"discount": figure` | Takes off a percentage, from 0 to 100 |
-| `"minimum": figure` | Raises the amount to at least that |
-| `"round": {"to": 0.01, "mode": "half_up"}` | Rounds to a multiple of `to`. The mode is half_up if it's left out, or half_even, half_down, up, down, ceiling or floor |
+- An id or one of the manual's coverages is repeated, or the minimum premium is below zero.
+- A calculation has no start, or a second one.
+- A step is for no coverage, or its condition names a coverage that the step isn't for.
+- A pattern is an empty list, or names a value that the manual doesn't allow and that isn't exempt.
+- A condition, `allowed` or a table that interpolates has a coverage that isn't offered, a range with no number in it, or the wrong kind of value for a fact that the library supplies.
+- A condition or `allowed` has a range with no ends.
 
-A coverage that starts below zero stops the quote, though a later step may take its amount there. A score, a tie-break or a record's points may start below zero. A minus sign on `add`, `subtract` or a `minimum` step is taken as meant.
+## Where the proofs stop
 
-**The assignment** has these members.
+The proofs begin with a `Manual` and a `Household`, and end before anything is printed. They don't rule out a panic, and they rely on the claims of Stet's libraries of big integers and dates.
 
-| Member | What it says |
-|-|-|
-| `driver_score`, `car_score` | Steps that give a score. A higher one is riskier |
-| `driver_tie_break`, `car_tie_break` | Optional steps that give a second score. Between equal scores, the higher tie-break is riskier |
-| `car_score_per_coverage` | If true, a car's score is the sum of one for each of its coverages, and so is its tie-break |
-| `direction` | `highest_to_highest` gives the riskiest driver the riskiest car, and so on down. `highest_to_lowest` starts from the least risky car |
-| `principals_first` | An optional condition. Rated drivers who meet it get their principal cars before the rest are paired. `{}` means all of them |
-| `stored` | An optional condition. Cars that meet it are [stored](#stored-cars), and the others are in use |
-| `spare_car` | The facts that stand in for a driver's, on a car that's left without one |
+They can't tell whether a manual says what its author meant. A line between two points never crosses another row whose other keys fit, but it does run past a mistyped row, such as one with `"25,000"` for 25000, or territory `"1"` for `"01"`. Use `allowed` to catch those slips. Points cost something only if the manual's steps charge for them, and are moved off a stored car only under a manual with a `record`.
 
-A tie-break is checked and worked just as a score is. It's worked out for every driver or car, tied or not, and the ranking shows its total and steps under "tie-break". This one ranks a good student below another driver with the same score:
+These are **only tested**, by examples and against plain models:
 
-    "driver_tie_break": [
-      {"name": "Level", "start": 1},
-      {"name": "Good student", "when": {"driver.good_student": true}, "discount": 10}
-    ]
-
-A name still settles a tie that the manual leaves, and so can change the price. The id that sorts first counts as the riskier, and the ranking says "tied, ranked by id" for each of those who are tied.
-
-If drivers outnumber cars, only the highest ranked are rated, as many as there are cars. The others have no first call on a car.
-
-**A fee** has a `name`, an `amount`, which is a figure, and perhaps a `when`. It's charged `per` `policy`, `car` or `driver`. **The minimum premium** is for all of the coverages together, before fees. One that's below zero refuses the manual.
-
-## Driving records
-
-The second example has the same family, but gives dates in place of their ages and points.
-
-    tmp/main premium/examples/records/manual.json premium/examples/records/household.json
-
-[Its manual](premium/examples/records/manual.json) has a `record`. `months` is a figure, and `points` is steps that are checked and worked as `driver_score` is.
-
-    "record": {
-      "months": {"table": "periods"},
-      "points": [
-        {"name": "Kind", "start": {"table": "incidents"}},
-        {"name": "Repeat", "when": {"prior_incidents": {"from": 1}}, "add": 1},
-        {"name": "Aged", "when": {"months_ago": {"from": 36}}, "discount": 50}
-      ]
-    }
-
-Both are worked for each incident. They see the household's facts, `car_count`, `driver_count`, the driver's facts (with any age, but not `points`), `incident.NAME` and `months_ago`.
-- An incident is **too old** if `months_ago` is `months` or more. Its steps aren't worked.
-- The steps also see `prior_incidents`: on how many earlier dates that driver has an incident that isn't too old. If they end below zero, the quote stops.
-- Of a driver's other incidents on one date, the one with the most points is **counted**, or the first listed of equals. The rest are marked **same day**.
-- `driver.points` is the exact sum of those that are counted. Like an age, it then serves everywhere as if the driver had given it. A spare car keeps its own facts.
-- Under a manual with a `record`, every driver has to give `incidents`, even if empty. Under any other, none may.
-
-A coverage's steps may then ask for **`car_points`**, which is the points of the car's rated driver, or 0 for a spare car. The highest-ranked car also carries the points of every driver who isn't rated, whatever the direction or their principal cars. [Stored cars](#stored-cars) pass their points to a car in use. Outside the places given here, `car_points`, `months_ago`, `prior_incidents` and `incident.NAME` are missing facts.
-
-[The household](premium/examples/records/household.json) takes effect on 2027-03-01, when Maria is 47 and Theo is 17. Her speeding was 18 months before, inside the 36 that "periods" gives it, so it's counted for 1 point. [The worksheet](premium/examples/records/worksheet.txt) shows that under "Driving records":
-
-      Maria
-        born          1979-06-15        age 47
-        2025-08-10    counted           18 months ago, prior_incidents = 0
-          months      36                periods, row 1: incident.kind = "speeding"
-          Kind        start 1     1.00  incidents, row 1: incident.kind = "speeding"
-          Repeat      skip        1.00  doesn't apply: prior_incidents = 0
-          Aged        skip        1.00  doesn't apply: months_ago = 18
-        total points              1.00
-
-The assignment shows each car's points, and whose they are. The step "Points" looks them up in "surcharges", and the premium is 1954.64, as in the first example.
-
-      wagon      Theo         by rank  car_points = 0 (Theo 0)
-      hatchback  Maria        by rank  car_points = 1 (Maria 1)
-      pickup     (spare car)           car_points = 0
-
-A library caller finds all this in a `Worksheet`'s `effective_date` and `records`, and in each of its cars' `points`.
-
-## Stored cars
-
-A car that's laid up, and insured only for COMP, could take a driver and their points away from the car that's really driven. To prevent that, give the `assignment` a condition:
-
-    "stored": {"car.use": "stored"}
-
-It's checked as any other condition is, and is read for every car. Like a fee per car, it sees the car's facts, the household's, `car_count` and `driver_count`. A fact that it lacks stops the quote, as in `deciding whether car "wagon" is stored: car.use isn't given`.
-- The cars in use get the drivers that they'd get if the stored cars weren't in the ranking, in either direction. So only the highest-ranked drivers can have first call, as many as there are cars in use.
-- Nobody has first call on a stored car. A driver whose principal car is stored is paired by rank.
-- Any drivers who remain get the stored cars by rank, in the manual's direction. A stored car without a driver has the spare-car rating.
-- Points that would go in a stored car's `car_points` go on the highest-ranked car in use. Its driver's `driver.points` doesn't change. If every car is stored, the points stay on the driver's own car, or on the highest-ranked car if the driver isn't rated.
-- A stored car is still ranked, counted in `car_count`, and charged its coverages and fees.
-
-The assignment marks each stored car. Here the second example's family has just the wagon and a stored roadster:
-
-      wagon     Theo   by rank          car_points = 1 (Theo 0 + Maria 1)
-      roadster  Maria  by rank, stored  car_points = 0
-
-A library caller reads `sheet.assignment.is_stored`, which has true or false for each of `sheet.cars`. `sheet.assignment.in_use` has the positions of the cars in use, riskiest first.
-
-## What's proved, and what's tested
-
-These are proved of the `Worksheet` or the `Refusal` that `quote` gives, for every manual and household.
-
-**Allowed values**
-- No household is priced with a value that doesn't fit `allowed`. That covers every fact and choice that it gives, and any age or points that were worked out.
-- That check refuses no other household. Naming the right fact, value and owner is only tested.
-
-**Driving records**
-- Every incident is on the worksheet once, oldest first and then as listed. A driver's points are exactly the sum of those marked counted.
-- An incident is too old just when its `months_ago` reaches the manual's `months` for it. Any other gets its points from the record's steps, and they aren't below zero.
-- Those steps see the incident's own facts and its driver's. Its `prior_incidents` is the number of earlier dates on which that driver has an incident that isn't too old.
-- Of a driver's incidents on one date that aren't too old, just one is counted: the one with the most points, or the first listed of equals.
-- An age and `months_ago` come from the months that Stet's library of dates counts to the effective date. That it counts them as described above is only tested.
-- Scores, first calls, coverages and fees all see that age and those points as the driver's own facts.
-- No household is priced if a driver leaves out `incidents` under a manual with a `record`, or gives them under any other.
-- Under a manual with a `record`, every driver's points are in exactly one car's `car_points`: the car in use that they're rated on, or else the highest-ranked car in use. If every car is stored, it's the car that they're rated on, or else the highest ranked.
-- A car's `car_points` is the exact sum of the points that it carries, and is what its coverages see. Whether they cost anything is up to the manual's steps.
-
-**Assignment**
-- Every car is listed with exactly one driver or as a spare. No driver is on two cars, and no car is spare while a driver is left over.
-- Each score and tie-break is worked out by the manual's steps from that driver's or car's own facts, and is the exact sum of its parts. The rankings are in order of score, then of tie-break, and only then of id.
-- A ranking marks a driver or a car as tied just when another has the same score and tie-break.
-- No driver goes unrated while a lower-ranked driver is rated.
-- The highest-ranked drivers get the cars in use, one for each. Those of them who meet `principals_first` have first call on their principal cars, and if two call the same car, the riskier gets it. The rest are paired by rank, in the manual's direction.
-
-**Stored cars**
-- A car is stored just when it meets the manual's `stored`, whatever its coverages.
-- Nobody has first call on a stored car. Stored cars get the drivers who remain, by rank, in the manual's direction.
-- If a stored car has a driver, then every car in use has one who ranks higher.
-- While any car is in use, no stored car has anybody's points in its `car_points`. Only a manual with a `record` has `car_points`. Under any other, a driver's points are never moved from a stored car to one in use.
-- Under a manual without `stored`, every car is in use, and only an unrated driver's points go to another's car.
-
-**Steps**
-- Each car is charged once for each coverage that was chosen for it, and for no other.
-- A calculation has a line for each of the manual's steps for that coverage, in order. A line is skipped only if its condition doesn't hold. Otherwise it has that step's instruction and figure, from the facts of that car, that coverage's choices, and the driver who is listed on the car, or the spare-car rating.
-- A calculation starts once, each later line follows exactly from the one before, and what's charged is its last line.
-- No household is priced from a coverage that starts below zero.
-
-**Tables**
-- A table's number is from the only row that fits. If none fits and the table interpolates, it's on the straight line between the nearest point on each side, rounded once, as that table says.
-- That line never crosses the number or range of another row whose other keys fit. It does run past a mistyped row, such as one with `"25,000"` for 25000, or territory `"1"` for `"01"`. Use `allowed` to catch those slips.
-- A missing entry stops the quote, and the refusal names the table and the keys. That goes for scores and fees too.
-- A missing fact stops the quote when it's read, and the refusal names it. That `stored`, `principals_first` and a fee's `when` are still read if they lack a fact, and don't just count as unmet, is only tested.
-- If a refusal says that a table has no entry for some keys, that two of its rows fit them, or that two repeat a point that's needed for them, that's true of the manual's table.
-
-**Money**
-- The fees are just those whose conditions hold, for the policy or for each car or driver, with the amounts that their own facts give.
-- If the coverages come to less than the manual's minimum, the shortfall is listed as the first fee. Other fees never count toward that minimum.
-- The coverages and fees sum exactly to the premium. None is negative, and the premium is at least the minimum.
-
-**Where the proofs stop.** They begin with a `Manual` and a `Household`, and end before anything is printed. They don't rule out a panic, and they rely on the claims of Stet's libraries of big integers and dates. These are only tested, by examples and against plain models:
-- reading the files, which includes refusing a repeated or misspelled member, a misspelled table, a misspelled coverage in a step's `coverages`, a fact in `allowed` that the library supplies, and a number in quotes among other numbers
-- refusing a date that's bad, is after the effective date or lacks one, an incident from before its driver was born, and a driver who gives both a fact and what it's worked out from
-- that a sound manual or quote isn't refused, such as one whose score starts below zero. For a quote, that's proved only of a single lookup, a step's arithmetic and the check against `allowed`
-- that a long `allowed` list adds little time
-- that a condition is read in order, and refuses a value of the wrong kind
-- the place that a refusal gives, its wording, and a shortfall's two lines of working, though its amount is proved
-- that the order of a household's lists doesn't change its premium
-- the printed worksheet, including its marks for ties and stored cars, and the command.
-
-**Checked at run time.** A manual's names, starts and rows, and a household's ids, are checked as they're read or built. It's proved that none of these gets past those checks:
-- a repeated id, or a repeat in the manual's own `coverages`
-- a missing or second start
-- a `minimum_premium` below zero
-- a step whose `coverages` is empty, or leaves out a coverage that its `when` names
-- an empty list as a pattern, anywhere
-- a coverage that isn't offered, or a range with no number in it, in a condition, in `allowed` or in a table that interpolates
-- a pattern of the wrong kind for a fact that the library supplies, in a condition or in a table that interpolates
-- a range with no ends, in a condition or in `allowed`
-- a value in a condition or a table's row that doesn't fit `allowed`, and isn't exempt.
-
-`from_json` and `Manual.new` fail with the reason. But a `Household`, `Driver`, `Car`, `Table` or `Rounding` that's built in code panics if it breaks its rules, so read what a user has typed with `from_json`.
-
-A quote of 200 cars through 63 steps and a table of 42,000 rows takes about half a second. One of 20,000 cars, 25,000 drivers and 100,000 incidents takes about two seconds. A list of 42,000 ZIP codes in `allowed` adds about a tenth of a second, even if a table has four rows for each of them.
+- The files are read correctly. That includes refusing a repeated or misspelled member, a misspelled table, a misspelled coverage in a step's list, a supplied fact in `allowed`, and a number in quotes among other numbers.
+- Months are counted as FORMATS.md says. A household is refused for a date that's bad, is after the effective date or lacks one, for an incident before birth, and for giving both a fact and what it's worked out from.
+- A sound manual or quote isn't refused. For a quote, that's proved only of a single lookup, a step's arithmetic and the check against `allowed`.
+- A condition is read in order, and refuses a value of the wrong kind. If `stored`, `principals_first` or a fee's `when` lacks a fact, it stops the quote, and doesn't just count as unmet.
+- A refusal has the right place and wording, names the right value if one isn't allowed, and names the first of several problems.
+- The order of a household's lists doesn't change its premium, and a long `allowed` list adds little time.
+- The command and the printed worksheet are right, including its marks for ties and stored cars. So are the two lines of working for a shortfall from the minimum, whose amount is proved.

@@ -19,7 +19,7 @@ pub fn household_with(facts: Str) -> Household {
   Household { ..plain, facts: parsed<Facts>(facts) }
 }
 
-// The two files of a quote. A test starts from one of README.md's examples, which both cost
+// The two files of a quote. A test starts from one of the two in examples/, which both cost
 // 1954.64, and each change returns a new pair.
 pub data Example { manual: Text, household: Text }
 

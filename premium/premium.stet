@@ -1,4 +1,4 @@
-// Rates a household's auto insurance by an insurer's manual. README.md describes both files.
+// Rates a household's auto insurance by an insurer's manual. FORMATS.md describes both files.
 //
 //     manual = premium.Manual.from_json(manual_bytes)
 //     household = premium.Household.from_json(household_bytes)

@@ -1,5 +1,5 @@
 #!/bin/sh
-# Runs the built program, $PROGRAM, on the examples in README.md.
+# Runs the built program, $PROGRAM, on both examples.
 set -eu
 
 examples=$(dirname "$0")/../premium/examples
